@@ -1,0 +1,186 @@
+// The record of every handoff to the sending command, and the rules for adding another. Only
+// `Ledger.begin` records an intent, so whatever a schedule proposes has to pass the rules here.
+import json { Json }
+
+// What's known about a handoff.
+pub type Outcome =
+  | in_flight        // The intent is recorded, and the command hasn't been seen to end.
+  | not_started      // The command couldn't be started, so nothing went out.
+  | accepted         // The command succeeded.
+  | uncertain        // The command failed or was interrupted.
+  | found            // It was uncertain, but the sent folder has a copy.
+  | vouched          // It was uncertain, and the user said to count it as sent.
+  | resend_approved  // It's still uncertain, but the user approved another try.
+
+pub fn Outcome.may_have_gone(self) -> Bool { self is not :not_started }
+pub fn Outcome.is_sent(self) -> Bool { self is :accepted | :found | :vouched }
+pub fn Outcome.allows_another_try(self) -> Bool { self is :not_started | :resend_approved }
+
+// A position in the sequence. The first note is step 1.
+pub type StepNumber = Size where it >= 1
+
+pub data Intent {
+  message_id: Text,
+  person: Text,  // from `address.person`
+  step: StepNumber,
+  template: Text,
+  subject: Text,
+  // The fingerprints of the mail that this person had sent by then, which can't be replies to it.
+  earlier_mail: List<Text> = [],
+}
+
+// If the message left, it was between `began` and `ended`. They're equal while it's in flight.
+pub data Handoff { intent: Intent, began: Moment, ended: Moment, outcome: Outcome }
+
+pub type Stop = replied | opted_out
+
+pub type Ledger {
+  pub readonly campaign: Text,  // random, and part of each Message-ID
+  pub readonly handoffs: List<Handoff> = [],
+  pub readonly stops: Map<Text, Stop> = Map(),
+}
+  // No handoff is ever forgotten, reworded or moved to an earlier time.
+  claim every method {
+    @handoffs.size >= (old @handoffs).size
+      and every i in 0..(old @handoffs).size { continues((old @handoffs)[i], @handoffs[i]) }
+  }
+  // A reply or an opt-out is never forgotten.
+  claim every method {
+    every person, _ in old @stops { @stops.has(person) }
+  }
+  // Once a message may have gone out, nothing frees it for another try.
+  claim every method {
+    every i in 0..(old @handoffs).size { not is_freed((old @handoffs)[i], @handoffs[i]) }
+  }
+
+pub Ledger is Json { is_saved = true }
+
+spec fn continues(was: Handoff, now: Handoff) -> Bool {
+  now.intent == was.intent
+    and now.began == was.began
+    and now.ended >= was.ended
+    and (now.outcome is not :not_started or was.outcome is :not_started | :in_flight)
+}
+
+spec fn is_freed(was: Handoff, now: Handoff) -> Bool {
+  was.outcome is not :resend_approved and now.outcome is :resend_approved
+}
+
+pub fn Ledger.new(campaign: Str) -> Ledger { Ledger { campaign } }
+
+// The facts that a new handoff is judged by. `wait` is its step's minimum spacing.
+pub data Terms { now: Moment, day_start: Moment, daily_limit: Int, wait: Duration }
+
+pub type Refusal = stopped | in_flight | unsettled | repeat | too_soon | limit_reached
+
+// Counts the messages that may have left since `day_start`. That includes any that are dated in the
+// future, so setting the clock back doesn't make room for more.
+pub fn Ledger.used_since(self, day_start: Moment) -> Int {
+  @handoffs.count(past => past.outcome.may_have_gone() and past.ended >= day_start)
+}
+
+// A step is known by both its number and its template, since the user may reorder or rename them.
+fn Handoff.rules_out(self, next: Intent) -> Bool {
+  @intent.person == next.person
+    and not @outcome.allows_another_try()
+    and (@intent.step >= next.step or @intent.template == next.template)
+}
+
+fn Handoff.is_too_close_to(self, next: Intent, terms: Terms) -> Bool {
+  @intent.person == next.person
+    and @outcome.may_have_gone()
+    and @intent.step < next.step
+    and terms.now < @ended + terms.wait
+}
+
+pub fn Ledger.refusal(self, next: Intent, terms: Terms) -> Refusal? {
+  if @stops.has(next.person) { return :stopped }
+  if @handoffs.any(past => past.outcome is :in_flight) { return :in_flight }
+  if @handoffs.any(past => past.intent.person == next.person and past.outcome is :uncertain) {
+    return :unsettled
+  }
+
+  if @handoffs.any(past => past.rules_out(next)) { return :repeat }
+  if @handoffs.any(past => past.is_too_close_to(next, terms)) { return :too_soon }
+  if @used_since(terms.day_start) >= terms.daily_limit { return :limit_reached }
+  none
+}
+
+// The user's rules in her own terms. It shares no helper with `refusal`, which it checks.
+pub spec fn is_allowed(book: Ledger, next: Intent, terms: Terms) -> Bool {
+  not book.stops.has(next.person)
+    and sent_today(book.handoffs, terms.day_start) < terms.daily_limit
+    and every past in book.handoffs {
+      past.outcome is not :in_flight
+        and (past.intent.person != next.person or may_follow(past, next, terms))
+    }
+}
+
+spec fn sent_today(handoffs: [Handoff], day_start: Moment) -> Int {
+  handoffs.count(past => past.outcome is not :not_started and past.ended >= day_start)
+}
+
+spec fn may_follow(past: Handoff, next: Intent, terms: Terms) -> Bool {
+  has_waited = terms.now >= past.ended + terms.wait
+  match past.outcome {
+    :not_started => true
+    :in_flight | :uncertain => false
+    :resend_approved => past.intent.step >= next.step or has_waited
+    :accepted | :found | :vouched =>
+      past.intent.step < next.step and past.intent.template != next.template and has_waited
+  }
+}
+
+// Records the intent to hand a message over, or fails with the rule that forbids it.
+pub fn Ledger.begin(edit self, intent: Intent, terms: Terms) {
+  claim succeeds == is_allowed(old self, intent, terms)
+  claim if fails { identical(self, old self) }
+  claim if succeeds {
+    @handoffs
+      == old @handoffs
+        + [Handoff { intent, began: terms.now, ended: terms.now, outcome: :in_flight }]
+  }
+
+  // The harms: a day over its limit, and a second copy that nobody approved.
+  claim if succeeds { sent_today(@handoffs, terms.day_start) <= terms.daily_limit }
+  claim if succeeds {
+    every past in old @handoffs {
+      if past.intent.person == intent.person
+          and (past.intent.step == intent.step or past.intent.template == intent.template) {
+        past.outcome is :not_started | :resend_approved
+      }
+    }
+  }
+
+  if @refusal(intent, terms) is some(reason) { fail reason }
+  @handoffs.push(Handoff { intent, began: terms.now, ended: terms.now, outcome: :in_flight })
+}
+
+// How a handoff can end, before any evidence or answer.
+pub type Ending = Outcome where it is :not_started | :accepted | :uncertain
+
+// Ends the handoff that's in flight, if there is one. Its command must have stopped by `now`.
+pub fn Ledger.finish(edit self, ending: Ending, now: Moment) {
+  claim @handoffs.size == (old @handoffs).size
+  claim every i in 0..@handoffs.size {
+    if (old @handoffs)[i].outcome is :in_flight {
+      @handoffs[i].outcome == ending and @handoffs[i].ended >= now
+    } else {
+      @handoffs[i] == (old @handoffs)[i]
+    }
+  }
+
+  for edit handoff in @handoffs {
+    if handoff.outcome is :in_flight {
+      handoff.outcome = ending
+      handoff.ended = max(handoff.ended, now)  // The clock may have been set back.
+    }
+  }
+}
+
+// Cancels all of a person's later steps, for good. The first reason is the one that's kept.
+pub fn Ledger.stop(edit self, person: Str, reason: Stop) {
+  claim @stops.has(person)
+
+  if not @stops.has(person) { @stops[person] = reason }
+}
