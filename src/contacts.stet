@@ -1,0 +1,63 @@
+// Reads contacts.csv and opt-outs.txt. A line that can't be understood is a failure, since skipping
+// it could mean writing to someone who asked her not to.
+import csv
+import smtp
+import ./address
+import ./mistake { Mistake }
+
+pub data Contact {
+  person: Text,
+  address: smtp.Address,
+  line: Int,
+  cells: Map<Text, Text>,  // by the column's name in lower case
+}
+
+// Returns each person's first row, in the file's order.
+pub fn parse(text: Str) -> List<Contact> {
+  parse_rows(text) catch csv.ParseError(e) {
+    fail mistake.at_line("contacts.csv", e.line, e.kind.message().text())
+  }
+}
+
+fn parse_rows(text: Str) -> List<Contact> {
+  var rows = csv.named_reader(text, ',')
+  rows.rename_columns(name => name.trim().lower_ascii())
+  email_column = rows.names.find("email")
+    else fail mistake.at_line("contacts.csv", 1, "no column is named email")
+
+  var contacts = List<Contact>(), seen = Set<Text>()
+  while rows.next() {
+    if rows.row.all(cell => cell.is_blank()) { continue }
+    email = rows.row[email_column].trim()
+    parsed = parse_address(email, "contacts.csv", rows.line)
+    person = address.person(email)
+    if seen.has(person) { continue }
+    seen.add(person)
+
+    var cells = Map<Text, Text>()
+    for column, name in rows.names { cells[name] = rows.row[column].trim() }
+    contacts.push(Contact { person, address: parsed, line: rows.line, cells })
+  }
+
+  contacts
+}
+
+// Returns the people in a list of addresses, one on each line. A # at the start of a word begins a
+// comment.
+pub fn parse_opt_outs(text: Str) -> List<Text> {
+  var people = List<Text>()
+  for index, line in text.trim_prefix("\u{feff}").lines() {
+    words = line.words().list()
+    comment = words.find_where(word => word.starts_with("#")) else words.size
+    email = words[..comment].join(" ")
+    if email.is_empty() { continue }
+    _ = parse_address(email, "opt-outs.txt", index + 1)
+    people.push(address.person(email))
+  }
+
+  people
+}
+
+fn parse_address(email: Str, file: Str, line: Int) -> smtp.Address {
+  smtp.Address.parse(email) else fail mistake.at_line(file, line, "\"{email}\" isn't an address")
+}

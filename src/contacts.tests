@@ -1,0 +1,39 @@
+test "a spreadsheet's export is read by its column names" {
+  found = parse("\u{feff}Name, Email\r\n\"Lee, Ann\", Ann@a.example \r\n,\r\nBob,bob@b.example\r\n")
+  expect found.map(contact => contact.person) == ["ann@a.example", "bob@b.example"]
+  expect found[0].address.as_str() == "Ann@a.example" and found[0].cells["name"] == "Lee, Ann"
+  expect found[1].line == 4
+}
+
+test "someone who is listed twice is one contact" {
+  found = parse("email,name\nann@a.example,Ann\nANN+demo@a.example,Annie\n")
+  expect found.map(contact => contact.cells["name"]) == ["Ann"]
+}
+
+test "a bad row is reported with its line" {
+  expect parse("name\nAnn\n") fails Mistake {
+    message: "contacts.csv, line 1: no column is named email",
+  }
+
+  expect parse("email\na@a.example\n\"b@b.example, c@c.example\"\n") fails Mistake {
+    message: "contacts.csv, line 3: \"b@b.example, c@c.example\" isn't an address",
+  }
+
+  expect parse(each("", "email,name\na@a.example\n", "email,Email\n")) fails Mistake { .. }
+}
+
+test "opt-outs may have comments, and any spelling of an address" {
+  text = "\u{feff}# by phone\r\n\r\n Ann+x@A.example\t# in May\nb#b@b.example"
+  expect parse_opt_outs(text) == ["ann@a.example", "b#b@b.example"]
+}
+
+test "an opt-out that can't be understood isn't skipped" {
+  line = each("ann", "@a.example", "a@a.example b@b.example", "Ann <a@a.example>", "a@a.example.")
+  problem = (parse_opt_outs("# list\n{line}\n").join(" ")) catch e { e.message }
+  expect problem == "opt-outs.txt, line 2: \"{line}\" isn't an address"
+}
+
+test "no text makes either reader panic" (text: Text) {
+  _ = parse("email,name\n{text}") catch _ { [] }
+  _ = parse_opt_outs(text) catch _ { [] }
+}
