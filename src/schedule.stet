@@ -1,0 +1,54 @@
+// Works out what each person gets next, and when. This only proposes: the ledger has the last word.
+import ./ledger { Handoff, Ledger, StepNumber }
+
+pub data Step { template: Text, wait: Duration }
+
+// `due` is none if there's no earlier message to wait after, as for a first note.
+pub data Next { step: StepNumber, due: Moment?, is_resend: Bool }
+
+pub type Standing = stopped(ledger.Stop) | held | finished | next(Next)
+
+// A message to send now. `contact` is an index into the list of people.
+pub data Pick { contact: Size, next: Next }
+
+// Returns the standing of each of `people`, in their order.
+pub fn standings(book: Ledger, people: [Text], steps: [Step]) -> List<Standing> {
+  threads = book.handoffs.group_by(handoff => handoff.intent.person)
+  people.map(person => {
+    if book.stops.get(person) is some(reason) { return :stopped(reason) }
+    if threads.get(person) is some(thread) { standing(thread, steps) } else { standing([], steps) }
+  })
+}
+
+fn standing(thread: [Handoff], steps: [Step]) -> Standing {
+  if thread.any(past => past.outcome is :in_flight | :uncertain) { return :held }
+  for index, step in steps {
+    number = index + 1
+    is_behind = thread.any(
+      past => past.outcome.is_sent()
+        and (past.intent.step >= number or past.intent.template == step.template)
+    )
+    if is_behind { continue }
+
+    gone = thread.filter(past => past.outcome.may_have_gone())
+    last_ended = gone.filter(past => past.intent.step < number).map(past => past.ended).max()
+    return :next(Next {
+      step: number,
+      due: last_ended.map(ended => ended + step.wait),
+      is_resend: gone.any(past => past.intent.step == number),
+    })
+  }
+
+  :finished
+}
+
+// Returns every message that's due, in the order to send them: approved resends, then follow-ups
+// with the longest overdue first, and then first notes in the order of the contacts.
+pub fn due_now(standings: [Standing], now: Moment) -> List<Pick> {
+  var picks = List<Pick>()
+  for contact, standing in standings {
+    if standing is :next(next) and (next.due else now) <= now { picks.push(Pick { contact, next }) }
+  }
+
+  picks.sorted_by(pick => (not pick.next.is_resend, pick.next.due is none, pick.next.due else now))
+}
