@@ -1,0 +1,9 @@
+{
+  "from": "Ada Founder <ada@example.com>",
+  "daily_limit": 2,
+  "steps": [
+    { "template": "hello.txt" },
+    { "template": "nudge.txt", "wait_days": 3 },
+    { "template": "last.txt", "wait_days": 7 }
+  ]
+}

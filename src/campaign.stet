@@ -1,0 +1,45 @@
+// What the user has written: her settings, her templates and her contacts.
+import io
+import system
+import zone
+import ./config { Config }
+import ./contacts { Contact }
+import ./ledger { Ledger }
+import ./schedule
+import ./template { Template }
+
+pub data Campaign {
+  config: Config,
+  templates: List<Template>,  // one for each step
+  contacts: List<Contact>,
+  time_zone: zone.Zone,
+}
+
+// Tries every template on every contact, so that a mistake shows before anything is sent.
+pub fn load() -> Campaign {
+  settings = config.load()
+  templates = settings.steps.map(
+    step => template.parse(step.template, io.read_text("templates/{step.template}"))
+  )
+  people = contacts.parse(io.read_text("contacts.csv"))
+  for contact in people {
+    for each_template in templates { _ = each_template.fill(contact) }
+  }
+
+  Campaign {
+    config: settings,
+    templates,
+    contacts: people,
+    time_zone: zone.local(system.time_zone()),
+  }
+}
+
+pub fn Campaign.standings(self, book: Ledger) -> List<schedule.Standing> {
+  schedule.standings(book, @contacts.map(contact => contact.person), @config.sequence())
+}
+
+pub fn Campaign.day_start(self, now: Moment) -> Moment {
+  @time_zone.start_of_day(@time_zone.to_local(now).date)
+}
+
+pub fn Campaign.local_time(self, time: Moment) -> Text { @time_zone.format("%Y-%m-%d %H:%M", time) }

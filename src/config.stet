@@ -1,0 +1,43 @@
+// The settings in followup.json.
+import json { Json }
+import settings
+import smtp
+import extra/mime
+import ./schedule
+
+pub data Config { from: From, daily_limit: DailyLimit, steps: Sequence }
+
+pub Config is Json
+
+type From = Text where parse_sender(it) is not none, "has to be like Ada <ada@example.com>"
+type DailyLimit = Int where it >= 0
+type Days = Int where it >= 0
+
+pub data StepSetting { template: Text, wait_days: Days = 0 }
+
+type Sequence = List<StepSetting>
+  where not it.is_empty(), "needs at least one step",
+    has_sound_waits(it),
+    "needs a wait_days of 1 or more on each step but the first, which has none",
+    Set.of(it.map(step => step.template)).size == it.size, "can't use a template twice"
+
+fn has_sound_waits(steps: [StepSetting]) -> Bool {
+  every i in 0..steps.size { (steps[i].wait_days == 0) == (i == 0) }
+}
+
+fn parse_sender(text: Str) -> smtp.Mailbox? {
+  [mailbox] = mime.parse_mailboxes_lossy(text) else return none
+  smtp.Mailbox { name: mailbox.name, address: try smtp.Address.parse(mailbox.address) }
+}
+
+pub fn load() -> Config {
+  settings.load(() => settings.read_json<Config>("followup.json"))
+}
+
+pub fn Config.sender(self) -> smtp.Mailbox {
+  parse_sender(@from) else panic("its type has checked it")
+}
+
+pub fn Config.sequence(self) -> List<schedule.Step> {
+  @steps.map(step => schedule.Step { template: step.template, wait: 24h * step.wait_days })
+}

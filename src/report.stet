@@ -1,0 +1,57 @@
+// The text that `status` and `plan` print.
+import ./campaign { Campaign }
+import ./ledger { Ledger }
+import ./schedule { Next, Standing }
+
+// Says where each contact stands.
+pub fn status(work: Campaign, book: Ledger, now: Moment) -> Text {
+  var text = ""
+  for index, standing in work.standings(book) {
+    text.add("{work.contacts[index].address.as_str()}: {describe(work, standing, now)}\n")
+  }
+
+  text + usage(work, book, now)
+}
+
+fn describe(work: Campaign, standing: Standing, now: Moment) -> Text {
+  match standing {
+    :stopped(:replied) => "replied"
+    :stopped(:opted_out) => "opted out"
+    :held => "held, since a message may have gone out"
+    :finished => "finished"
+    :next(next) if next.due is some(due) and due > now =>
+      "{step_name(work, next)} is due {work.local_time(due)}"
+    :next(next) => "{step_name(work, next)} is due"
+  }
+}
+
+fn step_name(work: Campaign, next: Next) -> Text {
+  name = work.templates[next.step - 1].name
+  if next.is_resend { "{name} (approved resend)" } else { name }
+}
+
+// Lists what a run would send now, with the messages' text if `is_full`.
+pub fn plan(work: Campaign, book: Ledger, now: Moment, is_full: Bool) -> Text {
+  due = schedule.due_now(work.standings(book), now)
+  room = max(work.config.daily_limit - book.used_since(work.day_start(now)), 0)
+
+  var text = ""
+  for pick in due.first_items(room) {
+    contact = work.contacts[pick.contact]
+    text.add("would send {step_name(work, pick.next)} to {contact.address.as_str()}\n")
+    if is_full {
+      letter = work.templates[pick.next.step - 1].fill(contact)
+      text.add("\nSubject: {letter.subject}\n\n{letter.body}\n")
+    }
+  }
+
+  if due.size > room {
+    text.add("{due.size - room} more would wait for another day.\n")
+  }
+
+  text + usage(work, book, now)
+}
+
+pub fn usage(work: Campaign, book: Ledger, now: Moment) -> Text {
+  "Used today: {book.used_since(work.day_start(now))} of {work.config.daily_limit}.\n"
+}

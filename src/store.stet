@@ -1,0 +1,56 @@
+// Keeps the ledger in state/. Each save replaces the whole file, so a crash leaves the old ledger
+// or the new one, and there's never a torn record to guess about.
+import codec
+import io
+import json
+import system
+import ./ledger { Ledger }
+import ./mistake { Mistake }
+
+const ledger_file: Path = "state/ledger.json"
+
+// Long enough for a killed run's sending command to be cleared away.
+const lock_wait = 15s
+
+// Holding this keeps every other run out of the campaign.
+pub type Turn { pub readonly lock: io.File }
+
+pub fn take_turn() -> Turn {
+  if not io.exists(ledger_file) {
+    fail Mistake {
+      message: "state/ledger.json is missing. Restore it, or for a new campaign run: followup init",
+    }
+  }
+
+  wait_for_turn()
+}
+
+fn wait_for_turn() -> Turn {
+  lock = io.open_to_write("state/lock")
+  lock.lock(lock_wait) catch io.Error { reason: :busy, .. } {
+    fail Mistake { message: "another followup is at work on this campaign" }
+  }
+
+  Turn { lock }
+}
+
+// Nothing else makes a ledger, since taking a lost one for an empty one would resend everything.
+pub fn create() {
+  io.make_private_folders("state")
+  turn = wait_for_turn()
+  if io.exists(ledger_file) {
+    fail Mistake { message: "this campaign has been started already" }
+  }
+
+  turn.save(Ledger(codec.hex(Random.bytes(8))))
+}
+
+pub fn Turn.load(self) -> Ledger {
+  saved = io.read(ledger_file)
+  json.decode_saved<Ledger>(saved) catch e {
+    fail Mistake { message: "state/ledger.json is damaged: {e}" }
+  }
+}
+
+// When this returns, the ledger will survive a power cut.
+pub fn Turn.save(self, book: Ledger) { io.save(ledger_file, json.pretty(json.encode(book))) }
