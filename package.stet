@@ -4,3 +4,6 @@ stet 55 sha384:26ddffcae810c9e652173bd82c143449b901fbec22662ef3d37be99e9c436ea6b
 limits src/main.stet
   may read followup.json, contacts.csv, templates, /etc/localtime, /usr/share/zoneinfo
   may edit state
+  // The user names the sending command in followup.json.
+  may run anything
+  only src/sender may use programs, exec.any_program, exec.any_env

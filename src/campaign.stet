@@ -38,6 +38,15 @@ pub fn Campaign.standings(self, book: Ledger) -> List<schedule.Standing> {
   schedule.standings(book, @contacts.map(contact => contact.person), @config.sequence())
 }
 
+pub fn Campaign.terms(self, step: ledger.StepNumber, now: Moment) -> ledger.Terms {
+  ledger.Terms {
+    now,
+    day_start: @day_start(now),
+    daily_limit: @config.daily_limit,
+    wait: @config.sequence()[step - 1].wait,
+  }
+}
+
 pub fn Campaign.day_start(self, now: Moment) -> Moment {
   @time_zone.start_of_day(@time_zone.to_local(now).date)
 }

@@ -5,12 +5,20 @@ import smtp
 import extra/mime
 import ./schedule
 
-pub data Config { from: From, daily_limit: DailyLimit, steps: Sequence }
+pub data Config {
+  from: From,
+  daily_limit: DailyLimit,
+  send: CommandLine,
+  send_timeout_seconds: Seconds = 120,
+  steps: Sequence,
+}
 
 pub Config is Json
 
 type From = Text where parse_sender(it) is not none, "has to be like Ada <ada@example.com>"
 type DailyLimit = Int where it >= 0
+type CommandLine = List<Text> where not it.is_empty(), "needs a program to run"
+type Seconds = Int where it >= 1
 type Days = Int where it >= 0
 
 pub data StepSetting { template: Text, wait_days: Days = 0 }
@@ -41,3 +49,5 @@ pub fn Config.sender(self) -> smtp.Mailbox {
 pub fn Config.sequence(self) -> List<schedule.Step> {
   @steps.map(step => schedule.Step { template: step.template, wait: 24h * step.wait_days })
 }
+
+pub fn Config.send_timeout(self) -> Duration { Duration.from_seconds(@send_timeout_seconds) }

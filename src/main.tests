@@ -1,10 +1,68 @@
 // These tests run the real main on a simulated machine.
-import server/scenarios { CommandResult, read_file, remove_file, run_command, write_file }
+import exec
+import io
+import tasks
+import extra/mime
+import server/scenarios {
+  CommandResult, day, hour, move_clock, read_file, remove_file, run_command, start_command,
+  write_file,
+}
+
+// How the sending command behaves.
+type Conduct = works | fails_before | fails_after | hangs_before | hangs_after
+
+data Delivery { to: Text, subject: Text, message_id: Text, text: Text }
+
+// The world outside the machine, which no crash undoes.
+port Post {
+  conduct() -> Conduct
+  deliver(delivery: Delivery)
+}
+
+shared type FakePost { next_conduct: Conduct = :works, delivered: List<Delivery> = [] }
+
+FakePost is Post {
+  // The command works again after one try.
+  fn conduct(edit self) -> Conduct { replace(edit @next_conduct, :works) }
+  fn deliver(edit self, delivery: Delivery) { @delivered.push(delivery) }
+}
+
+with Post = FakePost {}
+
+fn mailer() -> u8 {
+  conduct = Post.conduct()
+  text = io.read_stdin().utf8_lossy()
+  headers = mime.Headers.parse(text)
+  message_id = mime.parse_message_ids(headers.get("message-id") else [])[0]
+  to = headers.get_text("to") else ""
+  expect Env.get("FOLLOWUP_TO") == to and Env.get("FOLLOWUP_MESSAGE_ID") == message_id
+
+  if conduct is :hangs_before { _ = tasks.sleep(24h) }
+  if conduct is :fails_before | :hangs_before { return 75 }
+  Post.deliver(Delivery { to, subject: headers.get_text("subject") else "", message_id, text })
+  if conduct is :hangs_after { _ = tasks.sleep(24h) }
+  if conduct is :works { 0 } else { 1 }
+}
+
+// Returns what has been delivered, as in "ann:hello bob:hello".
+fn delivered() -> Text {
+  Post.delivered.map(delivery => "{delivery.to.cut('@').0}:{delivery.subject}").join(" ")
+}
+
+// Kills a run while its first sending command hangs.
+fn kill_during_send(conduct: Conduct) {
+  Post.next_conduct = conduct
+  process = start_command("run")
+  expect process.wait_for_exit(10s) is none
+  process.signal(:kill)
+  expect process.wait_for_exit(1s) == 137
+}
 
 const settings_text = """
   \{
     "from": "Ada <ada@founder.example>",
     "daily_limit": 2,
+    "send": ["mailer"],
     "steps": [
       \{ "template": "hello" },
       \{ "template": "nudge", "wait_days": 3 },
@@ -23,10 +81,16 @@ fn with_campaign(story: fn()) {
     ("templates/last", "Subject: last\n\nBye\n"),
   ]
 
-  scenarios.run(main, autostart: false, files: files, () => {
-    expect run_command("init") == CommandResult { stdout: "Started a campaign for 3 contacts.\n" }
-    story()
-  })
+  scenarios.run(
+    main,
+    autostart: false,
+    files: files,
+    other_programs: _ => mailer() catch _ { 74 },
+    () => {
+      expect run_command("init") == CommandResult { stdout: "Started a campaign for 3 contacts.\n" }
+      story()
+    },
+  )
 }
 
 fn change_file(path: Str, from: Str, to: Str) {
@@ -80,5 +144,63 @@ test "a mistake in the settings is named" with scenarios {
   with_campaign(() => {
     change_file("followup.json", bad.from, bad.to)
     expect_refusal("plan", bad.complaint)
+  })
+}
+
+test "run sends today's messages once, and follow-ups after their waits" with scenarios {
+  with_campaign(() => {
+    expect run_command("run") == CommandResult {
+      stdout: "sent hello to ann@a.example\nsent hello to bob@b.example\nUsed today: 2 of 2.\n",
+    }
+
+    expect run_command("run") == CommandResult { stdout: "Used today: 2 of 2.\n" }
+
+    move_clock(3 * day - hour)
+    _ = run_command("run")
+    expect delivered() == "ann:hello bob:hello cat:hello"
+
+    move_clock(400 * day)
+    for _ in 0..3 { _ = run_command("run") }
+    expect delivered() == "ann:hello bob:hello cat:hello ann:nudge bob:nudge"
+    expect Post.delivered[0].text.ends_with("\n\nHi Ann\n")
+    expect Post.delivered[3].text.contains("<{Post.delivered[0].message_id}>")
+  })
+}
+
+test "a command that fails or hangs ends the run, and its message is held" with scenarios {
+  conduct: Conduct = each(:fails_before, :hangs_before)
+  with_campaign(() => {
+    Post.next_conduct = conduct
+    failed = run_command("run")
+    expect failed.exit_code == 1 and failed.stderr.contains("may have sent hello to ann@a.example")
+    expect delivered() == ""
+
+    _ = run_command("run")
+    expect delivered() == "bob:hello"
+    expect run_command("status").stdout.starts_with("ann@a.example: held")
+  })
+}
+
+test "a message that was in flight at a kill is held, and counts" with scenarios {
+  with_campaign(() => {
+    kill_during_send(:hangs_after)
+    _ = run_command("run")
+    expect delivered() == "ann:hello bob:hello"
+
+    move_clock(30 * day)
+    _ = run_command("run")
+    expect delivered() == "ann:hello bob:hello bob:nudge cat:hello"
+  })
+}
+
+test "a command that can't be started costs nothing" with scenarios {
+  with_campaign(() => {
+    Exec.only_scripts = true
+    failed = run_command("run")
+    expect failed.exit_code == 1 and failed.stderr.contains("didn't send hello to ann@a.example")
+
+    Exec.only_scripts = false
+    _ = run_command("run")
+    expect delivered() == "ann:hello bob:hello"
   })
 }

@@ -8,6 +8,7 @@ import ./ledger { Ledger }
 import ./mistake { Mistake }
 
 const ledger_file: Path = "state/ledger.json"
+pub const staged_message: Path = "state/outgoing.eml"
 
 // Long enough for a killed run's sending command to be cleared away.
 const lock_wait = 15s
@@ -53,4 +54,11 @@ pub fn Turn.load(self) -> Ledger {
 }
 
 // When this returns, the ledger will survive a power cut.
-pub fn Turn.save(self, book: Ledger) { io.save(ledger_file, json.pretty(json.encode(book))) }
+pub fn Turn.save(self, book: Ledger) {
+  claim if succeeds { io.save(_, _, true) returned _ }
+
+  io.save(ledger_file, json.pretty(json.encode(book)))
+}
+
+// Puts a message where the sending command will read it. A crash has no use for it afterward.
+pub fn Turn.stage(self, message: Str) { io.save(staged_message, message, durable: false) }

@@ -1,0 +1,55 @@
+// Writes the mail for one step to one contact.
+import codec
+import smtp
+import ./campaign { Campaign }
+import ./ledger { Intent, Ledger }
+import ./schedule
+
+pub data Draft { intent: Intent, recipient: Text, text: Text }
+
+pub fn draft(work: Campaign, book: Ledger, pick: schedule.Pick) -> Draft {
+  contact = work.contacts[pick.contact]
+  template = work.templates[pick.next.step - 1]
+  letter = template.fill(contact)
+  sender = work.config.sender()
+  domain = sender.address.as_str().cut_last('@').1 else panic("an address has a domain")
+
+  // Every try has an id of its own, so a copy of one is never taken as evidence of another.
+  unique_id = codec.hex(Random.bytes(12))
+  message_id = "followup.{book.campaign}.{pick.next.step}.{unique_id}@{domain}"
+
+  mail = smtp.Mail {
+    sender,
+    to: [smtp.Mailbox { name: "", address: contact.address }],
+    subject: letter.subject,
+    text: letter.body,
+    headers: thread_headers(book, contact.person),
+    message_id,
+  }
+
+  var text = ""
+  mail.write(Clock.now(), unique_id, edit text)
+  Draft {
+    intent: Intent {
+      message_id,
+      person: contact.person,
+      step: pick.next.step,
+      template: template.name,
+      subject: letter.subject,
+    },
+    recipient: contact.address.as_str(),
+    text: text.replace("\r\n", "\n"),  // Local mail programs take Unix line endings.
+  }
+}
+
+// Makes a mail program show a follow-up under the messages before it.
+fn thread_headers(book: Ledger, person: Str) -> List<smtp.Header> {
+  earlier = book.handoffs
+    .filter(past => past.intent.person == person and past.outcome.is_sent())
+    .map(past => "<{past.intent.message_id}>")
+  latest = earlier.last() else return []
+  [
+    smtp.Header { name: "In-Reply-To", value: latest },
+    smtp.Header { name: "References", value: earlier.join(" ") },
+  ]
+}

@@ -1,0 +1,52 @@
+// Runs the user's sending command. No other module starts a program.
+import exec
+import ./compose
+import ./config { Config }
+import ./ledger
+import ./store
+
+// `detail` says what went wrong, unless the message was accepted.
+pub data Result { ending: ledger.Ending, detail: Text = "" }
+
+// Gives the command the staged message as its standard input, and waits until it and every process
+// that it started have ended.
+pub fn hand_over(turn: store.Turn, settings: Config, draft: compose.Draft) -> Result {
+  :ok(lock) = Exec.from_file(turn.lock.handle, 0)
+    else return Result { ending: :not_started, detail: "the lock can't be shared with it" }
+
+  options = exec.Start {
+    // If we were killed while writing to a pipe, the command could send half a message as if it
+    // were whole. A file can't be cut short.
+    input: :file(store.staged_message, :read),
+    output: :discard,
+    error: :inherit,
+    // If we're killed, so is the whole tree, and it holds the lock until the last process is gone.
+    // So the next run can't look for evidence, or resend, while this delivery is still under way.
+    group: :tree(settings.send_timeout()),
+    extra_fds: [lock.id()],
+    settings: [
+      exec.any_env("FOLLOWUP_TO", draft.recipient),
+      exec.any_env("FOLLOWUP_MESSAGE_ID", draft.intent.message_id),
+    ],
+  }
+
+  command = exec.any_program(settings.send[0], settings.send[1..])
+  ran = exec.run(command, options, timeout: settings.send_timeout()) catch e {
+    return Result { ending: ending_of(e.result.status, e.result.complete), detail: "{e.reason}" }
+  }
+
+  Result { ending: ending_of(ran.status, ran.complete), detail: "it ended with code {ran.code()}" }
+}
+
+// `is_complete` is false if a process that the command left behind had to be killed.
+fn ending_of(status: exec.ExitStatus, is_complete: Bool) -> ledger.Ending {
+  // A command that ran is never taken to have sent nothing, since it may fail after delivery.
+  claim if status is :exited(_) | :killed(_) | :timed_out | :canceled { result is not :not_started }
+  claim (result is :accepted) == (status is :exited(0) and is_complete)
+
+  match status {
+    :exited(0) if is_complete => :accepted
+    :not_runnable | :failed(:missing | :denied) => :not_started
+    else => :uncertain
+  }
+}
