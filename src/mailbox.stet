@@ -1,0 +1,121 @@
+// Reads mail that other programs deliver and move about: Maildirs, folders of files, and mbox
+// files.
+import io
+import system
+import ./mail { Mail }
+import ./mistake { Mistake }
+
+// Remembers which files it has read, so that looking again costs little more than a listing.
+pub type Mailbox { seen: Map<Text, io.Stat> = Map() }
+
+pub fn Mailbox.new() -> Mailbox { Mailbox {} }
+
+// `not_mail` names the files that should have been mail and weren't.
+pub data News { mail: List<Mail> = [], not_mail: List<Text> = [] }
+
+// `name` is below `places[place]`, and is empty if that place is itself the file.
+data File { place: Size, name: Text, stat: io.Stat }
+
+const max_listings = 20
+
+// Returns the mail in the files that are new or have changed since the last call.
+pub fn Mailbox.read_new(edit self, places: [Path]) -> News {
+  // A listing can miss a file that a mail program renames meanwhile, so two in a row have to agree.
+  var news = News {}, files = list_files(places)
+  for _ in 0..max_listings {
+    var has_read_all = true
+    for file in files {
+      path = places[file.place].inside(file.name) else places[file.place]
+      @read_if_changed(path, file.stat, edit news) catch io.Error { reason: :missing, .. } {
+        has_read_all = false
+      }
+    }
+
+    again = list_files(places)
+    if has_read_all and again == files { return news }
+    files = again
+  }
+
+  fail Mistake { message: "a mail folder keeps changing, or has a broken link" }
+}
+
+fn Mailbox.read_if_changed(edit self, path: Path, stat: io.Stat, edit news: News) {
+  name = path.display()
+  if @seen.get(name) == stat { return }
+  for index, header in read_headers(path) {
+    if mail.parse(header, stat.size) is some(parsed) {
+      news.mail.push(parsed)
+    } else if index == 0 {
+      news.not_mail.push(name)
+    }
+  }
+
+  @seen[name] = stat
+}
+
+// Returns the header of each message in a file. Only an mbox has to be read to its end.
+fn read_headers(path: Path) -> List<List<u8>> {
+  var reader = io.reader(path)
+  first = reader.read_line() else return []
+  is_mbox = first.starts_with("From ")
+
+  var headers: List<List<u8>> = [if is_mbox { [] } else { concat([first, "\n"]) }]
+  var is_in_header = true
+  while reader.read_line() is some(line) {
+    if is_mbox and line.starts_with("From ") {
+      headers.push([])
+      is_in_header = true
+    } else if line.is_empty() {
+      if not is_mbox { break }
+      is_in_header = false
+    } else if is_in_header {
+      headers[headers.size - 1].append(concat([line, "\n"]))
+    }
+  }
+
+  headers
+}
+
+// A place that's missing is a failure, and isn't taken for one with no mail.
+fn list_files(places: [Path]) -> List<File> {
+  var files = List<File>()
+  for place, path in places {
+    stat = io.stat(path) else fail io.error(path, :missing)
+    if stat.kind is :file {
+      files.push(File { place, name: "", stat })
+      continue
+    }
+
+    entries = io.walk(path, enter: _ => true)
+    maildirs = Set.of(
+      entries
+        .filter(entry => entry.stat.kind is :folder and split(entry.name).1 == "cur")
+        .map(entry => Text(split(entry.name).0))
+    )
+    for entry in entries {
+      if holds_mail(entry.name, entry.stat.kind, maildirs) {
+        files.push(File { place, name: entry.name, stat: entry.stat })
+      }
+    }
+  }
+
+  files
+}
+
+// Leaves out the indexes that mail programs keep, and deliveries that aren't finished.
+fn holds_mail(path: Str, kind: system.FileKind, maildirs: Set<Text>) -> Bool {
+  if kind is not :file | :link { return false }
+  (folder, name) = split(path)
+  if maildirs.has(folder) { return kind is :link or name.ends_with(".eml") }
+
+  (above, folder_name) = split(folder)
+  if maildirs.has(above) and folder_name is "cur" | "new" { return not name.starts_with(".") }
+  if maildirs.has(above) and folder_name == "tmp" { return false }
+  not path.split('/').any(part => part.starts_with("."))
+}
+
+// Returns a path's folder, which is empty at the top, and its last name.
+fn split(path: Str) -> (Str, Str) {
+  (folder, some(name)) = path.cut_last('/') else return ("", path)
+  (folder, name)
+}

@@ -1,0 +1,42 @@
+import system { FakeDisk }
+
+with Fs, Disk, FileInfo, FileControl = FakeDisk.new()
+
+fn deliver(path: Str, from: Str) { Fs.files[path] = "From: {from}\r\n\r\nFrom: body\r\n".bytes }
+
+fn Mailbox.authors(edit self, place: Path) -> Text {
+  @read_new([place]).mail.flat_map(found => found.authors).join(" ")
+}
+
+test "a Maildir's messages are read, with its subfolders and without its other files" {
+  for name in ["cur/1:2,S", "new/2", ".Archive/cur/3", "saved.eml"] { deliver("box/{name}", "yes") }
+  for name in ["tmp/4", "dovecot.index", ".notmuch/db", "cur/.x", ".Archive/tmp/5"] {
+    deliver("box/{name}", "no")
+  }
+
+  var mailbox = Mailbox()
+  expect mailbox.authors("box") == "yes yes yes yes"
+}
+
+test "a file is read again only if it has changed" {
+  var mailbox = Mailbox()
+  Fs.files["box/a"] = []
+  deliver("box/2026/b", "bob")
+  expect mailbox.authors("box") == "bob"
+  expect mailbox.authors("box") == ""
+  deliver("box/a", "ann")
+  expect mailbox.authors("box") == "ann"
+}
+
+test "every message in an mbox is read" {
+  Fs.files["box/mbox"] = "From a Mon\nFrom: ann\n\nFrom: body\n\nFrom b Tue\nFrom: bob\n\nHi".bytes
+  var mailbox = Mailbox()
+  expect mailbox.authors(if each(true, false) { "box" } else { "box/mbox" }) == "ann bob"
+}
+
+test "a file that isn't mail is named, and a missing folder is a failure" {
+  Fs.files["box/reply.gz"] = [0x1f, 0x8b, 8, 0]
+  var mailbox = Mailbox()
+  expect mailbox.read_new(["box"]).not_mail == ["box/reply.gz"]
+  expect mailbox.read_new(["gone"]) fails io.Error { reason: :missing, .. }
+}
