@@ -2,6 +2,7 @@
   "from": "Ada Founder <ada@example.com>",
   "daily_limit": 2,
   "send": ["./send.sh"],
+  "replies": ["mail/inbox"],
   "steps": [
     { "template": "hello.txt" },
     { "template": "nudge.txt", "wait_days": 3 },

@@ -7,7 +7,7 @@ import ./schedule
 
 pub data Draft { intent: Intent, recipient: Text, text: Text }
 
-pub fn draft(work: Campaign, book: Ledger, pick: schedule.Pick) -> Draft {
+pub fn draft(work: Campaign, book: Ledger, pick: schedule.Pick, earlier_mail: [Text]) -> Draft {
   contact = work.contacts[pick.contact]
   template = work.templates[pick.next.step - 1]
   letter = template.fill(contact)
@@ -36,6 +36,7 @@ pub fn draft(work: Campaign, book: Ledger, pick: schedule.Pick) -> Draft {
       step: pick.next.step,
       template: template.name,
       subject: letter.subject,
+      earlier_mail,
     },
     recipient: contact.address.as_str(),
     text: text.replace("\r\n", "\n"),  // Local mail programs take Unix line endings.

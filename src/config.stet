@@ -10,6 +10,7 @@ pub data Config {
   daily_limit: DailyLimit,
   send: CommandLine,
   send_timeout_seconds: Seconds = 120,
+  replies: Places,
   steps: Sequence,
 }
 
@@ -18,6 +19,7 @@ pub Config is Json
 type From = Text where parse_sender(it) is not none, "has to be like Ada <ada@example.com>"
 type DailyLimit = Int where it >= 0
 type CommandLine = List<Text> where not it.is_empty(), "needs a program to run"
+type Places = List<Path> where not it.is_empty(), "needs a folder to look in"
 type Seconds = Int where it >= 1
 type Days = Int where it >= 0
 

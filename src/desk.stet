@@ -1,12 +1,23 @@
 // A campaign with its ledger, open for one command. Every change to the ledger is saved here.
+import io
 import ./campaign { Campaign }
+import ./contacts
+import ./mailbox { Mailbox }
+import ./mistake { Mistake }
+import ./replies
 import ./compose
 import ./ledger { Ledger }
 import ./schedule
 import ./sender
 import ./store
 
-pub type Desk { pub readonly work: Campaign, pub readonly book: Ledger, turn: store.Turn }
+pub type Desk {
+  pub readonly work: Campaign,
+  pub readonly book: Ledger,
+  turn: store.Turn,
+  inbox: Mailbox = Mailbox(),
+  mail_from: Map<Text, List<Text>> = Map(),  // the fingerprints of each person's mail
+}
 
 // Waits for the campaign's lock, and brings the ledger up to date.
 pub fn open() -> Desk {
@@ -20,7 +31,30 @@ pub fn open() -> Desk {
     turn.save(book)
   }
 
-  Desk { work, book, turn }
+  var desk = Desk { work, book, turn }
+  desk.note_stops()
+  desk
+}
+
+// Saves each new opt-out and reply, so that it lasts even if its line or its file is deleted.
+fn Desk.note_stops(edit self) {
+  stops_before = @book.stops.size
+  for person in contacts.parse_opt_outs(io.read_text("opt-outs.txt")) {
+    @book.stop(person, :opted_out)
+  }
+
+  news = @inbox.read_new(@work.config.replies)
+  for person in replies.repliers(@book, news.mail) { @book.stop(person, :replied) }
+  for message in news.mail {
+    for author in message.authors {
+      @mail_from.get_or_insert(author, []).push(message.fingerprint)
+    }
+  }
+
+  if @book.stops.size > stops_before { @turn.save(@book) }
+  if news.not_mail.first() is some(name) {
+    fail Mistake { message: "{name} can't be read as mail, and might be a reply" }
+  }
 }
 
 pub type Attempt = refused(ledger.Refusal) | made(sender.Result)
@@ -36,7 +70,12 @@ pub fn Desk.send(edit self, pick: schedule.Pick) -> Attempt {
       and (last store.Turn.stage(_, staged) returned _ and staged == draft.text)
   }
 
-  draft = compose.draft(@work, @book, pick)
+  claim before Ledger.begin(_, _, _) { Desk.note_stops returned _ }
+
+  // A reply may have come while the last message was being sent.
+  @note_stops()
+  earlier_mail = copy @mail_from.get(@work.contacts[pick.contact].person) else []
+  draft = compose.draft(@work, @book, pick, earlier_mail)
   @book.begin(draft.intent, @work.terms(pick.next.step, Clock.now())) catch reason {
     return :refused(reason)
   }

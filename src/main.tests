@@ -9,7 +9,7 @@ import server/scenarios {
 }
 
 // How the sending command behaves.
-type Conduct = works | fails_before | fails_after | hangs_before | hangs_after
+type Conduct = works | fails_before | fails_after | hangs_before | hangs_after | slow
 
 data Delivery { to: Text, subject: Text, message_id: Text, text: Text }
 
@@ -38,10 +38,11 @@ fn mailer() -> u8 {
   expect Env.get("FOLLOWUP_TO") == to and Env.get("FOLLOWUP_MESSAGE_ID") == message_id
 
   if conduct is :hangs_before { _ = tasks.sleep(24h) }
+  if conduct is :slow { _ = tasks.sleep(1m) }
   if conduct is :fails_before | :hangs_before { return 75 }
   Post.deliver(Delivery { to, subject: headers.get_text("subject") else "", message_id, text })
   if conduct is :hangs_after { _ = tasks.sleep(24h) }
-  if conduct is :works { 0 } else { 1 }
+  if conduct is :works | :slow { 0 } else { 1 }
 }
 
 // Returns what has been delivered, as in "ann:hello bob:hello".
@@ -63,6 +64,7 @@ const settings_text = """
     "from": "Ada <ada@founder.example>",
     "daily_limit": 2,
     "send": ["mailer"],
+    "replies": ["inbox"],
     "steps": [
       \{ "template": "hello" },
       \{ "template": "nudge", "wait_days": 3 },
@@ -76,6 +78,8 @@ fn with_campaign(story: fn()) {
   files: [(Str, [u8])] = [
     ("followup.json", settings_text),
     ("contacts.csv", "email,name\nann@a.example,Ann\nbob@b.example,Bob\ncat@c.example,Cat\n"),
+    ("opt-outs.txt", ""),
+    ("inbox/question", "From: Ann <ann@a.example>\nMessage-ID: <question@a>\n\nHow much is it?"),
     ("templates/hello", "Subject: hello\n\nHi \{\{name}}\n"),
     ("templates/nudge", "Subject: nudge\n\nWell?\n"),
     ("templates/last", "Subject: last\n\nBye\n"),
@@ -202,5 +206,83 @@ test "a command that can't be started costs nothing" with scenarios {
     Exec.only_scripts = false
     _ = run_command("run")
     expect delivered() == "ann:hello bob:hello"
+  })
+}
+
+// Runs the campaign on enough days to finish it, and returns the subjects that one person got.
+fn play_out(name: Str) -> Text {
+  for _ in 0..6 {
+    _ = run_command("run")
+    move_clock(6 * day)
+  }
+
+  Post.delivered.filter(mail => mail.to.starts_with(name)).map(mail => mail.subject).join(" ")
+}
+
+test "a reply cancels the later steps, even if it's then deleted" with scenarios {
+  way = each(0..3)
+  with_campaign(() => {
+    _ = run_command("run")
+    write_file("inbox/reply", match way {
+      0 => "From: ANN+home@a.example\nDate: Mon, 1 Jan 1990 00:00:00 +0000\n\nYes"
+      1 => "From: boss@z.example\nIn-Reply-To: <{Post.delivered[0].message_id}>\n\nYes"
+      else => "From: desk@z.example\nReply-To: ann@a.example\n\nYes"
+    })
+
+    expect run_command("status").stdout.starts_with("ann@a.example: replied\n")
+
+    remove_file("inbox/reply")
+    expect play_out("ann") == "hello" and play_out("bob") == "hello nudge last"
+  })
+}
+
+test "a person's first question isn't a reply, nor is a copy of our own follow-up" with scenarios {
+  with_campaign(() => {
+    _ = run_command("run")
+    move_clock(4 * day)
+    _ = run_command("run")
+
+    remove_file("inbox/question")
+    write_file("inbox/moved", "Status: RO\nFrom: ann@a.example\nMessage-ID: <question@a>\n\n")
+    write_file("inbox/ours", Post.delivered[2].text)
+    expect play_out("ann") == "hello nudge last"
+  })
+}
+
+test "an opt-out cancels every step, even if its line is then removed" with scenarios {
+  with_campaign(() => {
+    write_file("opt-outs.txt", "Ann@A.example\n")
+    _ = run_command("run")
+    write_file("opt-outs.txt", "bob@b.example\n")
+    expect play_out("ann") == "" and play_out("bob") == "hello"
+  })
+}
+
+test "a reply or an opt-out that comes during a run is honored by that run" with scenarios {
+  (path, text) = each(("opt-outs.txt", "bob@b.example"), ("inbox/reply", "From: bob@b.example\n"))
+  with_campaign(() => {
+    _ = run_command("run")
+    move_clock(4 * day)
+    Post.next_conduct = :slow
+    process = start_command("run")
+    expect process.wait_for_exit(10s) is none
+
+    write_file(path, text)
+    expect process.wait_for_exit(5m) == 0
+    expect delivered() == "ann:hello bob:hello ann:nudge cat:hello"
+  })
+}
+
+test "nothing is sent unless the replies and opt-outs can all be read" with scenarios {
+  with_campaign(() => {
+    write_file("inbox/odd", "\u{1f}compressed")
+    expect_refusal("run", "inbox/odd can't be read as mail")
+    change_file("followup.json", `"inbox"`, `"unmounted"`)
+    expect_refusal("run", "unmounted")
+    write_file("opt-outs.txt", "bob at b.example")
+    expect_refusal("run", "opt-outs.txt, line 1")
+    remove_file("opt-outs.txt")
+    expect_refusal("run", "opt-outs.txt")
+    expect delivered() == ""
   })
 }
