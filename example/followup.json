@@ -3,6 +3,7 @@
   "daily_limit": 2,
   "send": ["./send.sh"],
   "replies": ["mail/inbox"],
+  "sent": "mail/sent",
   "steps": [
     { "template": "hello.txt" },
     { "template": "nudge.txt", "wait_days": 3 },

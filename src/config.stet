@@ -11,6 +11,7 @@ pub data Config {
   send: CommandLine,
   send_timeout_seconds: Seconds = 120,
   replies: Places,
+  sent: Path,
   steps: Sequence,
 }
 

@@ -16,6 +16,7 @@ pub type Desk {
   pub readonly book: Ledger,
   turn: store.Turn,
   inbox: Mailbox = Mailbox(),
+  sent_folder: Mailbox = Mailbox(),
   mail_from: Map<Text, List<Text>> = Map(),  // the fingerprints of each person's mail
 }
 
@@ -32,8 +33,20 @@ pub fn open() -> Desk {
   }
 
   var desk = Desk { work, book, turn }
-  desk.note_stops()
+  desk.catch_up()
   desk
+}
+
+// Takes in what has happened in the sent folder, the inbox and the opt-outs since the last look.
+pub fn Desk.catch_up(edit self) {
+  @note_evidence()
+  @note_stops()
+}
+
+// A file there that isn't mail, as a crash may leave, is simply no evidence.
+fn Desk.note_evidence(edit self) {
+  copies = @sent_folder.read_new([@work.config.sent]).mail
+  if @book.confirm(Set.of(copies.filter_map(sent => sent.message_id))) { @turn.save(@book) }
 }
 
 // Saves each new opt-out and reply, so that it lasts even if its line or its file is deleted.
@@ -73,7 +86,7 @@ pub fn Desk.send(edit self, pick: schedule.Pick) -> Attempt {
   claim before Ledger.begin(_, _, _) { Desk.note_stops returned _ }
 
   // A reply may have come while the last message was being sent.
-  @note_stops()
+  @catch_up()
   earlier_mail = copy @mail_from.get(@work.contacts[pick.contact].person) else []
   draft = compose.draft(@work, @book, pick, earlier_mail)
   @book.begin(draft.intent, @work.terms(pick.next.step, Clock.now())) catch reason {

@@ -178,6 +178,31 @@ pub fn Ledger.finish(edit self, ending: Ending, now: Moment) {
   }
 }
 
+// Settles each message in doubt that has a copy in the sent folder, and returns whether there was
+// one. That also withdraws an approval to resend it, if the resend hasn't happened yet.
+pub fn Ledger.confirm(edit self, sent_ids: Set<Text>) -> Bool {
+  claim @handoffs.size == (old @handoffs).size
+  claim every i in 0..@handoffs.size {
+    was = (old @handoffs)[i]
+    if was.outcome is :uncertain | :resend_approved and sent_ids.has(was.intent.message_id) {
+      @handoffs[i] == Handoff { ..was, outcome: :found }
+    } else {
+      @handoffs[i] == was
+    }
+  }
+
+  var has_found = false
+  for edit handoff in @handoffs {
+    is_in_doubt = handoff.outcome is :uncertain | :resend_approved
+    if is_in_doubt and sent_ids.has(handoff.intent.message_id) {
+      handoff.outcome = :found
+      has_found = true
+    }
+  }
+
+  has_found
+}
+
 // Cancels all of a person's later steps, for good. The first reason is the one that's kept.
 pub fn Ledger.stop(edit self, person: Str, reason: Stop) {
   claim @stops.has(person)

@@ -65,6 +65,7 @@ const settings_text = """
     "daily_limit": 2,
     "send": ["mailer"],
     "replies": ["inbox"],
+    "sent": "sent",
     "steps": [
       \{ "template": "hello" },
       \{ "template": "nudge", "wait_days": 3 },
@@ -80,6 +81,7 @@ fn with_campaign(story: fn()) {
     ("contacts.csv", "email,name\nann@a.example,Ann\nbob@b.example,Bob\ncat@c.example,Cat\n"),
     ("opt-outs.txt", ""),
     ("inbox/question", "From: Ann <ann@a.example>\nMessage-ID: <question@a>\n\nHow much is it?"),
+    ("sent/other", "To: ann@a.example\nSubject: hello\nMessage-ID: <other@founder.example>\n\n"),
     ("templates/hello", "Subject: hello\n\nHi \{\{name}}\n"),
     ("templates/nudge", "Subject: nudge\n\nWell?\n"),
     ("templates/last", "Subject: last\n\nBye\n"),
@@ -284,5 +286,32 @@ test "nothing is sent unless the replies and opt-outs can all be read" with scen
     remove_file("opt-outs.txt")
     expect_refusal("run", "opt-outs.txt")
     expect delivered() == ""
+  })
+}
+
+// Puts a copy of a delivery in the sent folder, as her command or her mail server would.
+fn file_copy(index: Int) { write_file("sent/{index}", Post.delivered[index].text) }
+
+test "a copy in the sent folder settles a message after a kill" with scenarios {
+  with_campaign(() => {
+    kill_during_send(:hangs_after)
+    write_file("sent/torn", "\u{0}\u{0}\u{0}")
+    expect run_command("status").stdout.starts_with("ann@a.example: held")
+
+    file_copy(0)
+    expect run_command("status").stdout.starts_with("ann@a.example: nudge is due 20")
+    remove_file("sent/0")
+    expect play_out("ann") == "hello nudge last"
+  })
+}
+
+test "a copy of an earlier step is no evidence for a later one" with scenarios {
+  with_campaign(() => {
+    _ = run_command("run")
+    file_copy(0)
+    move_clock(4 * day)
+    kill_during_send(:hangs_before)
+    expect run_command("status").stdout.starts_with("ann@a.example: held")
+    expect play_out("ann") == "hello"
   })
 }
