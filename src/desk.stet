@@ -70,6 +70,16 @@ fn Desk.note_stops(edit self) {
   }
 }
 
+pub fn Desk.answer(edit self, index: Size, answer: ledger.Answer) {
+  if index >= @book.handoffs.size { fail Mistake { message: "there's no message {index + 1}" } }
+  if not @book.answer(index, answer) {
+    reason = @book.handoffs[index].outcome.description
+    fail Mistake { message: "message {index + 1} isn't in question, since {reason}" }
+  }
+
+  @turn.save(@book)
+}
+
 pub type Attempt = refused(ledger.Refusal) | made(sender.Result)
 
 // Hands one message over, if the ledger allows it.

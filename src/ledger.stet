@@ -3,14 +3,15 @@
 import json { Json }
 
 // What's known about a handoff.
-pub type Outcome =
-  | in_flight        // The intent is recorded, and the command hasn't been seen to end.
-  | not_started      // The command couldn't be started, so nothing went out.
-  | accepted         // The command succeeded.
-  | uncertain        // The command failed or was interrupted.
-  | found            // It was uncertain, but the sent folder has a copy.
-  | vouched          // It was uncertain, and the user said to count it as sent.
-  | resend_approved  // It's still uncertain, but the user approved another try.
+pub table Outcome | description: Str {
+  in_flight       | "it's being sent"
+  not_started     | "the sending command couldn't be started"
+  accepted        | "the sending command succeeded"
+  uncertain       | "the sending command failed or was interrupted"
+  found           | "the sent folder had a copy"
+  vouched         | "you said to count it as sent"
+  resend_approved | "you approved one more try"
+}
 
 pub fn Outcome.may_have_gone(self) -> Bool { self is not :not_started }
 pub fn Outcome.is_sent(self) -> Bool { self is :accepted | :found | :vouched }
@@ -48,8 +49,8 @@ pub type Ledger {
   claim every method {
     every person, _ in old @stops { @stops.has(person) }
   }
-  // Once a message may have gone out, nothing frees it for another try.
-  claim every method {
+  // Once a message may have gone out, only the user's answer frees it for another try.
+  claim every method except [answer] {
     every i in 0..(old @handoffs).size { not is_freed((old @handoffs)[i], @handoffs[i]) }
   }
 
@@ -201,6 +202,50 @@ pub fn Ledger.confirm(edit self, sent_ids: Set<Text>) -> Bool {
   }
 
   has_found
+}
+
+// Returns the indexes of the handoffs that the user has to be asked about.
+pub fn Ledger.unsettled(self) -> List<Size> {
+  claim every i in 0..@handoffs.size { result.has(i) == (@handoffs[i].outcome is :uncertain) }
+
+  var indexes = List<Size>()
+  for index, handoff in @handoffs {
+    if handoff.outcome is :uncertain { indexes.push(index) }
+  }
+
+  indexes
+}
+
+pub type Answer = sent | resend
+
+// Records the user's answer about one handoff, or returns false if it's not in question. She may
+// take an approval back by answering `sent`.
+pub fn Ledger.answer(edit self, index: Size, answer: Answer) -> Bool {
+  require index < @handoffs.size
+  claim @handoffs.size == (old @handoffs).size
+  claim every i in 0..@handoffs.size {
+    was = (old @handoffs)[i]
+    if i == index and result {
+      @handoffs[i]
+        == Handoff { ..was, outcome: if answer is :resend { :resend_approved } else { :vouched } }
+    } else {
+      @handoffs[i] == was
+    }
+  }
+
+  claim if (old @handoffs)[index].outcome is :uncertain { result }
+
+  // A message that's known to have gone out can't be approved.
+  claim if result and answer is :resend { (old @handoffs)[index].outcome is :uncertain }
+
+  edit handoff = @handoffs[index]
+  handoff.outcome = match (handoff.outcome, answer) {
+    (:uncertain | :resend_approved, :sent) => :vouched
+    (:uncertain, :resend) => :resend_approved
+    else => return false
+  }
+
+  true
 }
 
 // Cancels all of a person's later steps, for good. The first reason is the one that's kept.

@@ -73,3 +73,18 @@ test "a stop cancels every later step" {
   book.stop("ann", each(Stop.all))
   expect book.refusal(note("ann", each(2, 3)), on_day(400)) == :stopped
 }
+
+test "one approval is good for one more try, which counts and restarts the wait" {
+  var book = after_first_note(:uncertain)
+  expect book.answer(0, :resend)
+  book.begin(note("ann", 1), on_day(0))
+  book.finish(:uncertain, noon + 1h)
+
+  expect not book.answer(0, :resend)
+  expect book.refusal(note("ann", 1), on_day(9)) == :unsettled
+  expect book.refusal(note("bob", 1), on_day(0)) == :limit_reached
+
+  expect book.answer(1, :sent)
+  expect book.refusal(note("ann", 1), on_day(9)) == :repeat
+  expect book.refusal(note("ann", 2), on_day(3)) == :too_soon
+}

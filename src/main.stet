@@ -3,6 +3,8 @@ import cli
 import io
 import ./campaign
 import ./desk
+import ./ledger
+import ./questions
 import ./report
 import ./sender
 import ./sending
@@ -13,7 +15,9 @@ type Command =
   | init               // start the campaign in this folder
   | plan(PlanOptions)  // list what a run would send now
   | run                // send the messages that are due
-  | status             // show where each contact stands
+  // answer `sent` or `resend` about an uncertain message
+  | resolve(message: questions.Number, answer: ledger.Answer)
+  | status  // show where each contact stands
 
 data PlanOptions {
   full: Bool,  // show each message's text
@@ -25,6 +29,12 @@ Command is cli.Cli
 claim never uses programs except [sender.hand_over]
 claim never uses sender.hand_over except [desk.Desk.send]
 
+// Only the user approves a resend, by `resolve` or at the prompt.
+claim never uses ledger.Ledger.answer except [questions.resolve]
+claim never uses questions.resolve except [resolve, questions.ask]
+
+const needs_answer: u8 = 3
+
 fn init() -> u8 {
   work = campaign.load()
   store.create()
@@ -34,14 +44,27 @@ fn init() -> u8 {
 
 fn run() -> u8 {
   var open = desk.open()
+  if Terminal.is_terminal(:input) and Terminal.is_terminal(:output) { questions.ask(edit open) }
+
   is_ok = sending.send_due(edit open)
-  io.write_stdout(report.usage(open.work, open.book, Clock.now()))
-  if is_ok { 0 } else { 1 }
+  if not is_ok { open.catch_up() }  // The command may have filed a copy before it failed.
+  io.write_stdout(report.usage(open.work, open.book, Clock.now()) + questions.list(open))
+  if not is_ok { 1 } else if open.book.unsettled().is_empty() { 0 } else { needs_answer }
+}
+
+fn resolve(number: questions.Number, answer: ledger.Answer) -> u8 {
+  var open = desk.open()
+  io.write_stdout(questions.resolve(edit open, number, answer))
+  0
 }
 
 // Prints once the lock is released, so that a pager doesn't hold up the next run.
 fn show<E>(describe: fn(desk.Desk) -> Text fails E) -> u8 {
-  text = describe(desk.open())
+  text = {
+    open = desk.open()
+    describe(open) + questions.list(open)
+  }
+
   io.write_stdout(text)
   0
 }
@@ -50,6 +73,7 @@ fn perform(command: Command) -> u8 {
   match command {
     :init => init()
     :plan(options) => show(open => report.plan(open.work, open.book, Clock.now(), options.full))
+    :resolve(number, answer) => resolve(number, answer)
     :run => run()
     :status => show(open => report.status(open.work, open.book, Clock.now()))
   }

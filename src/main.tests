@@ -4,8 +4,8 @@ import io
 import tasks
 import extra/mime
 import server/scenarios {
-  CommandResult, day, hour, move_clock, read_file, remove_file, run_command, start_command,
-  write_file,
+  CommandResult, becomes_true, day, hour, move_clock, read_file, remove_file, run_command,
+  start_command, write_file,
 }
 
 // How the sending command behaves.
@@ -313,5 +313,64 @@ test "a copy of an earlier step is no evidence for a later one" with scenarios {
     kill_during_send(:hangs_before)
     expect run_command("status").stdout.starts_with("ann@a.example: held")
     expect play_out("ann") == "hello"
+  })
+}
+
+test "every run asks about an uncertain message until she answers" with scenarios {
+  with_campaign(() => {
+    kill_during_send(:hangs_after)
+    for _ in 0..2 {
+      asked = run_command("run", input: "resend\n")  // Only a terminal can answer.
+      expect asked.exit_code == 3 and asked.stdout.contains("followup resolve 1 resend\n")
+      expect asked.stdout.contains("<{Post.delivered[0].message_id}>")
+    }
+
+    expect run_command("resolve 1 sent").stdout.starts_with("ann@a.example: nudge is due 20")
+    expect run_command("run").exit_code == 0
+    expect play_out("ann") == "hello nudge last"
+  })
+}
+
+test "an approval is for one try, and repeating it approves nothing more" with scenarios {
+  with_campaign(() => {
+    kill_during_send(:hangs_after)
+    expect run_command("resolve 1 resend").stdout
+      == "ann@a.example: hello (approved resend) is due\n"
+    kill_during_send(:hangs_after)
+
+    expect_refusal("resolve 1 resend", "message 1 isn't in question")
+    expect_refusal("resolve 3 resend", "there's no message 3")
+    expect run_command(each("resolve 2", "resolve 2 yes", "resolve 0 sent")).exit_code == 2
+    expect run_command("run").stdout.starts_with("Used today: 2 of 2.\n\nMessage 2 may have")
+    expect play_out("ann") == "hello hello"
+  })
+}
+
+test "an approved resend is dropped after a copy, a reply or a change of mind" with scenarios {
+  event = each("copy", "reply", "change of mind")
+  with_campaign(() => {
+    kill_during_send(:hangs_after)
+    expect run_command("resolve 1 resend").exit_code == 0
+    match event {
+      "copy" => file_copy(0)
+      "reply" => write_file("inbox/reply", "From: ann@a.example\n")
+      else => { expect run_command("resolve 1 sent").exit_code == 0 }
+    }
+
+    expect play_out("ann") == if event == "reply" { "hello" } else { "hello nudge last" }
+  })
+}
+
+test "at a terminal, run asks before it sends" with scenarios {
+  (typed, exit_code, outcome) =
+    each(("y\nresend\n", 0, "ann:hello"), ("sent\n", 0, "bob:hello"), ("\n", 3, "bob:hello"))
+  with_campaign(() => {
+    kill_during_send(:hangs_before)
+    process = start_command("run", has_terminal: true)
+    expect becomes_true(1m, () => process.terminal_output().contains("Type sent or resend"))
+    expect delivered() == ""
+
+    process.type_text(typed)
+    expect process.wait_for_exit(1m) == exit_code and delivered() == outcome
   })
 }

@@ -13,6 +13,15 @@ pub fn status(work: Campaign, book: Ledger, now: Moment) -> Text {
   text + usage(work, book, now)
 }
 
+pub fn standing_of(work: Campaign, book: Ledger, person: Str) -> Text {
+  if not work.contacts.any(contact => contact.person == person) {
+    return "{person}: no longer in contacts.csv\n"
+  }
+
+  standing = schedule.standings(book, [person], work.config.sequence())[0]
+  "{person}: {describe(work, standing, Clock.now())}\n"
+}
+
 fn describe(work: Campaign, standing: Standing, now: Moment) -> Text {
   match standing {
     :stopped(:replied) => "replied"
