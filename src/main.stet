@@ -1,6 +1,7 @@
 // followup COMMAND, run in a campaign's folder. README.md describes the files there.
 import cli
 import io
+import sockets
 import ./campaign
 import ./desk
 import ./ledger
@@ -46,10 +47,13 @@ fn run() -> u8 {
   var open = desk.open()
   if Terminal.is_terminal(:input) and Terminal.is_terminal(:output) { questions.ask(edit open) }
 
-  is_ok = sending.send_due(edit open)
-  if not is_ok { open.catch_up() }  // The command may have filed a copy before it failed.
+  end = sending.send_due(edit open)
+  if end is :interrupted(signal) { Signals.exit_with_signal(signal) }
+  if end is :command_failed { open.catch_up() }  // It may have filed a copy before it failed.
+
   io.write_stdout(report.usage(open.work, open.book, Clock.now()) + questions.list(open))
-  if not is_ok { 1 } else if open.book.unsettled().is_empty() { 0 } else { needs_answer }
+  if end is not :done { return 1 }
+  if open.book.unsettled().is_empty() { 0 } else { needs_answer }
 }
 
 fn resolve(number: questions.Number, answer: ledger.Answer) -> u8 {

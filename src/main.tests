@@ -374,3 +374,33 @@ test "at a terminal, run asks before it sends" with scenarios {
     expect process.wait_for_exit(1m) == exit_code and delivered() == outcome
   })
 }
+
+test "a signal lets the current message finish, and stops there" with scenarios {
+  with_campaign(() => {
+    Post.next_conduct = :slow
+    process = start_command("run")
+    expect process.wait_for_exit(10s) is none
+    process.signal(:int)
+    expect process.wait_for_exit(5m) == 130 and delivered() == "ann:hello"
+    expect run_command("run").exit_code == 0
+  })
+}
+
+test "a reader that goes away leaves nothing uncertain" with scenarios {
+  with_campaign(() => {
+    process = start_command("run")
+    process.close_output()
+    expect process.wait_for_exit(1m) == 1 and delivered() == "ann:hello"
+    expect run_command("run").exit_code == 0
+  })
+}
+
+test "an answer can't be given while the message is still being sent" with scenarios {
+  with_campaign(() => {
+    Post.next_conduct = :slow
+    process = start_command("run")
+    expect process.wait_for_exit(10s) is none
+    expect_refusal("resolve 1 resend", "another followup is at work")
+    expect process.wait_for_exit(5m) == 0
+  })
+}

@@ -1,25 +1,41 @@
 // The loop of `followup run`.
 import io
+import sockets
+import unix
 import ./desk { Desk }
 import ./schedule
 
-// Sends what's due, up to the daily limit. Returns false if the sending command failed. It stops
-// there, because whatever is wrong would probably make every other message uncertain too.
-pub fn send_due(edit open: Desk) -> Bool {
-  for pick in schedule.due_now(open.work.standings(open.book), Clock.now()) {
-    recipient = open.work.contacts[pick.contact].address.as_str()
-    what = "{open.work.templates[pick.next.step - 1].name} to {recipient}"
-    match open.send(pick) {
-      :refused(:limit_reached) => break
-      :refused(_) => io.write_stdout("skipped {what}, which is no longer due\n")
-      :made(result) if result.ending is :accepted => io.write_stdout("sent {what}\n")
-      :made(result) => {
-        verdict = if result.ending is :not_started { "didn't send" } else { "may have sent" }
-        io.print_error("followup: {verdict} {what}. The sending command failed: {result.detail}")
-        return false
-      }
+pub type End = done | command_failed | interrupted(unix.SignalKind)
+
+// Sends what's due, up to the daily limit. A signal takes effect between two messages, since
+// stopping a command halfway would leave its message uncertain.
+pub fn send_due(edit open: Desk) -> End {
+  sockets.receive_signals([:int, :term, :hup], signals => {
+    for pick in schedule.due_now(open.work.standings(open.book), Clock.now()) {
+      end = send_one(edit open, pick)
+      if signals.next(wait: 0s) is some(signal) { return :interrupted(signal) }
+      if end is some(reason) { return reason }
+    }
+
+    :done
+  })
+}
+
+// Returns none if the run should go on. It doesn't after the command has failed, because whatever
+// is wrong would probably make every other message uncertain too.
+fn send_one(edit open: Desk, pick: schedule.Pick) -> End? {
+  recipient = open.work.contacts[pick.contact].address.as_str()
+  what = "{open.work.templates[pick.next.step - 1].name} to {recipient}"
+  match open.send(pick) {
+    :refused(:limit_reached) => return :done
+    :refused(_) => io.write_stdout("skipped {what}, which is no longer due\n")
+    :made(result) if result.ending is :accepted => io.write_stdout("sent {what}\n")
+    :made(result) => {
+      verdict = if result.ending is :not_started { "didn't send" } else { "may have sent" }
+      io.print_error("followup: {verdict} {what}. The sending command failed: {result.detail}")
+      return :command_failed
     }
   }
 
-  true
+  none
 }
