@@ -3,6 +3,7 @@ import codec
 import smtp
 import ./campaign { Campaign }
 import ./ledger { Intent, Ledger }
+import ./message_id
 import ./schedule
 
 pub data Draft { intent: Intent, recipient: Text, text: Text }
@@ -14,9 +15,8 @@ pub fn draft(work: Campaign, book: Ledger, pick: schedule.Pick, earlier_mail: [T
   sender = work.config.sender()
   domain = sender.address.as_str().cut_last('@').1 else panic("an address has a domain")
 
-  // Every try has an id of its own, so a copy of one is never taken as evidence of another.
   unique_id = codec.hex(Random.bytes(12))
-  message_id = "followup.{book.campaign}.{pick.next.step}.{unique_id}@{domain}"
+  id = message_id.make(book.campaign, pick.next.step, unique_id, domain)
 
   mail = smtp.Mail {
     sender,
@@ -24,14 +24,14 @@ pub fn draft(work: Campaign, book: Ledger, pick: schedule.Pick, earlier_mail: [T
     subject: letter.subject,
     text: letter.body,
     headers: thread_headers(book, contact.person),
-    message_id,
+    message_id: id,
   }
 
   var text = ""
   mail.write(Clock.now(), unique_id, edit text)
   Draft {
     intent: Intent {
-      message_id,
+      message_id: id,
       person: contact.person,
       step: pick.next.step,
       template: template.name,

@@ -2,6 +2,8 @@
 import io
 import ./campaign { Campaign }
 import ./contacts
+import ./mail { Mail }
+import ./message_id
 import ./mailbox { Mailbox }
 import ./mistake { Mistake }
 import ./replies
@@ -46,7 +48,35 @@ pub fn Desk.catch_up(edit self) {
 // A file there that isn't mail, as a crash may leave, is simply no evidence.
 fn Desk.note_evidence(edit self) {
   copies = @sent_folder.read_new([@work.config.sent]).mail
-  if @book.confirm(Set.of(copies.filter_map(sent => sent.message_id))) { @turn.save(@book) }
+  has_confirmed = @book.confirm(Set.of(copies.filter_map(sent => sent.message_id)))
+  forgotten = @forgotten_intents(copies)
+  for intent in forgotten { @book.adopt(intent, Clock.now()) }
+  if has_confirmed or not forgotten.is_empty() { @turn.save(@book) }
+}
+
+// Finds this campaign's messages that the ledger lacks, as it would after a restore from a backup.
+fn Desk.forgotten_intents(self, copies: [Mail]) -> List<ledger.Intent> {
+  var known = Set.of(@book.handoffs.map(handoff => handoff.intent.message_id))
+  var forgotten = List<ledger.Intent>()
+  for sent in copies {
+    id = sent.message_id else continue
+    step = message_id.step_of(id, @book.campaign) else continue
+    if known.has(id) { continue }
+    known.add(id)
+
+    template = @work.templates.get(step - 1)?.name else ""  // She may have removed the step.
+    for person in sent.recipients {
+      forgotten.push(ledger.Intent {
+        message_id: id,
+        person,
+        step,
+        template,
+        subject: sent.subject,
+      })
+    }
+  }
+
+  forgotten
 }
 
 // Saves each new opt-out and reply, so that it lasts even if its line or its file is deleted.

@@ -204,6 +204,13 @@ pub fn Ledger.confirm(edit self, sent_ids: Set<Text>) -> Bool {
   has_found
 }
 
+// Records a message that went out by `now`, but that the ledger has no handoff for.
+pub fn Ledger.adopt(edit self, intent: Intent, now: Moment) {
+  claim @handoffs == old @handoffs + [Handoff { intent, began: now, ended: now, outcome: :found }]
+
+  @handoffs.push(Handoff { intent, began: now, ended: now, outcome: :found })
+}
+
 // Returns the indexes of the handoffs that the user has to be asked about.
 pub fn Ledger.unsettled(self) -> List<Size> {
   claim every i in 0..@handoffs.size { result.has(i) == (@handoffs[i].outcome is :uncertain) }

@@ -1,4 +1,4 @@
-// What a message's header says about who wrote it and what it answers.
+// What a message's header says about who wrote it, to whom, and what it answers.
 import codec
 import sha256
 import extra/mime
@@ -8,6 +8,8 @@ pub data Mail {
   message_id: Text?,
   fingerprint: Text,  // tells it from other mail, even after its file is moved
   authors: List<Text>,
+  recipients: List<Text>,
+  subject: Text,
   references: List<Text>,
 }
 
@@ -21,6 +23,8 @@ pub fn parse(header: [u8], file_size: Int) -> Mail? {
     message_id,
     fingerprint: message_id else codec.hex(sha256.sha256(concat([header, "{file_size}"]))),
     authors: people_in(headers, ["from", "sender", "reply-to"]),
+    recipients: people_in(headers, ["to"]),
+    subject: headers.get_text("subject") else "",
     references: ids_in(headers, ["in-reply-to", "references"]),
   }
 }
@@ -46,6 +50,8 @@ test "folded and encoded fields are read" {
     message_id: "1@a",
     fingerprint: "1@a",
     authors: ["ann@a.example", "b@b.example"],
+    recipients: [],
+    subject: "",
     references: ["2@f", "3@f"],
   }
 }

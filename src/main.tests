@@ -404,3 +404,17 @@ test "an answer can't be given while the message is still being sent" with scena
     expect process.wait_for_exit(5m) == 0
   })
 }
+
+test "a ledger restored from a backup catches up from the sent folder" with scenarios {
+  with_campaign(() => {
+    backup = read_file("state/ledger.json") else panic("init made it")
+    _ = run_command("run")
+    for index in 0..2 { file_copy(index) }
+    write_file("sent/again", Post.delivered[0].text)
+
+    write_file("state/ledger.json", backup)
+    expect run_command("run") == CommandResult { stdout: "Used today: 2 of 2.\n" }
+    expect play_out("bob") == "hello nudge last"
+    expect play_out("ann") == "hello"  // Her question can no longer be told from a reply.
+  })
+}
