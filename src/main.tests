@@ -4,8 +4,8 @@ import io
 import tasks
 import extra/mime
 import server/scenarios {
-  CommandResult, becomes_true, day, hour, move_clock, read_file, remove_file, run_command,
-  start_command, write_file,
+  CommandResult, becomes_true, power_loss, day, hour, move_clock, read_file, remove_file,
+  run_command, start_command, write_file,
 }
 
 // How the sending command behaves.
@@ -416,5 +416,48 @@ test "a ledger restored from a backup catches up from the sent folder" with scen
     expect run_command("run") == CommandResult { stdout: "Used today: 2 of 2.\n" }
     expect play_out("bob") == "hello nudge last"
     expect play_out("ann") == "hello"  // Her question can no longer be told from a reply.
+  })
+}
+
+// Nobody has a message twice, and what anyone lacks is something that she's being asked about.
+fn expect_each_once_or_asked() {
+  for name in ["ann", "bob", "cat"] {
+    subjects = play_out(name)
+    expect "hello nudge last".starts_with(subjects)
+    expect subjects == "hello nudge last" or run_command("run").stdout.contains(" {name}@")
+  }
+}
+
+test "whatever fails during a run, nothing is sent twice or dropped silently" with scenarios {
+  set_time_limit(120s)
+  with_campaign(() => {
+    _ = simulate(() => run_command("run"))
+    _ = run_command("run")
+    expect Post.delivered.size <= 2
+
+    power_loss()
+    expect_each_once_or_asked()
+  })
+}
+
+test "whatever fails during an approved resend, there's one at most" with scenarios {
+  set_time_limit(120s)
+  with_campaign(() => {
+    kill_during_send(:hangs_after)
+    simulate(() => {
+      _ = run_command("resolve 1 resend")
+      _ = run_command("run")
+    })
+
+    _ = run_command("resolve 1 resend")
+    expect play_out("ann") is "hello" | "hello hello" | "hello hello nudge last"
+  })
+}
+
+test "three runs at once send what one would" with scenarios {
+  set_time_limit(120s)
+  with_campaign(() => {
+    _ = simulate(only: [], () => tasks.map_index(3, _ => run_command("run")))
+    expect delivered() == "ann:hello bob:hello"
   })
 }
