@@ -461,3 +461,132 @@ test "three runs at once send what one would" with scenarios {
     expect delivered() == "ann:hello bob:hello"
   })
 }
+
+// A model of the whole program, written from the rules in NOTES.md. It counts in whole days.
+type Name = ann | bob | cat
+
+type Event =
+  | run
+  | sleep_and_run(Nights)
+  | fail_run(has_gone: Bool)
+  | kill_run(has_gone: Bool)
+  | reply(Name)
+  | opt_out(Name)
+  | file_copies
+  | answer(Name, ledger.Answer)
+
+type Nights = Int where 1 <= it <= 6
+type Events = List<Event> where it.size <= 16
+
+data Person {
+  steps_sent: Size = 0,
+  is_stopped: Bool = false,
+  doubts: List<Int> = [],  // the numbers of the uncertain tries at the current step
+  is_approved: Bool = false,
+  last_try: (Int, Int)? = none,  // its day and its number
+  due: (Int, Int) = (0, 0),
+}
+
+data Model {
+  people: List<Person> = [Person {}, Person {}, Person {}],
+  today: Int = 0,
+  try_days: List<Int> = [],
+  gone: List<Int> = [],  // the numbers of the tries that were delivered
+  mail: List<Text> = [],
+}
+
+fn Person.move_on(edit self) {
+  (day_sent, number) = @last_try else panic("there was a try")
+  @steps_sent += 1
+  (@doubts, @is_approved, @due) =
+    ([], false, (day_sent + if @steps_sent == 1 { 3 } else { 5 }, number))
+}
+
+// Returns who is written to next, if anyone.
+fn Model.next(self) -> Int? {
+  if @try_days.count(tried => tried == @today) >= 2 { return none }
+  ready = [0, 1, 2].filter(i => {
+    person = @people[i]
+    not person.is_stopped
+      and person.steps_sent < 3
+      and person.due.0 <= @today
+      and (person.doubts.is_empty() or person.is_approved)
+  })
+
+  ready.min_by(i => (not @people[i].is_approved, @people[i].steps_sent == 0, @people[i].due))
+}
+
+fn Model.try_next(edit self, has_gone: Bool, is_certain: Bool) {
+  index = @next() else return
+  @try_days.push(@today)
+  number = @try_days.size
+  edit person = @people[index]
+  if has_gone {
+    @gone.push(number)
+    @mail.push("{Name.all[index].name}:{["hello", "nudge", "last"][person.steps_sent]}")
+  }
+
+  (person.last_try, person.is_approved) = ((@today, number), false)
+  if is_certain { person.move_on() } else { person.doubts.push(number) }
+}
+
+fn Model.run(edit self) {
+  while @next() is not none { @try_next(true, true) }
+  _ = run_command("run")
+}
+
+fn Model.play(edit self, event: Event) {
+  match event {
+    :run => @run()
+    :sleep_and_run(nights) => {
+      @today += nights
+      move_clock(nights * day + 1m)
+      @run()
+    }
+    :fail_run(has_gone) => if @next() is not none {
+      Post.next_conduct = if has_gone { :fails_after } else { :fails_before }
+      expect run_command("run").exit_code == 1
+      @try_next(has_gone, false)
+    }
+    :kill_run(has_gone) => if @next() is not none {
+      kill_during_send(if has_gone { :hangs_after } else { :hangs_before })
+      @try_next(has_gone, false)
+    }
+    :reply(name) => if @people[Int(name)].last_try is not none {
+      write_file("inbox/{name.name}", "From: {address_of(name)}\n")
+      @people[Int(name)].is_stopped = true
+    }
+    :opt_out(name) => {
+      write_file("opt-outs.txt", address_of(name))
+      @people[Int(name)].is_stopped = true
+    }
+    // Only a step's sole try is filed, to keep the model short.
+    :file_copies => for edit person in @people {
+      [number] = person.doubts else continue
+      file_copy(@gone.find(number) else continue)
+      person.move_on()
+    }
+    :answer(name, answer) => {
+      edit person = @people[Int(name)]
+      number = person.doubts.last() else return
+      _ = run_command("resolve {number} {answer.name}")
+      if answer is :sent { person.move_on() } else { person.is_approved = true }
+    }
+  }
+}
+
+fn address_of(name: Name) -> Text { "{name.name}@{name.name[..1]}.example" }
+
+test "the program sends just what the model does" (events: Events) with scenarios {
+  set_time_limit(120s)
+  with_campaign(() => {
+    var model = Model {}
+    for event in events {
+      model.play(event)
+      status = run_command("status").stdout
+      expect delivered() == model.mail.join(" ")
+      expect status.count("may have gone out, and")
+        == model.people.count(person => not person.doubts.is_empty() and not person.is_approved)
+    }
+  })
+}
