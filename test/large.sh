@@ -1,0 +1,37 @@
+#!/bin/sh
+# Runs $PROGRAM on years of history: COUNT people who have each had a first note, and as many
+# messages in the inbox and in the sent folder. It starts in an empty folder.
+set -eu
+count=${COUNT:-10000}
+cp -R "$(dirname "$0")/../example/." .
+sed -i 's/"daily_limit": 2/"daily_limit": 10/' followup.json
+"$PROGRAM" init > /dev/null
+
+# Everyone has replied but the last ten.
+awk -v count="$count" 'BEGIN {
+  ledger = "state/ledger.json"
+  print "email,name,topic" > "contacts.csv"
+  printf "{\"campaign\":\"c\",\"handoffs\":[" > ledger
+  for (i = 1; i <= count; i++) {
+    person = "p" i "@example.org"
+    id = "followup.c.1." i "@example.com"
+    print person ",Name,topic" > "contacts.csv"
+    printf "%s{\"intent\":{\"message_id\":\"%s\",\"person\":\"%s\",\"step\":1,", \
+      (i > 1 ? "," : ""), id, person > ledger
+    printf "\"template\":\"hello.txt\",\"subject\":\"Hi\"},\"outcome\":\"accepted\"," > ledger
+    printf "\"began\":\"2020-01-01T00:00:00Z\",\"ended\":\"2020-01-01T00:00:00Z\"}" > ledger
+
+    file = "mail/sent/" i
+    print "To: " person "\nMessage-ID: <" id ">\n\nHi" > file
+    close(file)
+    file = "mail/inbox/" i
+    print "From: " (i <= count - 10 ? person : "other@example.net") "\n\nYes" > file
+    close(file)
+  }
+  print "]}" > ledger
+}'
+
+"$PROGRAM" run > out
+[ "$(grep -c '^sent nudge.txt' out)" = 10 ]
+"$PROGRAM" status > out
+[ "$(grep -c ': replied$' out)" = $((count - 10)) ]
