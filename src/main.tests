@@ -590,3 +590,29 @@ test "the program sends just what the model does" (events: Events) with scenario
     }
   })
 }
+
+test "a cell can't control the terminal through plan" with scenarios {
+  with_campaign(() => {
+    change_file("contacts.csv", "Bob", "B\u{1b}[2J")
+    expect run_command("plan --full").stdout.contains("Hi B\u{fffd}[2J\n\n1 more")
+  })
+}
+
+test "setting the clock back makes no room, and is pointed out" with scenarios {
+  with_campaign(() => {
+    _ = run_command("run")
+    move_clock(-30 * day)
+    expect run_command("run").stdout.starts_with("Used today: 2 of 2.\nSome messages are dated")
+  })
+}
+
+test "the day changes at local midnight" with scenarios {
+  with_campaign(() => {
+    // The next 04:30 in UTC is 23:30 in this zone.
+    move_clock(Duration.from_seconds(86_400 - Clock.now().seconds() % 86_400) + 4h + 30m)
+    _ = run_command("TZ=EST5 run")
+    move_clock(hour)
+    expect run_command("TZ=UTC run").stdout == "Used today: 2 of 2.\n"
+    expect run_command("TZ=EST5 run").stdout == "sent hello to cat@c.example\nUsed today: 1 of 2.\n"
+  })
+}

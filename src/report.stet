@@ -1,4 +1,5 @@
 // The text that `status` and `plan` print.
+import printf
 import ./campaign { Campaign }
 import ./ledger { Ledger }
 import ./schedule { Next, Standing }
@@ -50,7 +51,11 @@ pub fn plan(work: Campaign, book: Ledger, now: Moment, is_full: Bool) -> Text {
     text.add("would send {step_name(work, pick.next)} to {contact.address.as_str()}\n")
     if is_full {
       letter = work.templates[pick.next.step - 1].fill(contact)
-      text.add("\nSubject: {letter.subject}\n\n{letter.body}\n")
+
+      // A cell may have come from a web form, so it mustn't be able to control the terminal.
+      for line in "\nSubject: {letter.subject}\n\n{letter.body}\n".lines() {
+        text.add("{printf.replace_control_chars(line)}\n")
+      }
     }
   }
 
@@ -62,5 +67,7 @@ pub fn plan(work: Campaign, book: Ledger, now: Moment, is_full: Bool) -> Text {
 }
 
 pub fn usage(work: Campaign, book: Ledger, now: Moment) -> Text {
-  "Used today: {book.used_since(work.day_start(now))} of {work.config.daily_limit}.\n"
+  used = "Used today: {book.used_since(work.day_start(now))} of {work.config.daily_limit}.\n"
+  if not book.handoffs.any(past => past.ended > now) { return used }
+  used + "Some messages are dated in the future, and count every day until then. Check the clock.\n"
 }
