@@ -1,14 +1,14 @@
 // A campaign with its ledger, open for one command. Every change to the ledger is saved here.
 import io
 import ./campaign { Campaign }
+import ./compose
 import ./contacts
+import ./ledger { Ledger }
 import ./mail { Mail }
-import ./message_id
 import ./mailbox { Mailbox }
+import ./message_id
 import ./mistake { Mistake }
 import ./replies
-import ./compose
-import ./ledger { Ledger }
 import ./schedule
 import ./sender
 import ./store
@@ -24,6 +24,13 @@ pub type Desk {
 
 // Waits for the campaign's lock, and brings the ledger up to date.
 pub fn open() -> Desk {
+  // Whatever a crash left in flight is now settled by evidence, or else is a question for her.
+  claim if succeeds {
+    every handoff in result.book.handoffs { handoff.outcome is not :in_flight }
+  }
+
+  claim before Ledger.finish(_, ending, _) { ending is :uncertain }
+
   work = campaign.load()
   turn = store.take_turn()
   var book = turn.load()
@@ -124,6 +131,9 @@ pub fn Desk.send(edit self, pick: schedule.Pick) -> Attempt {
   }
 
   claim before Ledger.begin(_, _, _) { Desk.note_stops returned _ }
+  claim before Ledger.finish(_, ending, _) {
+    last sender.hand_over(_, _, _) returned seen and ending == seen.ending
+  }
 
   // A reply may have come while the last message was being sent.
   @catch_up()

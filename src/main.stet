@@ -16,9 +16,9 @@ type Command =
   | init               // start the campaign in this folder
   | plan(PlanOptions)  // list what a run would send now
   | run                // send the messages that are due
+  | status             // show where each contact stands
   // answer `sent` or `resend` about an uncertain message
   | resolve(message: questions.Number, answer: ledger.Answer)
-  | status  // show where each contact stands
 
 data PlanOptions {
   full: Bool,  // show each message's text

@@ -11,6 +11,13 @@ pub data Result { ending: ledger.Ending, detail: Text = "" }
 // Gives the command the staged message as its standard input, and waits until it and every process
 // that it started have ended.
 pub fn hand_over(turn: store.Turn, settings: Config, draft: compose.Draft) -> Result {
+  claim never uses programs except [Exec.from_file, exec.run]
+  claim exec.run.calls.size <= 1
+  claim if exec.run returned _ { result.ending is not :not_started }
+  claim if result.ending is :accepted {
+    any exec.run(_, _, _, _, _, _) returned ran { ran.status is :exited(0) }
+  }
+
   :ok(lock) = Exec.from_file(turn.lock.handle, 0)
     else return Result { ending: :not_started, detail: "the lock can't be shared with it" }
 
@@ -32,7 +39,7 @@ pub fn hand_over(turn: store.Turn, settings: Config, draft: compose.Draft) -> Re
 
   command = exec.any_program(settings.send[0], settings.send[1..])
   ran = exec.run(command, options, timeout: settings.send_timeout()) catch e {
-    return Result { ending: ending_of(e.result.status, e.result.complete), detail: "{e.reason}" }
+    return Result { ending: ending_of(e.result.status, false), detail: "{e.reason}" }
   }
 
   Result { ending: ending_of(ran.status, ran.complete), detail: "it ended with code {ran.code()}" }

@@ -55,7 +55,11 @@ pub fn Turn.load(self) -> Ledger {
 
 // When this returns, the ledger will survive a power cut.
 pub fn Turn.save(self, book: Ledger) {
-  claim if succeeds { io.save(_, _, true) returned _ }
+  claim if succeeds {
+    any io.save(path, contents, is_durable) returned _ {
+      is_durable and path == ledger_file and contents == json.pretty(json.encode(book)).bytes
+    }
+  }
 
   io.save(ledger_file, json.pretty(json.encode(book)))
 }
