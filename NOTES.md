@@ -23,3 +23,27 @@ SPEC.md is silent on these. Each has the answer that the program uses for now.
    was down.
 6. I'm asked about every message that can't be accounted for, and that person gets nothing more
    until it's settled.
+
+## Other rules
+- Addresses that differ only in case or a +tag are one person. Their first row in contacts.csv is
+  the one that's used.
+- Mail is a reply if its From, Sender or Reply-To is the person, or if it refers to a message that
+  they were sent, whoever wrote it. So an out-of-office note stops the sequence too, as does a bounce
+  that refers to the message.
+- A reply or an opt-out is permanent from the moment that any command but `init` sees it. Both are
+  read again before each message.
+- Approved resends go first, then follow-ups with the longest overdue first, then first notes in the
+  order of contacts.csv.
+- A resend counts against the limit as well as the first try, and has a new Message-ID.
+- An approval that hasn't been used is withdrawn by a copy in the sent folder, or by answering `sent`.
+- A run ends at the first sending command that fails. The next run goes on with the other people.
+- Nothing is sent while any input is missing or can't be understood, such as a bad address, a blank
+  cell that a template needs, or a file among the replies that isn't mail. Hidden files and a
+  Maildir's own indexes are passed over.
+- A link inside a mail folder can't lead out of it. List its target under `replies` instead.
+- Editing `steps` never repeats anything: nobody gets the same position or the same template name
+  twice, so some people may miss a step that was inserted or moved.
+- A missing or damaged ledger is an error. One that's restored from a backup takes in this campaign's
+  messages from the sent folder as if they had just gone out. Where that includes a first note, any
+  mail from that person counts as a reply.
+- One command works on a campaign at a time. Another waits 15 seconds, and then fails.
