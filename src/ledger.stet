@@ -257,7 +257,7 @@ pub fn Ledger.answer(edit self, index: Size, answer: Answer) -> Bool {
 
 // Cancels all of a person's later steps, for good. The first reason is the one that's kept.
 pub fn Ledger.stop(edit self, person: Str, reason: Stop) {
-  claim @stops.has(person)
+  claim @stops.has(person) and @handoffs == old @handoffs
 
   if not @stops.has(person) { @stops[person] = reason }
 }
