@@ -45,11 +45,11 @@ fn people_in(headers: mime.Headers, names: [Text]) -> List<Text> {
 
 test "folded and encoded fields are read" {
   header = "FROM: =?utf-8?Q?Lee=2C_Ann?=\n <Ann+x@A.example>\nMessage-ID: <1@a>\n"
-    + "Reply-To: b@b.example\nReferences: <2@f>\n\t<3@f>\n"
+    + "Sender: s@s.example\nReply-To: b@b.example\nReferences: <2@f>\n\t<3@f>\n"
   expect parse(header, 9) == Mail {
     message_id: "1@a",
     fingerprint: "1@a",
-    authors: ["ann@a.example", "b@b.example"],
+    authors: ["ann@a.example", "s@s.example", "b@b.example"],
     recipients: [],
     subject: "",
     references: ["2@f", "3@f"],

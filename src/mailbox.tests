@@ -1,3 +1,4 @@
+import file_details
 import system { FakeDisk }
 
 with Fs, Disk, FileInfo, FileControl = FakeDisk.new()
@@ -39,4 +40,13 @@ test "a file that isn't mail is named, and a missing folder is a failure" {
   var mailbox = Mailbox()
   expect mailbox.read_new(["box"]).not_mail == ["box/reply.gz"]
   expect mailbox.read_new(["gone"]) fails io.Error { reason: :missing, .. }
+}
+
+test "a file that's listed but can never be read is a failure" {
+  deliver("box/a", "ann")
+  file_details.make_symlink("gone", "box/b")
+  var mailbox = Mailbox()
+  expect mailbox.read_new(["box"]) fails Mistake {
+    message: "a mail folder keeps changing, or has a broken link",
+  }
 }

@@ -1,6 +1,7 @@
 // These tests run the real main on a simulated machine.
 import exec
 import io
+import sim
 import tasks
 import extra/mime
 import server/scenarios {
@@ -222,12 +223,14 @@ fn play_out(name: Str) -> Text {
 }
 
 test "a reply cancels the later steps, even if it's then deleted" with scenarios {
-  way = each(0..3)
+  way = each(0..5)
   with_campaign(() => {
     _ = run_command("run")
     write_file("inbox/reply", match way {
       0 => "From: ANN+home@a.example\nDate: Mon, 1 Jan 1990 00:00:00 +0000\n\nYes"
       1 => "From: boss@z.example\nIn-Reply-To: <{Post.delivered[0].message_id}>\n\nYes"
+      2 => "From: boss@z.example\nReferences: <a@z> <{Post.delivered[0].message_id}> <b@z>\n\nYes"
+      3 => "From: desk@z.example\nSender: ann@a.example\n\nYes"
       else => "From: desk@z.example\nReply-To: ann@a.example\n\nYes"
     })
 
@@ -235,6 +238,45 @@ test "a reply cancels the later steps, even if it's then deleted" with scenarios
 
     remove_file("inbox/reply")
     expect play_out("ann") == "hello" and play_out("bob") == "hello nudge last"
+  })
+}
+
+// Makes the inbox a Maildir, and lists a folder and an mbox after it.
+fn add_reply_places() {
+  change_file("followup.json", `["inbox"]`, `["inbox", "archive", "mbox"]`)
+  for folder in ["inbox/cur", "inbox/new", "archive"] { write_file("{folder}/.keep", "") }
+  write_file("mbox", "")
+}
+
+const anns_reply = "From ann Mon\nFrom: ann@a.example\nMessage-ID: <reply@a>\n\nYes\n"
+
+test "a reply counts in any of the places that she lists" with scenarios {
+  path = each("inbox/new/1", "archive/1", "mbox")
+  with_campaign(() => {
+    add_reply_places()
+    _ = run_command("run")
+    write_file(path, anns_reply)
+    expect play_out("ann") == "hello" and play_out("bob") == "hello nudge last"
+  })
+}
+
+test "a reply is seen even if a mail program moves it during the look" with scenarios {
+  set_time_limit(120s)
+  (from, to): (Path, Path) = each(("inbox/new/1", "inbox/cur/1:2,S"), ("archive/1", "inbox/cur/1"))
+  operation = each(1..=60)
+  with_campaign(() => {
+    add_reply_places()
+    _ = run_command("run")
+    write_file(from.display(), anns_reply)
+    (status, moved) = sim.pause_at_file_operation(
+      operation,
+      1m,
+      () => run_command("status"),
+      _ => io.rename(from, to) catch e { panic("{e}") },
+    )
+
+    if operation == 60 { expect moved is none }  // So no operation was left out.
+    expect status.stdout.starts_with("ann@a.example: replied\n")
   })
 }
 
