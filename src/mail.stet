@@ -13,20 +13,40 @@ pub data Mail {
   references: List<Text>,
 }
 
+const author_fields: List<Text> = ["from", "sender", "reply-to"]
+const reference_fields: List<Text> = ["in-reply-to", "references"]
+
 // Returns none if there's no header at all, so that it isn't mail.
 pub fn parse(header: [u8], file_size: Int) -> Mail? {
   headers = mime.Headers.parse(header)
   if headers.fields().is_empty() { return none }
 
+  // The parser may take a stray line, such as a value that was wrapped with no indent, for the
+  // start of the body. A second reading keeps that from hiding a reply.
+  is_cut_short = headers.raw.size < header.size
+  tidied = mime.Headers.parse(if is_cut_short { without_stray_lines(header) } else { [] })
+
   message_id = copy ids_in(headers, ["message-id"]).first()
   Mail {
     message_id,
     fingerprint: message_id else codec.hex(sha256.sha256(concat([header, "{file_size}"]))),
-    authors: people_in(headers, ["from", "sender", "reply-to"]),
+    authors: people_in(headers, author_fields) + people_in(tidied, author_fields),
     recipients: people_in(headers, ["to"]),
     subject: headers.get_text("subject") else "",
-    references: ids_in(headers, ["in-reply-to", "references"]),
+    references: ids_in(headers, reference_fields) + ids_in(tidied, reference_fields),
   }
+}
+
+fn without_stray_lines(header: [u8]) -> List<u8> {
+  var kept = List<u8>()
+  for line in header.split('\n') {
+    is_indented = line.starts_with(" ") or line.starts_with("\t")
+    if is_indented or not mime.Headers.parse(line).fields().is_empty() {
+      kept.append(concat([line, "\n"]))
+    }
+  }
+
+  kept
 }
 
 fn values_of(headers: mime.Headers, names: [Text]) -> List<List<u8>> {
@@ -54,6 +74,14 @@ test "folded and encoded fields are read" {
     subject: "",
     references: ["2@f", "3@f"],
   }
+}
+
+test "a stray line hides neither the author nor what the mail answers" {
+  before = each("", "Subject: wrapped with\nno indent\n")
+  after = each("", "and a body with no blank line\n", "stray\nTo: b@b\nstray\n")
+  found =
+    parse("{before}References:\n\t<2@f>\nFrom:\n ann@a.example\n{after}", 9) else panic("it's mail")
+  expect found.authors.has("ann@a.example") and found.references.has("2@f")
 }
 
 expect parse("From: a@a\n", 20)?.fingerprint != parse("From: a@a\n", 21)?.fingerprint

@@ -94,7 +94,9 @@ fn list_files(places: [Path]) -> List<File> {
     )
     for entry in entries {
       if holds_mail(entry.name, entry.stat.kind, maildirs) {
-        files.push(File { place, name: entry.name, stat: entry.stat })
+        // A link itself stays the same when mail is added to its target.
+        target = if entry.stat.kind is :link { io.stat(entry.path) } else { none }
+        files.push(File { place, name: entry.name, stat: target else entry.stat })
       }
     }
   }

@@ -29,6 +29,15 @@ test "a file is read again only if it has changed" {
   expect mailbox.authors("box") == "ann"
 }
 
+test "a link is read again when its target has changed" {
+  deliver("box/.hidden", "bob")
+  file_details.make_symlink(".hidden", "box/link")
+  var mailbox = Mailbox()
+  expect mailbox.authors("box") == "bob"
+  deliver("box/.hidden", "annie")
+  expect mailbox.authors("box") == "annie"
+}
+
 test "every message in an mbox is read" {
   Fs.files["box/mbox"] = "From a Mon\nFrom: ann\n\nFrom: body\n\nFrom b Tue\nFrom: bob\n\nHi".bytes
   var mailbox = Mailbox()
