@@ -50,7 +50,17 @@ pub fn Config.sender(self) -> smtp.Mailbox {
 }
 
 pub fn Config.sequence(self) -> List<schedule.Step> {
+  claim result.size == @steps.size
+  claim every i in 0..@steps.size {
+    result[i].template == @steps[i].template and is_days(result[i].wait, @steps[i].wait_days)
+  }
+
   @steps.map(step => schedule.Step { template: step.template, wait: 24h * step.wait_days })
+}
+
+// A day is 86,400 seconds. A wait beyond the longest Duration, some 36,000 years, is cut to that.
+pub spec fn is_days(wait: Duration, days: Int) -> Bool {
+  wait.micros() == min(days * 86_400 * 1_000_000, 1 << 60)
 }
 
 pub fn Config.send_timeout(self) -> Duration { Duration.from_seconds(@send_timeout_seconds) }

@@ -21,6 +21,7 @@ pub type Desk {
   sent_folder: Mailbox = Mailbox(),
   mail_from: Map<Text, List<Text>> = Map(),  // the fingerprints of each person's mail
 }
+  claim every method { identical(@work, old @work) }
 
 // Waits for the campaign's lock, and brings the ledger up to date.
 pub fn open() -> Desk {
@@ -29,7 +30,16 @@ pub fn open() -> Desk {
     every handoff in result.book.handoffs { handoff.outcome is not :in_flight }
   }
 
-  claim before Ledger.finish(_, ending, _) { ending is :uncertain }
+  // The message may have left at any time until we had the lock.
+  claim before Ledger.finish(_, ending, now) {
+    ending is :uncertain and store.take_turn returned _ and after store.take_turn() returned _ {
+      any Clock.now() returned time { time == now }
+    }
+  }
+
+  claim if succeeds {
+    last campaign.load returned loaded and identical(result.work, loaded)
+  }
 
   work = campaign.load()
   turn = store.take_turn()
@@ -130,9 +140,19 @@ pub fn Desk.send(edit self, pick: schedule.Pick) -> Attempt {
       and (last store.Turn.stage(_, staged) returned _ and staged == draft.text)
   }
 
+  // It's judged by her settings for its own step, at the time on the clock.
+  claim before Ledger.begin(_, intent, terms) {
+    campaign.are_her_terms(old @work, intent.step, terms) and last Clock.now returned terms.now
+  }
+
   claim before Ledger.begin(_, _, _) { Desk.note_stops returned _ }
-  claim before Ledger.finish(_, ending, _) {
-    last sender.hand_over(_, _, _) returned seen and ending == seen.ending
+
+  // The next wait begins once the command has ended, however long that took.
+  claim before Ledger.finish(_, ending, now) {
+    (last sender.hand_over(_, _, _) returned seen and ending == seen.ending)
+      and after sender.hand_over(_, _, _) returned _ {
+        any Clock.now() returned time { time == now }
+      }
   }
 
   // A reply may have come while the last message was being sent.

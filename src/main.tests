@@ -174,6 +174,29 @@ test "run sends today's messages once, and follow-ups after their waits" with sc
   })
 }
 
+test "a follow-up waits its days to the second, from when the command ended" with scenarios {
+  with_campaign(() => {
+    change_file("contacts.csv", "bob@b.example,Bob\ncat@c.example,Cat\n", "")
+    for (days, next) in [(3, "nudge"), (5, "last")] {
+      Post.next_conduct = :slow
+      expect start_command("run").wait_for_exit(5m) == 0
+
+      move_clock(days * day - 1s)
+      expect run_command("run").stdout == "Used today: 0 of 2.\n"
+      move_clock(1s)
+      expect run_command("plan").stdout.starts_with("would send {next} to ann")
+    }
+  })
+}
+
+test "a wait too long for the calendar never ends" with scenarios {
+  days = each(4_000_000, Int.max_value())
+  with_campaign(() => {
+    change_file("followup.json", ": 3 ", ": {days} ")
+    expect play_out("ann") == "hello" and run_command("status").exit_code == 0
+  })
+}
+
 test "a command that fails or hangs ends the run, and its message is held" with scenarios {
   conduct: Conduct = each(:fails_before, :hangs_before)
   with_campaign(() => {
