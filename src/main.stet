@@ -30,6 +30,9 @@ Command is cli.Cli
 claim never uses programs except [sender.hand_over]
 claim never uses sender.hand_over except [desk.Desk.send]
 
+// The lock is only released by closing it.
+claim never uses io.File.unlock
+
 // Only the user approves a resend, by `resolve` or at the prompt.
 claim never uses ledger.Ledger.answer except [questions.resolve]
 claim never uses questions.resolve except [resolve, questions.ask]

@@ -18,6 +18,16 @@ pub fn hand_over(turn: store.Turn, settings: Config, draft: compose.Draft) -> Re
     any exec.run(_, _, _, _, _, _) returned ran { ran.status is :exited(0) }
   }
 
+  // The command's whole tree holds the campaign's lock, and what it reads is the staged message.
+  claim before exec.run(_, options, _, _, _, _) {
+    (last Exec.from_file(file, _) returned :ok(shared)
+        and file == turn.lock.handle
+        and options.extra_fds.has(shared.id()))
+      and options.group is :tree(_)
+      and options.input is :file(path, :read)
+      and path == store.staged_message
+  }
+
   :ok(lock) = Exec.from_file(turn.lock.handle, 0)
     else return Result { ending: :not_started, detail: "the lock can't be shared with it" }
 

@@ -27,6 +27,12 @@ pub fn take_turn() -> Turn {
 }
 
 fn wait_for_turn() -> Turn {
+  claim if succeeds {
+    last io.File.lock(file, _, is_shared) returned _
+      and file.handle == result.lock.handle
+      and not is_shared
+  }
+
   lock = io.open_to_write("state/lock")
   lock.lock(lock_wait) catch io.Error { reason: :busy, .. } {
     fail Mistake { message: "another followup is at work on this campaign" }
@@ -65,4 +71,12 @@ pub fn Turn.save(self, book: Ledger) {
 }
 
 // Puts a message where the sending command will read it. A crash has no use for it afterward.
-pub fn Turn.stage(self, message: Str) { io.save(staged_message, message, durable: false) }
+pub fn Turn.stage(self, message: Str) {
+  claim if succeeds {
+    last io.save(path, contents, _) returned _
+      and path == staged_message
+      and contents == message.bytes
+  }
+
+  io.save(staged_message, message, durable: false)
+}

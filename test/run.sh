@@ -71,6 +71,25 @@ kill -KILL $!
 expect_exit 0 run
 expect_log 'ann@example.org bob@example.net'
 
+# If the process that would clear the tree away is killed too, a delivery can outlive the run. It
+# still holds the lock, so the next run waits, and then finds its copy.
+begin survivor 'echo "$FOLLOWUP_TO" >> log
+[ -e tracker ] || {
+  (
+    echo $PPID > tracker
+    for _ in $(seq 600); do [ -e go ] || sleep 0.05; done
+    echo "Message-ID: <$FOLLOWUP_MESSAGE_ID>" > mail/sent/late
+  ) &
+  wait
+}'
+"$PROGRAM" run > /dev/null &
+wait_for_file tracker
+kill -STOP $!  # so that it dies with the message in flight
+kill -KILL "$(cat tracker)" $!
+(sleep 1; touch go) &
+expect_exit 0 run
+expect_log 'ann@example.org bob@example.net'
+
 begin terminated 'echo $$ > pid
 for _ in $(seq 600); do [ -e go ] || sleep 0.05; done
 echo "$FOLLOWUP_TO" >> log'
