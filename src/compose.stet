@@ -1,14 +1,32 @@
 // Writes the mail for one step to one contact.
 import codec
 import smtp
+import ./address
 import ./campaign { Campaign }
 import ./ledger { Intent, Ledger }
 import ./message_id
 import ./schedule
+import ./template { Template }
 
 pub data Draft { intent: Intent, recipient: Text, text: Text }
 
 pub fn draft(work: Campaign, book: Ledger, pick: schedule.Pick, earlier_mail: [Text]) -> Draft {
+  // The ledger will judge the person whom the mail is for, and the template that it's made from.
+  claim if succeeds {
+    result.intent.person == address.person(result.recipient)
+      and result.intent.step == pick.next.step
+      and result.intent.earlier_mail == earlier_mail
+      and last Template.fill(used, _) returned _
+      and used.name == result.intent.template
+  }
+
+  claim if succeeds {
+    last smtp.Mail.write(mail, _, _, written) returned _
+      and result.text == written.replace("\r\n", "\n")
+      and is_only_for(mail, result.recipient)
+      and mail.message_id == result.intent.message_id
+  }
+
   contact = work.contacts[pick.contact]
   template = work.templates[pick.next.step - 1]
   letter = template.fill(contact)
@@ -41,6 +59,14 @@ pub fn draft(work: Campaign, book: Ledger, pick: schedule.Pick, earlier_mail: [T
     recipient: contact.address.as_str(),
     text: text.replace("\r\n", "\n"),  // Local mail programs take Unix line endings.
   }
+}
+
+spec fn is_only_for(mail: smtp.Mail, recipient: Str) -> Bool {
+  mail.to is [only]
+    and only.address.as_str() == recipient
+    and mail.cc.is_empty()
+    and mail.bcc.is_empty()
+    and every header in mail.headers { header.name is "In-Reply-To" | "References" }
 }
 
 // Makes a mail program show a follow-up under the messages before it.

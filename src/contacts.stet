@@ -5,12 +5,13 @@ import smtp
 import ./address
 import ./mistake { Mistake }
 
-pub data Contact {
-  person: Text,
-  address: smtp.Address,
-  line: Int,
-  cells: Map<Text, Text>,  // by the column's name in lower case
+pub type Contact {
+  pub readonly person: Text,
+  pub readonly address: smtp.Address,
+  pub readonly line: Int,
+  pub readonly cells: Map<Text, Text>,  // by the column's name in lower case
 }
+  claim @person == address.person(@address.as_str())
 
 // Returns each person's first row, in the file's order.
 pub fn parse(text: Str) -> List<Contact> {
@@ -28,9 +29,8 @@ fn parse_rows(text: Str) -> List<Contact> {
   var contacts = List<Contact>(), seen = Set<Text>()
   while rows.next() {
     if rows.row.all(cell => cell.is_blank()) { continue }
-    email = rows.row[email_column].trim()
-    parsed = parse_address(email, "contacts.csv", rows.line)
-    person = address.person(email)
+    parsed = parse_address(rows.row[email_column].trim(), "contacts.csv", rows.line)
+    person = address.person(parsed.as_str())
     if seen.has(person) { continue }
     seen.add(person)
 

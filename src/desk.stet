@@ -1,5 +1,6 @@
 // A campaign with its ledger, open for one command. Every change to the ledger is saved here.
 import io
+import ./address
 import ./campaign { Campaign }
 import ./compose
 import ./contacts
@@ -138,6 +139,12 @@ pub fn Desk.send(edit self, pick: schedule.Pick) -> Attempt {
     (last Ledger.begin(_, allowed, _) returned _ and allowed == draft.intent)
       and (last store.Turn.save(_, saved) returned _ and is_intended(saved, draft.intent))
       and (last store.Turn.stage(_, staged) returned _ and staged == draft.text)
+  }
+
+  // The mail is addressed to the person whom the ledger judged.
+  claim before sender.hand_over(_, _, draft) {
+    (last compose.draft(_, _, _, _) returned composed and composed == draft)
+      and address.person(draft.recipient) == draft.intent.person
   }
 
   // It's judged by her settings for its own step, at the time on the clock.

@@ -197,6 +197,22 @@ test "a wait too long for the calendar never ends" with scenarios {
   })
 }
 
+test "mail goes to the address as she wrote it, and is judged by whose it is" with scenarios {
+  with_campaign(() => {
+    change_file("contacts.csv", "ann@a", "Ann+demo@A")
+    _ = run_command("run")
+    change_file("contacts.csv", "Ann+demo@A", "ann+new@a")
+    move_clock(4 * day)
+    _ = run_command("run")
+    expect Post.delivered.map(mail => "{mail.to} {mail.subject}") == [
+      "Ann+demo@A.example hello",
+      "bob@b.example hello",
+      "ann+new@a.example nudge",
+      "bob@b.example nudge",
+    ]
+  })
+}
+
 test "a command that fails or hangs ends the run, and its message is held" with scenarios {
   conduct: Conduct = each(:fails_before, :hangs_before)
   with_campaign(() => {

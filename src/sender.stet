@@ -28,6 +28,14 @@ pub fn hand_over(turn: store.Turn, settings: Config, draft: compose.Draft) -> Re
       and path == store.staged_message
   }
 
+  // It's her command, and it's told the draft's own recipient and id.
+  claim before exec.run(command, options, _, _, _, _) {
+    command == exec.any_program(settings.send[0], settings.send[1..])
+      and options.settings is [to, id]
+      and (to.name == "FOLLOWUP_TO" and to.value == draft.recipient)
+      and (id.name == "FOLLOWUP_MESSAGE_ID" and id.value == draft.intent.message_id)
+  }
+
   :ok(lock) = Exec.from_file(turn.lock.handle, 0)
     else return Result { ending: :not_started, detail: "the lock can't be shared with it" }
 
