@@ -1,32 +1,153 @@
 // Decides which mail is a reply. No date is trusted, since a sender's clock may be wrong and a
 // file's time changes when it's copied.
-import ./ledger { Ledger }
+import ./ledger { Handoff, Ledger }
 import ./mail { Mail }
 
 // Returns everyone that these messages are replies from, or for. An answer to one of our messages
 // counts whoever wrote it, since it may come from a second address, a colleague or a mail server.
 pub fn repliers(book: Ledger, arrived: [Mail]) -> List<Text> {
-  var recipient_of = Map<Str, Str>(), mail_before_first_note = Map<Str, [Text]>()
-  for handoff in book.handoffs {
-    if not handoff.outcome.may_have_gone() { continue }
-    recipient_of[handoff.intent.message_id] = handoff.intent.person
-    _ = mail_before_first_note.get_or_insert(handoff.intent.person, handoff.intent.earlier_mail)
+  claim every person: Text {
+    result.has(person) == any message in arrived { is_reply(book.handoffs, message, person) }
   }
 
+  // The harm: someone whom we've written to sends her new mail, and is written to again.
+  claim every message in arrived {
+    every past in book.handoffs {
+      person = past.intent.person
+      is_new = every any_past in book.handoffs {
+        not any_past.intent.earlier_mail.has(message.fingerprint)
+      }
+
+      is_to_a_contact = any other in book.handoffs { message.recipients.has(other.intent.person) }
+      if past.outcome is not :not_started
+          and message.authors.has(person)
+          and is_new
+          and not is_to_a_contact {
+        result.has(person)
+      }
+    }
+  }
+
+  recipients_of = recipients_by_id(book.handoffs)
+  earlier_mail = mail_before_first_note(book.handoffs)
   var people = List<Text>()
-  for message in arrived {
-    is_our_own = message.message_id is some(id) and recipient_of.has(id)
-    if is_our_own { continue }
-
-    for id in message.references {
-      if recipient_of.get(id) is some(person) { people.push(person) }
+  for at, message in arrived {
+    invariant every person: Text {
+      people.has(person) == any done in arrived[..at] { is_reply(book.handoffs, done, person) }
     }
 
-    for author in message.authors {
-      earlier = mail_before_first_note.get(author) else continue
-      if not earlier.has(message.fingerprint) { people.push(author) }
+    // The id alone doesn't make it a copy of ours, since an automatic answer may reuse that.
+    is_copy = message.message_id is some(id)
+      and recipients_of.get(id) is some(recipients)
+      and recipients.any(person => message.recipients.has(person))
+    prove is_copy == is_our_own(book.handoffs, message)
+    if is_copy { continue }
+
+    answered = people_answered(recipients_of, message)
+    prove every person: Text {
+      answered.has(person) == refers_to_theirs(book.handoffs, message, person)
     }
+
+    authors = message.authors.filter(
+      author => earlier_mail.get(author) is some(earlier) and not earlier.has(message.fingerprint)
+    )
+    prove every person: Text {
+      authors.has(person) == is_new_from(book.handoffs, message, person)
+    }
+
+    people.append(answered + authors)
   }
 
   people
+}
+
+fn people_answered(recipients_of: Map<Str, List<Text>>, message: Mail) -> List<Text> {
+  claim every person: Text {
+    result.has(person) == any id in message.references {
+      recipients_of.get(id) is some(people) and people.has(person)
+    }
+  }
+
+  message.references.flat_map(id => copy recipients_of.get(id) else [])
+}
+
+// An id has several recipients only if it was taken in from the sent folder.
+fn recipients_by_id(handoffs: [Handoff]) -> Map<Str, List<Text>> {
+  claim every id: Text {
+    every person: Text {
+      (result.get(id) is some(people) and people.has(person))
+        == any past in handoffs { went_to(past, person) and past.intent.message_id == id }
+    }
+  }
+
+  var recipients = Map<Str, List<Text>>()
+  for at, handoff in handoffs {
+    invariant every id: Text {
+      every person: Text {
+        (recipients.get(id) is some(people) and people.has(person))
+          == any past in handoffs[..at] { went_to(past, person) and past.intent.message_id == id }
+      }
+    }
+
+    if handoff.outcome.may_have_gone() {
+      recipients.get_or_insert(handoff.intent.message_id, []).push(handoff.intent.person)
+    }
+  }
+
+  recipients
+}
+
+fn mail_before_first_note(handoffs: [Handoff]) -> Map<Str, [Text]> {
+  claim every person: Text {
+    match handoffs.find_where(past => went_to(past, person)) {
+      some(first) => result.get(person) == handoffs[first].intent.earlier_mail[..]
+      none => not result.has(person)
+    }
+  }
+
+  var earlier = Map<Str, [Text]>()
+  for at, handoff in handoffs {
+    invariant every person: Text {
+      match handoffs.find_where(past => went_to(past, person)) {
+        some(first) if first < at => earlier.get(person) == handoffs[first].intent.earlier_mail[..]
+        else => not earlier.has(person)
+      }
+    }
+
+    if handoff.outcome.may_have_gone() {
+      _ = earlier.get_or_insert(handoff.intent.person, handoff.intent.earlier_mail)
+    }
+  }
+
+  earlier
+}
+
+spec fn is_reply(handoffs: [Handoff], message: Mail, person: Str) -> Bool {
+  not is_our_own(handoffs, message)
+    and (refers_to_theirs(handoffs, message, person) or is_new_from(handoffs, message, person))
+}
+
+spec fn went_to(past: Handoff, person: Str) -> Bool {
+  past.outcome is not :not_started and past.intent.person == person
+}
+
+spec fn is_our_own(handoffs: [Handoff], message: Mail) -> Bool {
+  any past in handoffs {
+    past.outcome is not :not_started
+      and message.message_id == past.intent.message_id
+      and message.recipients.has(past.intent.person)
+  }
+}
+
+spec fn refers_to_theirs(handoffs: [Handoff], message: Mail, person: Str) -> Bool {
+  any past in handoffs {
+    went_to(past, person) and message.references.has(past.intent.message_id)
+  }
+}
+
+// The person wrote it, and it wasn't there when their first note was handed over.
+spec fn is_new_from(handoffs: [Handoff], message: Mail, person: Str) -> Bool {
+  message.authors.has(person)
+    and handoffs.find_where(past => went_to(past, person)) is some(first)
+    and not handoffs[first].intent.earlier_mail.has(message.fingerprint)
 }

@@ -1,0 +1,27 @@
+const noon = Moment.from_seconds(1_800_014_400)
+
+// Returns who has replied, after the message <note@f> went to each of `people`.
+fn repliers_after_note(people: [Text], header: Str) -> List<Text> {
+  var book = Ledger("c")
+  for person in people {
+    note = ledger.Intent { message_id: "note@f", person, step: 1, template: "hi", subject: "Hi" }
+    book.adopt(note, noon)
+  }
+
+  repliers(book, [mail.parse(header, 9) else panic("it's mail")])
+}
+
+// A restored ledger has a handoff for each recipient of a copy in the sent folder.
+test "an answer to a message with two recipients stops both" {
+  expect repliers_after_note(["ann@a", "bob@b"], "From: boss@z\nIn-Reply-To: <note@f>\n")
+    == ["ann@a", "bob@b"]
+}
+
+test "a reply that reuses our Message-ID isn't taken for a copy of our message" {
+  expect repliers_after_note(["ann@a"], "From: ann@a\nTo: ada@f\nMessage-ID: <note@f>\n")
+    == ["ann@a"]
+}
+
+test "a note that she sends to herself isn't her reply" {
+  expect repliers_after_note(["ada@f"], "From: ada@f\nTo: ada+test@f\nMessage-ID: <note@f>\n") == []
+}
