@@ -14,6 +14,8 @@ import ./schedule
 import ./sender
 import ./store
 
+const opt_outs_file: Path = "opt-outs.txt"
+
 pub type Desk {
   pub readonly work: Campaign,
   pub readonly book: Ledger,
@@ -23,6 +25,9 @@ pub type Desk {
   mail_from: Map<Text, List<Text>> = Map(),  // the fingerprints of each person's mail
 }
   claim every method { identical(@work, old @work) }
+  claim every method {
+    every person, _ in (old @book).stops { @book.stops.has(person) }
+  }
 
 // Waits for the campaign's lock, and brings the ledger up to date.
 pub fn open() -> Desk {
@@ -59,8 +64,13 @@ pub fn open() -> Desk {
 
 // Takes in what has happened in the sent folder, the inbox and the opt-outs since the last look.
 pub fn Desk.catch_up(edit self) {
+  claim if succeeds {
+    has_opt_outs(@book) and has_replies(@book, @work.config.replies)
+  }
+
   @note_evidence()
-  @note_stops()
+  @note_opt_outs()
+  @note_replies()
 }
 
 // A file there that isn't mail, as a crash may leave, is simply no evidence.
@@ -97,25 +107,70 @@ fn Desk.forgotten_intents(self, copies: [Mail]) -> List<ledger.Intent> {
   forgotten
 }
 
-// Saves each new opt-out and reply, so that it lasts even if its line or its file is deleted.
-fn Desk.note_stops(edit self) {
-  stops_before = @book.stops.size
-  for person in contacts.parse_opt_outs(io.read_text("opt-outs.txt")) {
-    @book.stop(person, :opted_out)
-  }
+fn Desk.note_opt_outs(edit self) {
+  claim if succeeds { has_opt_outs(@book) }
+
+  @stop_all(contacts.parse_opt_outs(io.read_text(opt_outs_file)), :opted_out)
+}
+
+// The opt-outs have been read, and everyone in them is stopped.
+spec fn has_opt_outs(book: Ledger) -> Bool {
+  (last io.read_text(path, _) returned text
+    and path == opt_outs_file
+    and last contacts.parse_opt_outs(parsed) returned people
+    and parsed == text
+    and every person in people { book.stops.has(person) })
+}
+
+fn Desk.note_replies(edit self) {
+  // Mail is only news once, so another look could use up a reply.
+  claim Mailbox.read_new.calls.size <= 1
+  claim if succeeds { has_replies(@book, @work.config.replies) }
 
   news = @inbox.read_new(@work.config.replies)
-  for person in replies.repliers(@book, news.mail) { @book.stop(person, :replied) }
+  @stop_all(replies.repliers(@book, news.mail), :replied)
   for message in news.mail {
     for author in message.authors {
       @mail_from.get_or_insert(author, []).push(message.fingerprint)
     }
   }
 
-  if @book.stops.size > stops_before { @turn.save(@book) }
   if news.not_mail.first() is some(name) {
     fail Mistake { message: "{name} can't be read as mail, and might be a reply" }
   }
+}
+
+// All of `places` have been read, they had nothing but mail, and everyone who replied is stopped.
+spec fn has_replies(book: Ledger, places: [Path]) -> Bool {
+  last Mailbox.read_new(_, looked_in) returned news
+    and looked_in == places
+    and news.not_mail.is_empty()
+    and every message in news.mail {
+      every person: Text {
+        if replies.is_reply(book.handoffs, message, person) { book.stops.has(person) }
+      }
+    }
+}
+
+// Saves at once, so that a stop lasts even if this command fails, or its line or its file is
+// deleted.
+fn Desk.stop_all(edit self, people: [Text], reason: ledger.Stop) {
+  claim every person: Text {
+    @book.stops.has(person) == ((old @book).stops.has(person) or people.has(person))
+  }
+
+  claim @book.handoffs == (old @book).handoffs
+  claim if succeeds { is_saved(old @book, @book) }
+
+  if people.all(person => @book.stops.has(person)) { return }
+  for person in people { @book.stop(person, reason) }
+  @turn.save(@book)
+}
+
+// Either the ledger hasn't changed, or it's on disk as it is now.
+spec fn is_saved(was: Ledger, now: Ledger) -> Bool {
+  (store.Turn.save never called and identical(now, was))
+    or (last store.Turn.save(_, saved) returned _ and identical(saved, now))
 }
 
 pub fn Desk.answer(edit self, index: Size, answer: ledger.Answer) {
@@ -152,7 +207,10 @@ pub fn Desk.send(edit self, pick: schedule.Pick) -> Attempt {
     campaign.are_her_terms(old @work, intent.step, terms) and last Clock.now returned terms.now
   }
 
-  claim before Ledger.begin(_, _, _) { Desk.note_stops returned _ }
+  // It's judged by the ledger as `catch_up` has just left it, with every opt-out and reply in it.
+  claim before Ledger.begin(book, _, _) {
+    last Desk.catch_up(caught_up) returned _ and identical(book, caught_up.book)
+  }
 
   // The next wait begins once the command has ended, however long that took.
   claim before Ledger.finish(_, ending, now) {

@@ -258,6 +258,9 @@ pub fn Ledger.answer(edit self, index: Size, answer: Answer) -> Bool {
 // Cancels all of a person's later steps, for good. The first reason is the one that's kept.
 pub fn Ledger.stop(edit self, person: Str, reason: Stop) {
   claim @stops.has(person) and @handoffs == old @handoffs
+  claim every other: Text {
+    other == person or @stops.has(other) == (old @stops).has(other)
+  }
 
   if not @stops.has(person) { @stops[person] = reason }
 }

@@ -5,6 +5,7 @@ import sockets
 import ./campaign
 import ./desk
 import ./ledger
+import ./mailbox
 import ./questions
 import ./report
 import ./sender
@@ -29,6 +30,9 @@ Command is cli.Cli
 // The only way to another program is by `Desk.send`, which saves an intent first.
 claim never uses programs except [sender.hand_over]
 claim never uses sender.hand_over except [desk.Desk.send]
+
+// Mail is only news once, so nothing else may read it and drop it.
+claim never uses mailbox.Mailbox.read_new except [desk.Desk.note_evidence, desk.Desk.note_replies]
 
 // The lock is only released by closing it.
 claim never uses io.File.unlock

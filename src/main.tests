@@ -341,6 +341,36 @@ test "an opt-out cancels every step, even if its line is then removed" with scen
   })
 }
 
+test "a reply or an opt-out lasts even if the command that saw it failed" with scenarios {
+  with_campaign(() => {
+    _ = run_command("run")
+    write_file("opt-outs.txt", "ann@a.example\n")
+    change_file("followup.json", `"inbox"`, `"unmounted"`)
+    expect_refusal("status", "unmounted")
+    change_file("followup.json", `"unmounted"`, `"inbox"`)
+    write_file("opt-outs.txt", "")
+
+    write_file("inbox/reply", "From: bob@b.example\n")
+    write_file("inbox/odd", "\u{1f}compressed")
+    expect_refusal("status", "inbox/odd")
+    for name in ["reply", "odd"] { remove_file("inbox/{name}") }
+
+    power_loss()
+    expect run_command("status").stdout
+      .starts_with("ann@a.example: opted out\nbob@b.example: replied\n")
+  })
+}
+
+test "one folder can hold both her sent mail and the replies" with scenarios {
+  with_campaign(() => {
+    change_file("followup.json", `"sent": "sent"`, `"sent": "inbox"`)
+    _ = run_command("run")
+    for index, delivery in Post.delivered { write_file("inbox/{index}", delivery.text) }
+    write_file("inbox/reply", anns_reply)
+    expect play_out("ann") == "hello" and play_out("bob") == "hello nudge last"
+  })
+}
+
 test "a reply or an opt-out that comes during a run is honored by that run" with scenarios {
   (path, text) = each(("opt-outs.txt", "bob@b.example"), ("inbox/reply", "From: bob@b.example\n"))
   with_campaign(() => {

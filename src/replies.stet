@@ -122,7 +122,7 @@ fn mail_before_first_note(handoffs: [Handoff]) -> Map<Str, [Text]> {
   earlier
 }
 
-spec fn is_reply(handoffs: [Handoff], message: Mail, person: Str) -> Bool {
+pub spec fn is_reply(handoffs: [Handoff], message: Mail, person: Str) -> Bool {
   not is_our_own(handoffs, message)
     and (refers_to_theirs(handoffs, message, person) or is_new_from(handoffs, message, person))
 }
