@@ -64,6 +64,7 @@ pub fn open() -> Desk {
 
 // Takes in what has happened in the sent folder, the inbox and the opt-outs since the last look.
 pub fn Desk.catch_up(edit self) {
+  claim never uses Ledger.finish
   claim if succeeds {
     has_opt_outs(@book) and has_replies(@book, @work.config.replies)
   }
@@ -75,6 +76,21 @@ pub fn Desk.catch_up(edit self) {
 
 // A file there that isn't mail, as a crash may leave, is simply no evidence.
 fn Desk.note_evidence(edit self) {
+  claim Mailbox.read_new.calls.size <= 1
+  claim before Mailbox.read_new(_, places) { places == [(old @work).config.sent] }
+
+  // The ledger is given the id of every copy there, and no other.
+  claim if succeeds { Ledger.confirm called }
+  claim before Ledger.confirm(_, ids) {
+    last Mailbox.read_new returned news
+      and every id: Text { ids.has(id) == has_copy(news.mail, id) }
+  }
+
+  claim before Ledger.adopt(_, intent, now) {
+    (last Mailbox.read_new returned news and has_copy(news.mail, intent.message_id))
+      and last Clock.now returned now
+  }
+
   copies = @sent_folder.read_new([@work.config.sent]).mail
   has_confirmed = @book.confirm(Set.of(copies.filter_map(sent => sent.message_id)))
   forgotten = @forgotten_intents(copies)
@@ -82,8 +98,14 @@ fn Desk.note_evidence(edit self) {
   if has_confirmed or not forgotten.is_empty() { @turn.save(@book) }
 }
 
+spec fn has_copy(copies: [Mail], id: Str) -> Bool {
+  any sent in copies { sent.message_id is some(found) and found == id }
+}
+
 // Finds this campaign's messages that the ledger lacks, as it would after a restore from a backup.
 fn Desk.forgotten_intents(self, copies: [Mail]) -> List<ledger.Intent> {
+  claim every intent in result { has_copy(copies, intent.message_id) }
+
   var known = Set.of(@book.handoffs.map(handoff => handoff.intent.message_id))
   var forgotten = List<ledger.Intent>()
   for sent in copies {

@@ -34,6 +34,13 @@ claim never uses sender.hand_over except [desk.Desk.send]
 // Mail is only news once, so nothing else may read it and drop it.
 claim never uses mailbox.Mailbox.read_new except [desk.Desk.note_evidence, desk.Desk.note_replies]
 
+// Each other change to the ledger has one way in, whose claims say what it's given.
+claim never uses ledger.Ledger.begin except [desk.Desk.send]
+claim never uses ledger.Ledger.finish except [desk.open, desk.Desk.send]
+claim never uses ledger.Ledger.confirm except [desk.Desk.note_evidence]
+claim never uses ledger.Ledger.adopt except [desk.Desk.note_evidence]
+claim never uses ledger.Ledger.stop except [desk.Desk.stop_all]
+
 // The lock is only released by closing it.
 claim never uses io.File.unlock
 

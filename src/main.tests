@@ -427,6 +427,15 @@ test "a copy of an earlier step is no evidence for a later one" with scenarios {
   })
 }
 
+test "only a copy in the sent folder is evidence, and not mail that mentions one" with scenarios {
+  with_campaign(() => {
+    kill_during_send(:hangs_after)
+    write_file("inbox/ours", Post.delivered[0].text)
+    write_file("sent/by-hand", "To: ann@a.example\nIn-Reply-To: <{Post.delivered[0].message_id}>\n")
+    expect run_command("run").exit_code == 3 and play_out("ann") == "hello"
+  })
+}
+
 test "every run asks about an uncertain message until she answers" with scenarios {
   with_campaign(() => {
     kill_during_send(:hangs_after)
