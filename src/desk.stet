@@ -25,9 +25,8 @@ pub type Desk {
   mail_from: Map<Text, List<Text>> = Map(),  // the fingerprints of each person's mail
 }
   claim every method { identical(@work, old @work) }
-  claim every method {
-    every person, _ in (old @book).stops { @book.stops.has(person) }
-  }
+  // The ledger is never swapped for one that has less in it.
+  claim every method { ledger.has_all_of(@book, old @book) }
 
 // Waits for the campaign's lock, and brings the ledger up to date.
 pub fn open() -> Desk {
@@ -45,6 +44,10 @@ pub fn open() -> Desk {
 
   claim if succeeds {
     last campaign.load returned loaded and identical(result.work, loaded)
+  }
+
+  claim if succeeds {
+    last store.Turn.load returned loaded and ledger.has_all_of(result.book, loaded)
   }
 
   work = campaign.load()
@@ -77,6 +80,7 @@ pub fn Desk.catch_up(edit self) {
 // A file there that isn't mail, as a crash may leave, is simply no evidence.
 fn Desk.note_evidence(edit self) {
   claim Mailbox.read_new.calls.size <= 1
+  claim if succeeds { is_saved(old @book, @book) }
   claim before Mailbox.read_new(_, places) { places == [(old @work).config.sent] }
 
   // The ledger is given the id of every copy there, and no other.
@@ -196,6 +200,10 @@ spec fn is_saved(was: Ledger, now: Ledger) -> Bool {
 }
 
 pub fn Desk.answer(edit self, index: Size, answer: ledger.Answer) {
+  claim Ledger.answer.calls.size <= 1
+  claim before Ledger.answer(_, given_index, given) { given_index == index and given == answer }
+  claim if succeeds { Ledger.answer returned true and is_saved(old @book, @book) }
+
   if index >= @book.handoffs.size { fail Mistake { message: "there's no message {index + 1}" } }
   if not @book.answer(index, answer) {
     reason = @book.handoffs[index].outcome.description
@@ -240,6 +248,10 @@ pub fn Desk.send(edit self, pick: schedule.Pick) -> Attempt {
       and after sender.hand_over(_, _, _) returned _ {
         any Clock.now() returned time { time == now }
       }
+  }
+
+  claim if succeeds and result is :made(_) {
+    last store.Turn.save(_, saved) returned _ and identical(saved, @book)
   }
 
   // A reply may have come while the last message was being sent.

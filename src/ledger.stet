@@ -63,6 +63,13 @@ spec fn continues(was: Handoff, now: Handoff) -> Bool {
     and (now.outcome is not :not_started or was.outcome is :not_started | :in_flight)
 }
 
+pub spec fn has_all_of(now: Ledger, was: Ledger) -> Bool {
+  now.campaign == was.campaign
+    and now.handoffs.size >= was.handoffs.size
+    and every i in 0..was.handoffs.size { continues(was.handoffs[i], now.handoffs[i]) }
+    and every person, _ in was.stops { now.stops.has(person) }
+}
+
 spec fn is_freed(was: Handoff, now: Handoff) -> Bool {
   was.outcome is not :resend_approved and now.outcome is :resend_approved
 }
@@ -182,6 +189,7 @@ pub fn Ledger.finish(edit self, ending: Ending, now: Moment) {
 // Settles each message in doubt that has a copy in the sent folder, and returns whether there was
 // one. That also withdraws an approval to resend it, if the resend hasn't happened yet.
 pub fn Ledger.confirm(edit self, sent_ids: Set<Text>) -> Bool {
+  claim result or identical(self, old self)
   claim @handoffs.size == (old @handoffs).size
   claim every i in 0..@handoffs.size {
     was = (old @handoffs)[i]

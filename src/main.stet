@@ -1,5 +1,6 @@
 // followup COMMAND, run in a campaign's folder. README.md describes the files there.
 import cli
+import exec
 import io
 import sockets
 import ./campaign
@@ -34,6 +35,10 @@ claim never uses sender.hand_over except [desk.Desk.send]
 // Mail is only news once, so nothing else may read it and drop it.
 claim never uses mailbox.Mailbox.read_new except [desk.Desk.note_evidence, desk.Desk.note_replies]
 
+// Only the user approves a resend, by `resolve` or at the prompt.
+claim never uses ledger.Ledger.answer except [questions.resolve]
+claim never uses questions.resolve except [resolve, questions.ask]
+
 // Each other change to the ledger has one way in, whose claims say what it's given.
 claim never uses ledger.Ledger.begin except [desk.Desk.send]
 claim never uses ledger.Ledger.finish except [desk.open, desk.Desk.send]
@@ -41,12 +46,21 @@ claim never uses ledger.Ledger.confirm except [desk.Desk.note_evidence]
 claim never uses ledger.Ledger.adopt except [desk.Desk.note_evidence]
 claim never uses ledger.Ledger.stop except [desk.Desk.stop_all]
 
+// Only `init` starts an empty ledger, and nothing else is written.
+claim never uses store.create except [init]
+claim never uses ledger.Ledger.new except [store.create]
+
+claim never uses files except [
+  files.read,
+  exec.run,  // It opens the staged message.
+  store.create,
+  store.take_turn,
+  store.Turn.save,
+  store.Turn.stage,
+]
+
 // The lock is only released by closing it.
 claim never uses io.File.unlock
-
-// Only the user approves a resend, by `resolve` or at the prompt.
-claim never uses ledger.Ledger.answer except [questions.resolve]
-claim never uses questions.resolve except [resolve, questions.ask]
 
 const needs_answer: u8 = 3
 

@@ -43,6 +43,11 @@ fn wait_for_turn() -> Turn {
 
 // Nothing else makes a ledger, since taking a lost one for an empty one would resend everything.
 pub fn create() {
+  claim before Turn.save(_, _) {
+    wait_for_turn returned _
+      and after wait_for_turn() returned _ { io.exists(ledger_file) returned false }
+  }
+
   io.make_private_folders("state")
   turn = wait_for_turn()
   if io.exists(ledger_file) {
@@ -53,6 +58,14 @@ pub fn create() {
 }
 
 pub fn Turn.load(self) -> Ledger {
+  claim if succeeds {
+    last io.read(path, _) returned saved
+      and path == ledger_file
+      and last json.decode_saved<Ledger>(source) returned book
+      and source == saved
+      and identical(result, book)
+  }
+
   saved = io.read(ledger_file)
   json.decode_saved<Ledger>(saved) catch e {
     fail Mistake { message: "state/ledger.json is damaged: {e}" }
