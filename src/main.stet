@@ -72,6 +72,12 @@ fn init() -> u8 {
 }
 
 fn run() -> u8 {
+  // It never says that all is well while a question is waiting.
+  claim if succeeds and result == 0 {
+    last questions.list(open) returned _
+      and every past in open.book.handoffs { past.outcome is not :uncertain }
+  }
+
   var open = desk.open()
   if Terminal.is_terminal(:input) and Terminal.is_terminal(:output) { questions.ask(edit open) }
 
@@ -85,6 +91,10 @@ fn run() -> u8 {
 }
 
 fn resolve(number: questions.Number, answer: ledger.Answer) -> u8 {
+  claim before questions.resolve(_, given_number, given) {
+    given_number == number and given == answer
+  }
+
   var open = desk.open()
   io.write_stdout(questions.resolve(edit open, number, answer))
   0

@@ -495,6 +495,55 @@ test "at a terminal, run asks before it sends" with scenarios {
   })
 }
 
+test "each question at a terminal gets its own answer" with scenarios {
+  (typed, exit_code, outcome) = each(
+    ("sent\nresend\n", 0, "bob:hello cat:hello"),
+    ("resend\n\n", 3, "ann:hello cat:hello"),
+    ("y\nr\n\nSent\n", 3, "cat:hello"),
+    ("", 3, "cat:hello"),
+  )
+  with_campaign(() => {
+    change_file("followup.json", ": 2,", ": 9,")
+    for _ in 0..2 { kill_during_send(:hangs_before) }
+    process = start_command("run", has_terminal: true)
+    expect becomes_true(1m, () => process.terminal_output().contains("Type sent or resend"))
+
+    process.type_text(typed)
+    process.close_input()
+    expect process.wait_for_exit(1m) == exit_code and delivered() == outcome
+  })
+}
+
+test "she's asked even about someone who has opted out or left the contacts" with scenarios {
+  with_campaign(() => {
+    for _ in 0..2 { kill_during_send(:hangs_before) }
+    write_file("opt-outs.txt", "ann@a.example\n")
+    change_file("contacts.csv", "bob@b.example,Bob\n", "")
+    asked = run_command(each("run", "plan", "status")).stdout
+    for command in ["1 sent", "1 resend", "2 sent", "2 resend"] {
+      expect asked.contains("followup resolve {command}\n")
+    }
+
+    expect asked.count("they'll get nothing more either way") == 1
+    expect run_command("resolve 1 resend").stdout == "ann@a.example: opted out\n"
+    expect run_command("resolve 2 resend").stdout == "bob@b.example: no longer in contacts.csv\n"
+    expect play_out("ann") == "" and play_out("bob") == ""
+  })
+}
+
+test "a run whose command fails asks at once, unless the command filed a copy" with scenarios {
+  has_copy = each(true, false)
+  with_campaign(() => {
+    Post.next_conduct = :hangs_after
+    process = start_command("run")
+    expect process.wait_for_exit(10s) is none
+    if has_copy { file_copy(0) }
+
+    expect process.wait_for_exit(10m) == 1
+    expect process.stdout().contains("followup resolve 1 sent") == not has_copy
+  })
+}
+
 test "a signal lets the current message finish, and stops there" with scenarios {
   with_campaign(() => {
     Post.next_conduct = :slow

@@ -30,6 +30,12 @@ fn question(open: Desk, index: Size) -> Text {
 
 // Returns every open question, with the commands that answer it.
 pub fn list(open: Desk) -> Text {
+  claim every index in 0..open.book.handoffs.size {
+    if open.book.handoffs[index].outcome is :uncertain {
+      any question(_, asked) returned words { asked == index and result.contains(words) }
+    }
+  }
+
   var text = ""
   for index in open.book.unsettled() {
     text.add("\n{question(open, index)}")
@@ -42,6 +48,13 @@ pub fn list(open: Desk) -> Text {
 
 // Asks each open question at the terminal. Only the whole word "resend" approves a resend.
 pub fn ask(edit open: Desk) {
+  // An answer is the word that she has just typed, about the message that she was just shown.
+  claim before resolve(_, number, answer) {
+    (last question(_, index) returned _ and number == index + 1)
+      and last io.read_stdin_line returned some(line)
+      and Answer.from_name(line.utf8_lossy().trim().lower_ascii()) == answer
+  }
+
   for index in open.book.unsettled() {
     io.write_stdout(question(open, index))
     loop {
