@@ -14,6 +14,10 @@ pub fn hand_over(turn: store.Turn, settings: Config, draft: compose.Draft) -> Re
   claim never uses programs except [Exec.from_file, exec.run]
   claim exec.run.calls.size <= 1
   claim if exec.run returned _ { result.ending is not :not_started }
+  claim if result.ending is :not_started {
+    every exec.run(_, _, _, _, _, _) failed e { cannot_have_run(e.result.status) }
+  }
+
   claim if result.ending is :accepted {
     any exec.run(_, _, _, _, _, _) returned ran { ran.status is :exited(0) }
   }
@@ -67,6 +71,7 @@ pub fn hand_over(turn: store.Turn, settings: Config, draft: compose.Draft) -> Re
 fn ending_of(status: exec.ExitStatus, is_complete: Bool) -> ledger.Ending {
   // A command that ran is never taken to have sent nothing, since it may fail after delivery.
   claim if status is :exited(_) | :killed(_) | :timed_out | :canceled { result is not :not_started }
+  claim (result is :not_started) == cannot_have_run(status)
   claim (result is :accepted) == (status is :exited(0) and is_complete)
 
   match status {
@@ -74,4 +79,9 @@ fn ending_of(status: exec.ExitStatus, is_complete: Bool) -> ledger.Ending {
     :not_runnable | :failed(:missing | :denied) => :not_started
     else => :uncertain
   }
+}
+
+// After some other failures to start, such as :busy or :other, the command may have run anyway.
+spec fn cannot_have_run(status: exec.ExitStatus) -> Bool {
+  status is :not_runnable or status is :failed(:missing) or status is :failed(:denied)
 }
