@@ -123,6 +123,9 @@ test "plan lists as many messages as the limit allows" with scenarios {
       """
     expect run_command("plan --full").stdout.contains("\nSubject: hello\n\nHi Bob\n")
     expect run_command("status").stdout.starts_with("ann@a.example: hello is due\n")
+
+    _ = run_command("run")
+    expect run_command("plan").stdout == "1 more would wait for another day.\nUsed today: 2 of 2.\n"
   })
 }
 
@@ -585,6 +588,46 @@ test "a ledger restored from a backup catches up from the sent folder" with scen
     expect run_command("run") == CommandResult { stdout: "Used today: 2 of 2.\n" }
     expect play_out("bob") == "hello nudge last"
     expect play_out("ann") == "hello"  // Her question can no longer be told from a reply.
+  })
+}
+
+test "a restored ledger takes in follow-ups too, however the steps were edited" with scenarios {
+  (from, to, expected) = each(
+    ("nudge", "nudge", "hello nudge last"),
+    ("nudge", "renamed", "hello nudge last"),
+    (`"last"`, `"renamed"`, "hello nudge renamed"),
+  )
+  with_campaign(() => {
+    _ = run_command("run")
+    backup = read_file("state/ledger.json") else panic("init made it")
+    move_clock(4 * day)
+    _ = run_command("run")
+    for index in 0..4 { file_copy(index) }
+
+    write_file("state/ledger.json", backup)
+    write_file("templates/renamed", "Subject: renamed\n\nHi\n")
+    change_file("followup.json", from, to)
+    move_clock(30 * day)
+    expect run_command("run") == CommandResult { stdout: "Used today: 2 of 2.\n" }
+
+    move_clock(5 * day - hour)  // The wait runs from when the copy was found.
+    expect run_command("run").stdout == "sent hello to cat@c.example\nUsed today: 1 of 2.\n"
+    expect play_out("bob") == expected
+  })
+}
+
+test "a restored ledger counts the copy of a step that she has removed" with scenarios {
+  with_campaign(() => {
+    backup = read_file("state/ledger.json") else panic("init made it")
+    expect play_out("bob") == "hello nudge last"
+    file_copy(
+      Post.delivered.find_last_where(mail => mail.to.starts_with("bob")) else panic("it's there")
+    )
+
+    write_file("state/ledger.json", backup)
+    change_file("followup.json", ",\n    \{ \"template\": \"last\", \"wait_days\": 5 }", "")
+    status = run_command("status").stdout
+    expect status.contains("bob@b.example: finished\n") and status.contains("Used today: 1 of 2.")
   })
 }
 

@@ -48,6 +48,16 @@ test "follow-ups come before first notes, and the longest overdue leads" {
   expect due_now(everyone, start + 24h * 9).map(pick => pick.contact) == [3, 2, 0, 1]
 }
 
+test "an approved resend comes before a follow-up that's overdue" {
+  var book = Ledger("c")
+  book.send("ann", 1, 0)
+  book.begin(intent("bob", 1), terms(start, 1))
+  book.finish(:uncertain, start)
+  expect book.answer(1, :resend)
+  everyone = standings(book, ["zed", "ann", "bob"], steps)
+  expect due_now(everyone, start + 24h * 9).map(pick => pick.contact) == [2, 1, 0]
+}
+
 test "editing the sequence repeats nothing" {
   var book = Ledger("c")
   book.send("ann", 1, 0)
