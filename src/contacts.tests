@@ -27,6 +27,25 @@ test "opt-outs may have comments, and any spelling of an address" {
   expect parse_opt_outs(text) == ["ann@a.example", "b#b@b.example"]
 }
 
+type Line = blank | comment | plain(u8) | tagged(u8) | annotated(u8)
+
+test "every opt-out in a file is read, and nothing else" (lines: List<Line>, is_windows: Bool) {
+  written = lines.map(line => match line {
+    :blank => " "
+    :comment => "# nobody@a.example"
+    :plain(n) => "p{n}@a.example"
+    :tagged(n) => "\tP{n}+news@A.example"
+    :annotated(n) => "p{n}@a.example #by phone"
+  })
+
+  expected = lines.filter_map(line => match line {
+    :blank | :comment => none
+    :plain(n) | :tagged(n) | :annotated(n) => "p{n}@a.example"
+  })
+
+  expect parse_opt_outs(written.join(if is_windows { "\r\n" } else { "\n" })) == expected
+}
+
 test "an opt-out that can't be understood isn't skipped" {
   line = each("ann", "@a.example", "a@a.example b@b.example", "Ann <a@a.example>", "a@a.example.")
   problem = (parse_opt_outs("# list\n{line}\n").join(" ")) catch e { e.message }

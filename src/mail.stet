@@ -65,11 +65,11 @@ fn people_in(headers: mime.Headers, names: [Text]) -> List<Text> {
 
 test "folded and encoded fields are read" {
   header = "FROM: =?utf-8?Q?Lee=2C_Ann?=\n <Ann+x@A.example>\nMessage-ID: <1@a>\n"
-    + "Sender: s@s.example\nReply-To: b@b.example\nReferences: <2@f>\n\t<3@f>\n"
+    + "Sender: s@s.example\nReply-To: b@b.example, c@c.example\nReferences: <2@f>\n\t<3@f>\n"
   expect parse(header, 9) == Mail {
     message_id: "1@a",
     fingerprint: "1@a",
-    authors: ["ann@a.example", "s@s.example", "b@b.example"],
+    authors: ["ann@a.example", "s@s.example", "b@b.example", "c@c.example"],
     recipients: [],
     subject: "",
     references: ["2@f", "3@f"],
@@ -85,6 +85,10 @@ test "a stray line hides neither the author nor what the mail answers" {
 }
 
 expect parse("From: a@a\n", 20)?.fingerprint != parse("From: a@a\n", 21)?.fingerprint
+
+expect parse("From: a@a\nDate: 1\n", 20)?.fingerprint
+  != parse("From: a@a\nDate: 2\n", 20)?.fingerprint
+
 expect parse("just some words\n", 16) is none
 
 test "no header makes it panic" (value: List<u8>) {

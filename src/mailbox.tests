@@ -29,6 +29,22 @@ test "a file is read again only if it has changed" {
   expect mailbox.authors("box") == "ann"
 }
 
+test "a file that's replaced by one of the same size is read again" {
+  deliver("box/a", "bob")
+  var mailbox = Mailbox()
+  expect mailbox.authors("box") == "bob"
+  io.save("box/a", "From: ann\r\n\r\nFrom: body\r\n")
+  expect mailbox.authors("box") == "ann"
+}
+
+test "a link at the top of a Maildir is followed" {
+  deliver("box/cur/1", "bob")
+  deliver("box/.hidden", "ann")
+  file_details.make_symlink(".hidden", "box/link")
+  var mailbox = Mailbox()
+  expect mailbox.authors("box") == "bob ann"
+}
+
 test "a link is read again when its target has changed" {
   deliver("box/.hidden", "bob")
   file_details.make_symlink(".hidden", "box/link")
@@ -57,5 +73,39 @@ test "a file that's listed but can never be read is a failure" {
   var mailbox = Mailbox()
   expect mailbox.read_new(["box"]) fails Mistake {
     message: "a mail folder keeps changing, or has a broken link",
+  }
+}
+
+table Spot    | path: Str          | is_mbox: Bool {
+  new         | "box/new"          | false
+  cur         | "box/cur"          | false
+  archive_new | "box/.Archive/new" | false
+  archive_cur | "box/.Archive/cur" | false
+  folder      | "saved/2026/May"   | false
+  inner_mbox  | "saved/mbox"       | true
+  mbox        | "mbox"             | true
+}
+
+test "each look finds all the mail that came since the last" (batches: List<List<Spot>>) {
+  for path in ["box/cur/.keep", "box/.Archive/cur/.keep", "saved/mbox", "mbox"] {
+    Fs.files[path] = []
+  }
+
+  var mailbox = Mailbox(), number = 0
+  for batch in batches {
+    var authors = List<Text>()
+    for spot in batch {
+      number += 1
+      authors.push("p{number}")
+      if spot.is_mbox {
+        Fs.files[spot.path].extend("From x Mon\nFrom: p{number}\n\nHi\n\n")
+      } else {
+        deliver("{spot.path}/{number}", "p{number}")
+      }
+    }
+
+    news = mailbox.read_new(["box", "saved", "mbox"])
+    expect Set.of(news.mail.flat_map(found => found.authors)).has_all(Set.of(authors))
+    expect news.not_mail.is_empty()
   }
 }

@@ -36,7 +36,10 @@ fn mailer() -> u8 {
   headers = mime.Headers.parse(text)
   message_id = mime.parse_message_ids(headers.get("message-id") else [])[0]
   to = headers.get_text("to") else ""
-  expect Env.get("FOLLOWUP_TO") == to and Env.get("FOLLOWUP_MESSAGE_ID") == message_id
+
+  // A header puts an unusual name in quotes.
+  expect Env.get("FOLLOWUP_TO") == to.replace("\"", "")
+    and Env.get("FOLLOWUP_MESSAGE_ID") == message_id
 
   if conduct is :hangs_before { _ = tasks.sleep(24h) }
   if conduct is :slow { _ = tasks.sleep(1m) }
@@ -332,6 +335,33 @@ test "a person's first question isn't a reply, nor is a copy of our own follow-u
     write_file("inbox/moved", "Status: RO\nFrom: ann@a.example\nMessage-ID: <question@a>\n\n")
     write_file("inbox/ours", Post.delivered[2].text)
     expect play_out("ann") == "hello nudge last"
+  })
+}
+
+test "none of a person's earlier mail is a reply, with or without a Message-ID" with scenarios {
+  with_campaign(() => {
+    write_file("inbox/again", "From: ann@a.example\nMessage-ID: <again@a>\n\nHello?")
+    write_file("inbox/bare", "From: ann@a.example\n\nAnyone?")
+    expect play_out("ann") == "hello nudge last"
+  })
+}
+
+test "an unusual address is known in a copy of our mail, and in a reply" with scenarios {
+  (listed, as_sent) = each(
+    ("a..b@a.example", `"a..b"@a.example`),
+    ("o'neil=x/y@a.example", "O'Neil=x/y@A.example"),
+    ("ann@[192.0.2.1]", "ann@[192.0.2.1]"),
+  )
+  with_campaign(() => {
+    change_file("contacts.csv", "ann@a.example", listed)
+    _ = run_command("run")
+    move_clock(4 * day)
+    _ = run_command("run")
+    write_file("inbox/ours", Post.delivered[2].text)
+    expect run_command("status").stdout.starts_with("{listed}: last is due")
+
+    write_file("inbox/reply", "From: Ann <{as_sent}>\n")
+    expect run_command("status").stdout.starts_with("{listed}: replied\n")
   })
 }
 
