@@ -108,7 +108,10 @@ spec fn has_copy(copies: [Mail], id: Str) -> Bool {
 
 // Finds this campaign's messages that the ledger lacks, as it would after a restore from a backup.
 fn Desk.forgotten_intents(self, copies: [Mail]) -> List<ledger.Intent> {
-  claim every intent in result { has_copy(copies, intent.message_id) }
+  claim every intent in result {
+    has_copy(copies, intent.message_id)
+      and message_id.step_of(intent.message_id, @book.campaign) == intent.step
+  }
 
   var known = Set.of(@book.handoffs.map(handoff => handoff.intent.message_id))
   var forgotten = List<ledger.Intent>()

@@ -105,7 +105,10 @@ test "each look finds all the mail that came since the last" (batches: List<List
     }
 
     news = mailbox.read_new(["box", "saved", "mbox"])
-    expect Set.of(news.mail.flat_map(found => found.authors)).has_all(Set.of(authors))
+    for author in authors {
+      expect news.mail.count(found => found.authors == [author]) == 1
+    }
+
     expect news.not_mail.is_empty()
   }
 }
