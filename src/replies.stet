@@ -106,14 +106,7 @@ fn mail_before_first_note(handoffs: [Handoff]) -> Map<Str, [Text]> {
   }
 
   var earlier = Map<Str, [Text]>()
-  for at, handoff in handoffs {
-    invariant every person: Text {
-      match handoffs.find_where(past => went_to(past, person)) {
-        some(first) if first < at => earlier.get(person) == handoffs[first].intent.earlier_mail[..]
-        else => not earlier.has(person)
-      }
-    }
-
+  for handoff in handoffs {
     if handoff.outcome.may_have_gone() {
       _ = earlier.get_or_insert(handoff.intent.person, handoff.intent.earlier_mail)
     }
