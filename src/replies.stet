@@ -28,6 +28,9 @@ pub fn repliers(book: Ledger, arrived: [Mail]) -> List<Text> {
     }
   }
 
+  // This runs before each message, when there's seldom new mail to index the ledger for.
+  if arrived.is_empty() { return [] }
+
   recipients_of = recipients_by_id(book.handoffs)
   earlier_mail = mail_before_first_note(book.handoffs)
   var people = List<Text>()
