@@ -35,6 +35,8 @@ pub fn open() -> Desk {
     every handoff in result.book.handoffs { handoff.outcome is not :in_flight }
   }
 
+  claim before store.Turn.load(_) { store.take_turn returned _ }
+
   // The message may have left at any time until we had the lock.
   claim before Ledger.finish(_, ending, now) {
     ending is :uncertain and store.take_turn returned _ and after store.take_turn() returned _ {

@@ -17,6 +17,10 @@ const lock_wait = 15s
 pub type Turn { pub readonly lock: io.File }
 
 pub fn take_turn() -> Turn {
+  claim if succeeds {
+    any wait_for_turn() returned turn { turn.lock.handle == result.lock.handle }
+  }
+
   if not io.exists(ledger_file) {
     fail Mistake {
       message: "state/ledger.json is missing. Restore it, or for a new campaign run: followup init",
