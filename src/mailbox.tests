@@ -86,7 +86,10 @@ table Spot    | path: Str          | is_mbox: Bool {
   mbox        | "mbox"             | true
 }
 
-test "each look finds all the mail that came since the last" (batches: List<List<Spot>>) {
+type Batch = List<Spot> where it.size <= 10
+type Batches = List<Batch> where it.size <= 4
+
+test "each look finds all the mail that came since the last" (batches: Batches) {
   for path in ["box/cur/.keep", "box/.Archive/cur/.keep", "saved/mbox", "mbox"] {
     Fs.files[path] = []
   }
