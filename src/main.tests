@@ -514,6 +514,22 @@ test "an approved resend is dropped after a copy, a reply or a change of mind" w
   })
 }
 
+test "a step that takes the place of an approved resend still has its wait" with scenarios {
+  with_campaign(() => {
+    change_file("contacts.csv", "bob@b.example,Bob\ncat@c.example,Cat\n", "")
+    _ = run_command("run")
+    move_clock(30 * day)
+    kill_during_send(:hangs_after)
+    expect run_command("resolve 2 resend").exit_code == 0
+
+    change_file("followup.json", "\{ \"template\": \"nudge\", \"wait_days\": 3 },", "")
+    _ = run_command("run")
+    expect delivered() == "ann:hello ann:nudge"
+    expect run_command("status").stdout.starts_with("ann@a.example: last is due 20")
+    expect play_out("ann") == "hello nudge last"
+  })
+}
+
 test "at a terminal, run asks before it sends" with scenarios {
   (typed, exit_code, outcome) =
     each(("y\nresend\n", 0, "ann:hello"), ("sent\n", 0, "bob:hello"), ("\n", 3, "bob:hello"))
