@@ -149,13 +149,22 @@ pub fn Ledger.begin(edit self, intent: Intent, terms: Terms) {
         + [Handoff { intent, began: terms.now, ended: terms.now, outcome: :in_flight }]
   }
 
-  // The harms: a day over its limit, and a second copy that nobody approved.
+  // The harms: a day over its limit, a second copy that nobody approved, and a different message
+  // too soon after one that they may have got.
   claim if succeeds { sent_today(@handoffs, terms.day_start) <= terms.daily_limit }
   claim if succeeds {
     every past in old @handoffs {
       if past.intent.person == intent.person
           and (past.intent.step == intent.step or past.intent.template == intent.template) {
         past.outcome is :not_started | :resend_approved
+      }
+    }
+  }
+
+  claim if succeeds {
+    every past in old @handoffs {
+      if past.intent.person == intent.person and past.intent.template != intent.template {
+        past.outcome is :not_started or terms.now >= past.ended + terms.wait
       }
     }
   }

@@ -67,7 +67,14 @@ test "editing the sequence repeats nothing" {
 }
 
 type Name = ann | bob
-type Event = wait(u8) | try_next(Name, ledger.Ending) | stop(Name) | reverse_steps
+
+type Event =
+  | wait(u8)
+  | try_next(Name, ledger.Ending)
+  | stop(Name)
+  | approve_resends
+  | reverse_steps
+  | rotate_steps
 
 test "the schedule proposes the first step that the ledger allows" (events: List<Event>) {
   var book = Ledger("c"), now = start, sequence = copy steps
@@ -75,7 +82,9 @@ test "the schedule proposes the first step that the ledger allows" (events: List
     match event {
       :wait(hours) => now += 1h * hours
       :stop(name) => book.stop(name.name, :replied)
+      :approve_resends => for index in book.unsettled() { expect book.answer(index, :resend) }
       :reverse_steps => sequence.reverse()
+      :rotate_steps => sequence = [sequence[1], sequence[2], sequence[0]]
       :try_next(name, ending) => {
         // A step that's too soon isn't passed over for a later one.
         var expected: StepNumber? = none
