@@ -38,6 +38,7 @@ SPEC.md is silent on these. Each has the answer that the program uses for now.
 - Approved resends go first, then follow-ups with the longest overdue first, then first notes in the
   order of contacts.csv.
 - A resend counts against the limit as well as the first try, and has a new Message-ID.
+- A resend doesn't wait after the try that it repeats, unless its step has been renamed or moved.
 - An approval that hasn't been used is withdrawn by a copy in the sent folder, or by answering `sent`.
 - A run ends at the first sending command that fails. The next run goes on with the other people.
 - Nothing is sent while any input is missing or can't be understood, such as a bad address, a blank

@@ -94,10 +94,15 @@ fn Handoff.rules_out(self, next: Intent) -> Bool {
     and (@intent.step >= next.step or @intent.template == next.template)
 }
 
+// A resend needn't wait after the try that it repeats. Any other message does.
+pub fn Handoff.is_try_of(self, step: Int, template: Str) -> Bool {
+  @intent.step == step and @intent.template == template
+}
+
 fn Handoff.is_too_close_to(self, next: Intent, terms: Terms) -> Bool {
   @intent.person == next.person
     and @outcome.may_have_gone()
-    and @intent.step < next.step
+    and not @is_try_of(next.step, next.template)
     and terms.now < @ended + terms.wait
 }
 
@@ -133,7 +138,8 @@ spec fn may_follow(past: Handoff, next: Intent, terms: Terms) -> Bool {
   match past.outcome {
     :not_started => true
     :in_flight | :uncertain => false
-    :resend_approved => past.intent.step >= next.step or has_waited
+    :resend_approved =>
+      (past.intent.step == next.step and past.intent.template == next.template) or has_waited
     :accepted | :found | :vouched =>
       past.intent.step < next.step and past.intent.template != next.template and has_waited
   }

@@ -31,11 +31,11 @@ fn standing(thread: [Handoff], steps: [Step]) -> Standing {
     if is_behind { continue }
 
     gone = thread.filter(past => past.outcome.may_have_gone())
-    last_ended = gone.filter(past => past.intent.step < number).map(past => past.ended).max()
+    others = gone.filter(past => not past.is_try_of(number, step.template))
     return :next(Next {
       step: number,
-      due: last_ended.map(ended => ended + step.wait),
-      is_resend: gone.any(past => past.intent.step == number),
+      due: others.map(past => past.ended + step.wait).max(),
+      is_resend: gone.any(past => past.intent.template == step.template),
     })
   }
 
