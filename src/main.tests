@@ -662,6 +662,22 @@ test "a restored ledger takes in follow-ups too, however the steps were edited" 
   })
 }
 
+test "a restored ledger doesn't repeat a step that she has since moved" with scenarios {
+  with_campaign(() => {
+    _ = run_command("run")
+    backup = read_file("state/ledger.json") else panic("init made it")
+    move_clock(4 * day)
+    _ = run_command("run")
+    for index in 0..4 { file_copy(index) }
+
+    write_file("state/ledger.json", backup)
+    write_file("templates/new", "Subject: new\n\nHi\n")
+    change_file("followup.json", `"nudge"`, `"new"`)
+    change_file("followup.json", `"last"`, `"nudge"`)
+    expect play_out("bob") == "hello nudge"
+  })
+}
+
 test "a restored ledger counts the copy of a step that she has removed" with scenarios {
   with_campaign(() => {
     backup = read_file("state/ledger.json") else panic("init made it")
