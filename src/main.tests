@@ -678,6 +678,50 @@ test "a restored ledger doesn't repeat a step that she has since moved" with sce
   })
 }
 
+fn set_steps(names: [Text]) {
+  steps = names.map(name => {
+    days = if name == names[0] { 0 } else { 1 }
+    "\{ \"template\": \"{name}\", \"wait_days\": {days} }"
+  })
+
+  write_file(
+    "followup.json",
+    settings_text.cut_text(`"steps"`).0 + "\"steps\": [{steps.join(",")}] }",
+  )
+}
+
+test "however the steps are edited, a restore changes nobody's mail" with scenarios {
+  set_time_limit(120s)
+  choices: List<Text> = ["hello", "nudge", "last", "new"]
+  names = Set.of([each(choices), each(choices), each(choices)]).keys()
+  (runs_before_backup, runs) = each((0, 1), (0, 2), (1, 2))
+  with_campaign(() => {
+    write_file("contacts.csv", "email,name\nbob@b.example,Bob\n")
+    write_file("templates/new", "Subject: new\n\nHi\n")
+    var backup = ""
+    for index in 0..runs {
+      if index == runs_before_backup {
+        backup = read_file("state/ledger.json") else panic("init made it")
+      }
+
+      _ = run_command("run")
+      file_copy(index)
+      move_clock(6 * day)
+    }
+
+    set_steps(names)
+    write_file("state/ledger.json", backup)
+
+    // He goes on from the position that he had reached, and skips what he has had.
+    var expected = Post.delivered.map(mail => mail.subject)
+    for index, name in names {
+      if index >= runs { expected.push_unique(name) }
+    }
+
+    expect play_out("bob") == expected.join(" ")
+  })
+}
+
 test "a restored ledger counts the copy of a step that she has removed" with scenarios {
   with_campaign(() => {
     backup = read_file("state/ledger.json") else panic("init made it")
