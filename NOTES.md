@@ -49,5 +49,6 @@ SPEC.md is silent on these. Each has the answer that the program uses for now.
   twice, so some people may miss a step that was inserted or moved.
 - A missing or damaged ledger is an error. One that's restored from a backup takes in this campaign's
   messages from the sent folder as if they had just gone out. Where that includes a first note, any
-  mail from that person counts as a reply.
+  mail from that person counts as a reply. One whose template isn't in `steps` at the time is known
+  only by its position.
 - One command works on a campaign at a time. Another waits 15 seconds, and then fails.

@@ -34,7 +34,7 @@ pub fn draft(work: Campaign, book: Ledger, pick: schedule.Pick, earlier_mail: [T
   domain = sender.address.as_str().cut_last('@').1 else panic("an address has a domain")
 
   unique_id = codec.hex(Random.bytes(12))
-  id = message_id.make(book.campaign, pick.next.step, unique_id, domain)
+  id = message_id.make(book.campaign, pick.next.step, template.name, unique_id, domain)
 
   mail = smtp.Mail {
     sender,

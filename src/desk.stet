@@ -123,7 +123,11 @@ fn Desk.forgotten_intents(self, copies: [Mail]) -> List<ledger.Intent> {
     if known.has(id) { continue }
     known.add(id)
 
-    template = @work.templates.get(step - 1)?.name else ""  // She may have removed the step.
+    // She may have moved the step. If she has renamed or removed it, only its position is known.
+    named = @work.templates.first_where(
+      candidate => message_id.is_for(id, @book.campaign, step, candidate.name)
+    )
+    template = named?.name else @work.templates.get(step - 1)?.name else ""
     for person in sent.recipients {
       forgotten.push(ledger.Intent {
         message_id: id,

@@ -1,9 +1,21 @@
-// The Message-IDs of a campaign's messages. Each says which campaign and step it's for.
+// The Message-IDs of a campaign's messages. Each says which campaign, step and template it's for.
+import codec
+import sha256
 import ./ledger { StepNumber }
 
 // Every try has its own `unique_id`, so a copy of one is never taken as evidence of another.
-pub fn make(campaign: Str, step: StepNumber, unique_id: Str, domain: Str) -> Text {
-  "followup.{campaign}.{step}.{unique_id}@{domain}"
+pub fn make(campaign: Str, step: StepNumber, template: Str, unique_id: Str, domain: Str) -> Text {
+  "{prefix(campaign, step, template)}{unique_id}@{domain}"
+}
+
+pub fn is_for(id: Str, campaign: Str, step: StepNumber, template: Str) -> Bool {
+  id.starts_with(prefix(campaign, step, template))
+}
+
+// The recipient can read an id, so it has a digest of the template's name and not the name.
+fn prefix(campaign: Str, step: StepNumber, template: Str) -> Text {
+  digest = sha256.sha256("{campaign}.{template}")
+  "followup.{campaign}.{step}.{codec.hex(digest[..4])}."
 }
 
 // Returns none if the id isn't this campaign's.
@@ -13,6 +25,7 @@ pub fn step_of(id: Str, campaign: Str) -> StepNumber? {
 }
 
 test "an id gives its step to its own campaign alone" (step: StepNumber) {
-  id = make("c0", step, "ab12", "founder.example")
+  id = make("c0", step, "hello", "ab12", "founder.example")
+  expect is_for(id, "c0", step, "hello") and not is_for(id, "c0", step, "nudge")
   expect step_of(id, "c0") == step and step_of(id, "c") is none
 }
