@@ -25,3 +25,19 @@ test "a reply that reuses our Message-ID isn't taken for a copy of our message" 
 test "a note that she sends to herself isn't her reply" {
   expect repliers_after_note(["ada@f"], "From: ada@f\nTo: ada+test@f\nMessage-ID: <note@f>\n") == []
 }
+
+test "a reply counts even if its field is malformed" {
+  header = each(
+    "From: Ann <3 <ann@a>\n",
+    "From: Ann Lee\n<ann@a>\n",
+    "From: Ann ann@a\n",
+    "From: Ann <ann@a\n",
+    "From: \"ann@a\"\n",
+    "From: <ann@a.>\n",
+    "From: =?utf-8?Q?Ann_=3Cann@a=3E?=\n",
+    "Subject: yes\rFrom: ann@a\r\rYes\r",
+    "From: boss@z\nIn-Reply-To: note@f\n",
+    "From: boss@z\nReferences: <old@z>\n<note@f>\n",
+  )
+  expect repliers_after_note(["ann@a"], header) == ["ann@a"]
+}
