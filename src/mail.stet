@@ -84,6 +84,37 @@ test "a stray line hides neither the author nor what the mail answers" {
   expect found.authors.has("ann@a.example") and found.references.has("2@f")
 }
 
+table Clutter | text: Str {
+  name        | "Lee"
+  encoded     | "=?utf-8?Q?L=C3=A9e?="
+  address     | "<other@z>"
+  quote       | "\""
+  backslash   | "\\"
+  opening     | "<"
+  closing     | ">"
+  comment     | "("
+  wink        | ";)"
+  comma       | ","
+  fold        | "\n\tLee"
+  wrap        | "\nLee"
+}
+
+test "nothing else in a field hides an address or an id" (
+  before: List<Clutter>,
+  after: List<Clutter>,
+) {
+  (left, right) = each(("<", ">"), ("", ""), ("\"", "\""))
+  line_end = each("\n", "\r\n", "\r")
+  value = (
+    before.map(piece => Text(piece.text))
+      + ["{left}ann@a{right}"]
+      + after.map(piece => Text(piece.text))
+  ).join(" ")
+  header = "Subject: yes\nFrom: {value}\nReferences: {value}\n".replace("\n", line_end)
+  found = parse(header, 9) else panic("it's mail")
+  expect found.authors.has("ann@a") and found.references.has("ann@a")
+}
+
 expect parse("From: a@a\n", 20)?.fingerprint != parse("From: a@a\n", 21)?.fingerprint
 
 expect parse("From: a@a\nDate: 1\n", 20)?.fingerprint
