@@ -27,10 +27,10 @@ SPEC.md is silent on these. Each has the answer that the program uses for now.
 ## Other rules
 - Addresses that differ only in case or a +tag are one person. Their first row in contacts.csv is
   the one that's used.
-- Mail is a reply if its From, Sender or Reply-To is the person, or if it refers to a message that
-  they were sent, whoever wrote it. So an out-of-office note stops the sequence too, as does a bounce
-  that refers to the message. A copy of our own message isn't a reply. That's mail with both its
-  Message-ID and its recipient in To.
+- Mail is a reply if the person's address is anywhere in its From, Sender or Reply-To, or if it
+  refers to a message that they were sent, whoever wrote it. So an out-of-office note stops the
+  sequence too, as does a bounce that refers to the message. A copy of our own message isn't a reply.
+  That's mail with both its Message-ID and its recipient in To.
 - Earlier mail is known by its Message-ID, or without one, by its header and its file's size. So a
   question with no Message-ID counts as a reply once its file or mbox has changed.
 - A reply or an opt-out is permanent from the moment that any command but `init` sees it. Both are

@@ -22,46 +22,70 @@ pub fn parse(header: [u8], file_size: Int) -> Mail? {
   if headers.fields().is_empty() { return none }
 
   // The parser may take a stray line, such as a value that was wrapped with no indent, for the
-  // start of the body. A second reading keeps that from hiding a reply.
-  is_cut_short = headers.raw.size < header.size
-  tidied = mime.Headers.parse(if is_cut_short { without_stray_lines(header) } else { [] })
+  // start of the body, and it doesn't end a line at a lone CR. A second reading keeps either from
+  // hiding a reply.
+  is_untidy = headers.raw.size < header.size or header.has('\r')
+  tidied = mime.Headers.parse(if is_untidy { tidy(header) } else { [] })
+  author_values = values_of(headers, author_fields) + values_of(tidied, author_fields)
+  reference_values = values_of(headers, reference_fields) + values_of(tidied, reference_fields)
 
-  message_id = copy ids_in(headers, ["message-id"]).first()
+  message_id = copy ids_in(headers.get_all("message-id")).first()
   Mail {
     message_id,
     fingerprint: message_id else codec.hex(sha256.sha256(concat([header, "{file_size}"]))),
-    authors: people_in(headers, author_fields) + people_in(tidied, author_fields),
-    recipients: people_in(headers, ["to"]),
+    authors: without_repeats(
+      people_in(author_values) + words_with_at(author_values).map(word => address.person(word))
+    ),
+    recipients: people_in(headers.get_all("to")),
     subject: headers.get_text("subject") else "",
-    references: ids_in(headers, reference_fields) + ids_in(tidied, reference_fields),
+    references: without_repeats(ids_in(reference_values) + words_with_at(reference_values)),
   }
 }
 
-fn without_stray_lines(header: [u8]) -> List<u8> {
-  var kept = List<u8>()
-  for line in header.split('\n') {
-    is_indented = line.starts_with(" ") or line.starts_with("\t")
-    if is_indented or not mime.Headers.parse(line).fields().is_empty() {
-      kept.append(concat([line, "\n"]))
-    }
+// Ends each line with LF, and makes each stray line continue the field before it.
+fn tidy(header: [u8]) -> List<u8> {
+  var tidied = List<u8>()
+  for line in header.replace("\r\n", "\n").replace("\r", "\n").split('\n') {
+    if line.is_empty() { break }
+    tidied.append(concat([if starts_field(line) { "" } else { " " }, line, "\n"]))
   }
 
-  kept
+  tidied
 }
+
+fn starts_field(line: [u8]) -> Bool { not mime.Headers.parse(line).fields().is_empty() }
 
 fn values_of(headers: mime.Headers, names: [Text]) -> List<List<u8>> {
   names.flat_map(name => headers.get_all(name))
 }
 
-fn ids_in(headers: mime.Headers, names: [Text]) -> List<Text> {
-  values_of(headers, names).flat_map(value => mime.parse_message_ids(value))
+fn ids_in(values: [List<u8>]) -> List<Text> {
+  values.flat_map(value => mime.parse_message_ids(value))
 }
 
-fn people_in(headers: mime.Headers, names: [Text]) -> List<Text> {
-  values_of(headers, names)
+fn people_in(values: [List<u8>]) -> List<Text> {
+  values
     .flat_map(value => mime.parse_mailboxes_lossy(value))
     .map(mailbox => address.person(mailbox.address))
 }
+
+const word_breaks = ascii_set(" \t\r\n<>()[],;:\"")
+const word_edges = ascii_set(".'")
+
+// Finds the addresses or ids that a malformed field hides from a parser. One too many only means
+// that less is sent.
+fn words_with_at(values: [List<u8>]) -> List<Text> {
+  var words = List<Text>()
+  for value in values {
+    for word in mime.decode_header_text(value).split_in(word_breaks) {
+      if word.has('@') { words.push(word.trim_chars(word_edges)) }
+    }
+  }
+
+  words
+}
+
+fn without_repeats(texts: [Text]) -> List<Text> { Set.of(texts).keys() }
 
 test "folded and encoded fields are read" {
   header = "FROM: =?utf-8?Q?Lee=2C_Ann?=\n <Ann+x@A.example>\nMessage-ID: <1@a>\n"
