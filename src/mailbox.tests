@@ -60,6 +60,22 @@ test "every message in an mbox is read" {
   expect mailbox.authors(if each(true, false) { "box" } else { "box/mbox" }) == "ann bob"
 }
 
+test "a line that looks like an mbox's separator doesn't hide a message" {
+  Fs.files["box"] = each(
+    "From b Mon\nFrom: bob\n\nHi\n\nFrom a Tue\n>From a Tue\nFrom: ann\n\nYes\n",
+    "From : ann\nSubject: yes\n\nYes\n",
+  ).bytes
+  var mailbox = Mailbox()
+  expect mailbox.authors("box").ends_with("ann")
+}
+
+test "mail is read at the top of a Maildir, whatever it's called" {
+  deliver("box/cur/1", "bob")
+  Fs.files["box/Archive"] = "From a Mon\nFrom: ann\n\nYes\n".bytes
+  var mailbox = Mailbox()
+  expect mailbox.authors("box") == "ann bob"
+}
+
 test "a file that isn't mail is named, and a missing folder is a failure" {
   Fs.files["box/reply.gz"] = [0x1f, 0x8b, 8, 0]
   var mailbox = Mailbox()
