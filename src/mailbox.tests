@@ -97,29 +97,44 @@ table Spot    | path: Str          | is_mbox: Bool {
   cur         | "box/cur"          | false
   archive_new | "box/.Archive/new" | false
   archive_cur | "box/.Archive/cur" | false
+  top         | "box"              | false
+  archive_top | "box/.Archive"     | false
+  in_maildir  | "box/saved"        | false
   folder      | "saved/2026/May"   | false
+  top_mbox    | "box/mbox"         | true
   inner_mbox  | "saved/mbox"       | true
   mbox        | "mbox"             | true
 }
 
-type Batch = List<Spot> where it.size <= 10
+// What a message has before its author's address.
+table Opening | text: Str                     | needs_separator: Bool {
+  plain       | "From: "                      | false
+  spaced      | "From : "                     | false
+  later       | "Subject: yes\nFrom: "        | false
+  forwarded   | ">From x Mon\nFrom: "         | true
+  stray       | "no field\n indented\nFrom: " | true
+}
+
+type Batch = List<(Spot, Opening)> where it.size <= 10
 type Batches = List<Batch> where it.size <= 4
 
 test "each look finds all the mail that came since the last" (batches: Batches) {
-  for path in ["box/cur/.keep", "box/.Archive/cur/.keep", "saved/mbox", "mbox"] {
+  for path in ["box/cur/.keep", "box/.Archive/cur/.keep", "box/mbox", "saved/mbox", "mbox"] {
     Fs.files[path] = []
   }
 
   var mailbox = Mailbox(), number = 0
   for batch in batches {
     var authors = List<Text>()
-    for spot in batch {
+    for (spot, opening) in batch {
       number += 1
       authors.push("p{number}")
+      separator = if spot.is_mbox or opening.needs_separator { "From x Mon\n" } else { "" }
+      message = "{separator}{opening.text}p{number}\n\nFrom: body\n\n"
       if spot.is_mbox {
-        Fs.files[spot.path].extend("From x Mon\nFrom: p{number}\n\nHi\n\n")
+        Fs.files[spot.path].extend(message)
       } else {
-        deliver("{spot.path}/{number}", "p{number}")
+        Fs.files["{spot.path}/{number}"] = message.replace("\n", "\r\n").bytes
       }
     }
 
