@@ -43,7 +43,8 @@ SPEC.md is silent on these. Each has the answer that the program uses for now.
 - A run ends at the first sending command that fails. The next run goes on with the other people.
 - Nothing is sent while any input is missing or can't be understood, such as a bad address, a blank
   cell that a template needs, or a file among the replies that isn't mail. Hidden files and a
-  Maildir's own indexes are passed over.
+  Maildir's own indexes are passed over. An index is a file at its top whose name begins with
+  courier, dovecot, maildirfolder, maildirsize or subscriptions.
 - A link inside a mail folder can't lead out of it. List its target under `replies` instead.
 - Editing `steps` never repeats anything: nobody gets the same position or the same template name
   twice, so some people may miss a step that was inserted or moved.

@@ -53,7 +53,7 @@ fn tidy(header: [u8]) -> List<u8> {
   tidied
 }
 
-fn starts_field(line: [u8]) -> Bool { not mime.Headers.parse(line).fields().is_empty() }
+pub fn starts_field(line: [u8]) -> Bool { not mime.Headers.parse(line).fields().is_empty() }
 
 fn values_of(headers: mime.Headers, names: [Text]) -> List<List<u8>> {
   names.flat_map(name => headers.get_all(name))

@@ -57,24 +57,29 @@ fn Mailbox.read_if_changed(edit self, path: Path, stat: io.Stat, edit news: News
 fn read_headers(path: Path) -> List<List<u8>> {
   var reader = io.reader(path)
   first = reader.read_line() else return []
-  is_mbox = first.starts_with("From ")
+  is_mbox = is_separator(first)
 
   var headers: List<List<u8>> = [if is_mbox { [] } else { concat([first, "\n"]) }]
   var is_in_header = true
   while reader.read_line() is some(line) {
-    if is_mbox and line.starts_with("From ") {
+    if is_mbox and is_separator(line) {
       headers.push([])
       is_in_header = true
     } else if line.is_empty() {
       if not is_mbox { break }
       is_in_header = false
     } else if is_in_header {
-      headers[headers.size - 1].append(concat([line, "\n"]))
+      // Other lines may come between a separator and the first field, such as an earlier one.
+      edit header = headers[headers.size - 1]
+      if not header.is_empty() or mail.starts_field(line) { header.append(concat([line, "\n"])) }
     }
   }
 
   headers
 }
+
+// A field may have a space before its colon, as in "From : ann".
+fn is_separator(line: [u8]) -> Bool { line.starts_with("From ") and not mail.starts_field(line) }
 
 // A place that's missing is a failure, and isn't taken for one with no mail.
 fn list_files(places: [Path]) -> List<File> {
@@ -108,13 +113,22 @@ fn list_files(places: [Path]) -> List<File> {
 fn holds_mail(path: Str, kind: system.FileKind, maildirs: Set<Text>) -> Bool {
   if kind is not :file | :link { return false }
   (folder, name) = split(path)
-  if maildirs.has(folder) { return kind is :link or name.ends_with(".eml") }
+  if maildirs.has(folder) {
+    return kind is :link or name.ends_with(".eml") or not is_index(name)
+  }
 
   (above, folder_name) = split(folder)
   if maildirs.has(above) and folder_name is "cur" | "new" { return not name.starts_with(".") }
   if maildirs.has(above) and folder_name == "tmp" { return false }
   not path.split('/').any(part => part.starts_with("."))
 }
+
+// How the names begin of the files that mail programs keep at the top of a Maildir.
+const index_prefixes: List<Text> = [
+  ".", "courier", "dovecot", "maildirfolder", "maildirsize", "subscriptions",
+]
+
+fn is_index(name: Str) -> Bool { index_prefixes.any(prefix => name.starts_with(prefix)) }
 
 // Returns a path's folder, which is empty at the top, and its last name.
 fn split(path: Str) -> (Str, Str) {

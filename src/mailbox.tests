@@ -15,6 +15,10 @@ test "a Maildir's messages are read, with its subfolders and without its other f
     deliver("box/{name}", "no")
   }
 
+  for name in [".mbsyncstate", "courierimapuiddb", ".Archive/maildirfolder", "subscriptions"] {
+    deliver("box/{name}", "no")
+  }
+
   var mailbox = Mailbox()
   expect mailbox.authors("box") == "yes yes yes yes"
 }
