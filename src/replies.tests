@@ -41,3 +41,9 @@ test "a reply counts even if its field is malformed" {
   )
   expect repliers_after_note(["ann@a"], header) == ["ann@a"]
 }
+
+// contacts.csv only takes the ASCII form.
+test "a reply counts if it spells its domain in Unicode" {
+  expect repliers_after_note(["ann@xn--bcher-kva.example"], "From: Ann <Ann+x@Bücher.example>\n")
+    == ["ann@xn--bcher-kva.example"]
+}
