@@ -25,8 +25,8 @@ SPEC.md is silent on these. Each has the answer that the program uses for now.
    until it's settled.
 
 ## Other rules
-- Addresses that differ only in case or a +tag are one person. Their first row in contacts.csv is
-  the one that's used.
+- Addresses that differ only in case, a +tag or a domain's Unicode spelling are one person. Their
+  first row in contacts.csv is the one that's used.
 - Mail is a reply if the person's address is anywhere in its From, Sender or Reply-To, or if it
   refers to a message that they were sent, whoever wrote it. So an out-of-office note stops the
   sequence too, as does a bounce that refers to the message. A copy of our own message isn't a reply.
