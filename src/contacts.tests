@@ -27,6 +27,10 @@ test "opt-outs may have comments, and any spelling of an address" {
   expect parse_opt_outs(text) == ["ann@a.example", "b#b@b.example"]
 }
 
+test "a comment ends at a CR, as in a file that a spreadsheet saved for a Mac" {
+  expect parse_opt_outs("# by phone\rann@a.example\r") == ["ann@a.example"]
+}
+
 type Line = blank | comment | plain(u8) | tagged(u8) | annotated(u8)
 
 test "every opt-out in a file is read, and nothing else" (lines: List<Line>, is_windows: Bool) {
