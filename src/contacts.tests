@@ -33,7 +33,8 @@ test "a comment ends at a CR, as in a file that a spreadsheet saved for a Mac" {
 
 type Line = blank | comment | plain(u8) | tagged(u8) | annotated(u8)
 
-test "every opt-out in a file is read, and nothing else" (lines: List<Line>, is_windows: Bool) {
+test "every opt-out in a file is read, and nothing else" (lines: List<Line>) {
+  line_end = each("\n", "\r\n", "\r")
   written = lines.map(line => match line {
     :blank => " "
     :comment => "# nobody@a.example"
@@ -47,7 +48,7 @@ test "every opt-out in a file is read, and nothing else" (lines: List<Line>, is_
     :plain(n) | :tagged(n) | :annotated(n) => "p{n}@a.example"
   })
 
-  expect parse_opt_outs(written.join(if is_windows { "\r\n" } else { "\n" })) == expected
+  expect parse_opt_outs(written.join(line_end)) == expected
 }
 
 test "an opt-out that can't be understood isn't skipped" {
