@@ -46,7 +46,8 @@ fn parse_rows(text: Str) -> List<Contact> {
 // comment.
 pub fn parse_opt_outs(text: Str) -> List<Text> {
   var people = List<Text>()
-  for index, line in text.trim_prefix("\u{feff}").lines() {
+  plain = text.trim_prefix("\u{feff}").replace("\r\n", "\n").replace("\r", "\n")
+  for index, line in plain.lines() {
     words = line.words().list()
     comment = words.find_where(word => word.starts_with("#")) else words.size
     email = words[..comment].join(" ")
