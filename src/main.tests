@@ -346,6 +346,24 @@ test "none of a person's earlier mail is a reply, with or without a Message-ID" 
   })
 }
 
+test "a reply counts even if it reuses the Message-ID of the person's question" with scenarios {
+  with_campaign(() => {
+    _ = run_command("run")
+    write_file("inbox/reply", "From: ann@a.example\nSubject: Stop\nMessage-ID: <question@a>\n\nNo")
+    expect play_out("ann") == "hello"
+  })
+}
+
+test "a question with no Message-ID isn't a reply once its mbox has grown" with scenarios {
+  question = "From ann Mon\nFrom: ann@a.example\n\nAnyone?\n\n"
+  with_campaign(() => {
+    write_file("inbox/mbox", question)
+    _ = run_command("run")
+    write_file("inbox/mbox", question + "From zed Tue\nFrom: zed@z.example\n\nHi\n\n")
+    expect play_out("ann") == "hello nudge last"
+  })
+}
+
 test "an unusual address is known in a copy of our mail, and in a reply" with scenarios {
   (listed, as_sent) = each(
     ("a..b@a.example", `"a..b"@a.example`),
