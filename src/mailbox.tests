@@ -150,3 +150,38 @@ test "each look finds all the mail that came since the last" (batches: Batches) 
     expect news.not_mail.is_empty()
   }
 }
+
+// Each part of a message has two forms, of the same size.
+data Letter { has_id: Bool, date: Bool, subject: Bool, body: Bool }
+
+fn Letter.written(self, flags: Str) -> Text {
+  (date, subject, body) = (Int(@date), Int(@subject), Int(@body))
+  id = if @has_id { "Message-ID: <1@a>\n" } else { "" }
+  "From a Mon\nFrom: ann\n{id}Date: {date}\nSubject: {subject}\n{flags}\n{body}\n"
+}
+
+fn fingerprints_in(mbox: Str) -> List<Text> {
+  Fs.files["mbox"] = mbox.bytes
+  var mailbox = Mailbox()
+  mailbox.read_new(["mbox"]).mail.map(found => found.fingerprint)
+}
+
+test "a fingerprint tells what was written, and not how it's kept" (
+  earlier: Letter,
+  later: Letter,
+) {
+  flags = each(
+    "",
+    "Status: RO\nX-Status: A\nContent-Length: 2\nLines: 1\n",
+    "X-UID: 7\nX-Keywords: a\n",
+    "X-Mozilla-Status: 0001\n",
+  )
+  at_first = fingerprints_in(earlier.written(""))
+  afterward = fingerprints_in("{earlier.written(flags)}\n{later.written("")}")
+  expect afterward[0] == at_first[0]
+
+  // A message with an id is known by its header, since a mail program may strip its attachments.
+  is_same =
+    later == earlier or (earlier.has_id and Letter { ..later, body: earlier.body } == earlier)
+  expect (afterward[1] == at_first[0]) == is_same
+}
