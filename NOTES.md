@@ -31,8 +31,9 @@ SPEC.md is silent on these. Each has the answer that the program uses for now.
   refers to a message that they were sent, whoever wrote it. So an out-of-office note stops the
   sequence too, as does a bounce that refers to the message. A copy of our own message isn't a reply.
   That's mail with both its Message-ID and its recipient in To.
-- Earlier mail is known by its Message-ID, or without one, by its header and its file's size. So a
-  question with no Message-ID counts as a reply once its file or mbox has changed.
+- Earlier mail is known by its Message-ID, Date and Subject. With no Message-ID, it's known by its
+  header and its file's size, or in an mbox by its text apart from a mail program's flags. So such a
+  question counts as a reply if it's edited, or moved into or out of an mbox.
 - A reply or an opt-out is permanent from the moment that any command but `init` sees it. Both are
   read again before each message.
 - Approved resends go first, then follow-ups with the longest overdue first, then first notes in the

@@ -16,8 +16,9 @@ pub data Mail {
 const author_fields: List<Text> = ["from", "sender", "reply-to"]
 const reference_fields: List<Text> = ["in-reply-to", "references"]
 
-// Returns none if there's no header at all, so that it isn't mail.
-pub fn parse(header: [u8], file_size: Int) -> Mail? {
+// Returns none if there's no header at all, so that it isn't mail. `body_mark` is a size or a
+// checksum, which tells two messages with the same header apart.
+pub fn parse(header: [u8], body_mark: Int) -> Mail? {
   headers = mime.Headers.parse(header)
   if headers.fields().is_empty() { return none }
 
@@ -30,17 +31,24 @@ pub fn parse(header: [u8], file_size: Int) -> Mail? {
   reference_values = values_of(headers, reference_fields) + values_of(tidied, reference_fields)
 
   message_id = copy ids_in(headers.get_all("message-id")).first()
+  subject = headers.get_text("subject") else ""
   Mail {
     message_id,
-    fingerprint: message_id else codec.hex(sha256.sha256(concat([header, "{file_size}"]))),
+    // Some mail programs use an id more than once.
+    fingerprint: match message_id {
+      some(id) => digest("{id}\n{headers.get_text("date") else ""}\n{subject}")
+      none => digest(concat([header, "{body_mark}"]))
+    },
     authors: without_repeats(
       people_in(author_values) + words_with_at(author_values).map(word => address.person(word))
     ),
     recipients: people_in(headers.get_all("to")),
-    subject: headers.get_text("subject") else "",
+    subject,
     references: without_repeats(ids_in(reference_values) + words_with_at(reference_values)),
   }
 }
+
+fn digest(bytes: [u8]) -> Text { codec.hex(sha256.sha256(bytes)) }
 
 // Ends each line with LF, and makes each stray line continue the field before it.
 fn tidy(header: [u8]) -> List<u8> {
@@ -92,7 +100,7 @@ test "folded and encoded fields are read" {
     + "Sender: s@s.example\nReply-To: b@b.example, c@c.example\nReferences: <2@f>\n\t<3@f>\n"
   expect parse(header, 9) == Mail {
     message_id: "1@a",
-    fingerprint: "1@a",
+    fingerprint: digest("1@a\n\n"),
     authors: ["ann@a.example", "s@s.example", "b@b.example", "c@c.example"],
     recipients: [],
     subject: "",

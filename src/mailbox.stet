@@ -1,5 +1,6 @@
 // Reads mail that other programs deliver and move about: Maildirs, folders of files, and mbox
 // files.
+import crc
 import io
 import system
 import ./mail { Mail }
@@ -42,8 +43,8 @@ pub fn Mailbox.read_new(edit self, places: [Path]) -> News {
 fn Mailbox.read_if_changed(edit self, path: Path, stat: io.Stat, edit news: News) {
   name = path.display()
   if @seen.get(name) == stat { return }
-  for index, header in read_headers(path) {
-    if mail.parse(header, stat.size) is some(parsed) {
+  for index, stored in read_messages(path, stat.size) {
+    if mail.parse(stored.header, stored.body_mark) is some(parsed) {
       news.mail.push(parsed)
     } else if index == 0 {
       news.not_mail.push(name)
@@ -53,30 +54,52 @@ fn Mailbox.read_if_changed(edit self, path: Path, stat: io.Stat, edit news: News
   @seen[name] = stat
 }
 
-// Returns the header of each message in a file. Only an mbox has to be read to its end.
-fn read_headers(path: Path) -> List<List<u8>> {
+// What's needed of one message. `mail.parse` says what its mark is for.
+data Stored { header: List<u8>, body_mark: Int }
+
+// Only an mbox has to be read to its end.
+fn read_messages(path: Path, file_size: Int) -> List<Stored> {
   var reader = io.reader(path)
   first = reader.read_line() else return []
-  is_mbox = is_separator(first)
+  if is_separator(first) { return read_mbox(edit reader, first) }
 
-  var headers: List<List<u8>> = [if is_mbox { [] } else { concat([first, "\n"]) }]
-  var is_in_header = true
+  var header = concat([first, "\n"])
+  while reader.read_line() is some(line) and not line.is_empty() {
+    header.append(concat([line, "\n"]))
+  }
+
+  [Stored { header, body_mark: file_size }]
+}
+
+// A message's mark is a checksum of its separator and its body, so its neighbors don't change it.
+fn read_mbox(edit reader: io.Reader, first_separator: [u8]) -> List<Stored> {
+  var messages = List<Stored>(), header = List<u8>(), is_in_header = true
+  var checksum = crc.crc32(0, first_separator)
   while reader.read_line() is some(line) {
-    if is_mbox and is_separator(line) {
-      headers.push([])
-      is_in_header = true
+    if is_separator(line) {
+      messages.push(Stored { header: replace(edit header, []), body_mark: checksum })
+      (checksum, is_in_header) = (crc.crc32(0, line), true)
     } else if line.is_empty() {
-      if not is_mbox { break }
       is_in_header = false
-    } else if is_in_header {
-      // Other lines may come between a separator and the first field, such as an earlier one.
-      edit header = headers[headers.size - 1]
-      if not header.is_empty() or mail.starts_field(line) { header.append(concat([line, "\n"])) }
+    } else if not is_in_header {
+      checksum = crc.crc32(checksum, line)
+    } else if not is_bookkeeping(line) and (not header.is_empty() or mail.starts_field(line)) {
+      // Other lines may come before the first field, such as an earlier separator.
+      header.append(concat([line, "\n"]))
     }
   }
 
-  headers
+  messages.push(Stored { header, body_mark: checksum })
+  messages
 }
+
+// How the fields begin that mail programs add to an mbox's messages as they're read.
+const bookkeeping: List<Text> = [
+  "Content-Length:", "Lines:", "Status:", "X-IMAPbase:", "X-Keywords:", "X-Mozilla-", "X-Status:",
+  "X-UID:",
+]
+
+fn is_bookkeeping(line: [u8]) -> Bool { bookkeeping.any(prefix => line.starts_with(prefix)) }
 
 // A field may have a space before its colon, as in "From : ann".
 fn is_separator(line: [u8]) -> Bool { line.starts_with("From ") and not mail.starts_field(line) }

@@ -14,9 +14,7 @@ pub fn repliers(book: Ledger, arrived: [Mail]) -> List<Text> {
   claim every message in arrived {
     every past in book.handoffs {
       person = past.intent.person
-      is_new = every any_past in book.handoffs {
-        not any_past.intent.earlier_mail.has(message.fingerprint)
-      }
+      is_new = every any_past in book.handoffs { not was_there(any_past, message) }
 
       is_to_a_contact = any other in book.handoffs { message.recipients.has(other.intent.person) }
       if past.outcome is not :not_started
@@ -52,7 +50,7 @@ pub fn repliers(book: Ledger, arrived: [Mail]) -> List<Text> {
     }
 
     authors = message.authors.filter(
-      author => earlier_mail.get(author) is some(earlier) and not earlier.has(message.fingerprint)
+      author => earlier_mail.get(author) is some(earlier) and not is_listed(message, earlier)
     )
     prove every person: Text {
       authors.has(person) == is_new_from(book.handoffs, message, person)
@@ -62,6 +60,11 @@ pub fn repliers(book: Ledger, arrived: [Mail]) -> List<Text> {
   }
 
   people
+}
+
+// Older ledgers list a message by its id alone.
+fn is_listed(message: Mail, earlier: [Text]) -> Bool {
+  earlier.has(message.fingerprint) or (message.message_id is some(id) and earlier.has(id))
 }
 
 fn people_answered(recipients_of: Map<Str, List<Text>>, message: Mail) -> List<Text> {
@@ -145,5 +148,10 @@ spec fn refers_to_theirs(handoffs: [Handoff], message: Mail, person: Str) -> Boo
 spec fn is_new_from(handoffs: [Handoff], message: Mail, person: Str) -> Bool {
   message.authors.has(person)
     and handoffs.find_where(past => went_to(past, person)) is some(first)
-    and not handoffs[first].intent.earlier_mail.has(message.fingerprint)
+    and not was_there(handoffs[first], message)
+}
+
+spec fn was_there(past: Handoff, message: Mail) -> Bool {
+  past.intent.earlier_mail.has(message.fingerprint)
+    or (message.message_id is some(id) and past.intent.earlier_mail.has(id))
 }

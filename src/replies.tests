@@ -47,3 +47,19 @@ test "a reply counts if it spells its domain in Unicode" {
   expect repliers_after_note(["ann@xn--bcher-kva.example"], "From: Ann <Ann+x@Bücher.example>\n")
     == ["ann@xn--bcher-kva.example"]
 }
+
+test "a question that an older ledger lists by its id still isn't a reply" {
+  var book = Ledger("c")
+  note = ledger.Intent {
+    message_id: "note@f",
+    person: "ann@a",
+    step: 1,
+    template: "hi",
+    subject: "Hi",
+    earlier_mail: ["question@a"],
+  }
+
+  book.adopt(note, noon)
+  question = mail.parse("From: ann@a\nMessage-ID: <question@a>\n", 9) else panic("it's mail")
+  expect repliers(book, [question]) == []
+}
