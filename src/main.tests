@@ -1,6 +1,7 @@
 // These tests run the real main on a simulated machine.
 import exec
 import io
+import json
 import sim
 import tasks
 import extra/mime
@@ -361,6 +362,24 @@ test "a question with no Message-ID isn't a reply once its mbox has grown" with 
     _ = run_command("run")
     write_file("inbox/mbox", question + "From zed Tue\nFrom: zed@z.example\n\nHi\n\n")
     expect play_out("ann") == "hello nudge last"
+  })
+}
+
+test "a question is recorded once, however often its mbox changes during a run" with scenarios {
+  with_campaign(() => {
+    question = "From bob Mon\nFrom: bob@b.example\nMessage-ID: <question@b>\n\nAnyone?\n\n"
+    write_file("inbox/mbox", question)
+    Post.next_conduct = :slow
+    process = start_command("run")
+    expect process.wait_for_exit(10s) is none
+
+    write_file("inbox/mbox", question + "From zed Tue\nFrom: zed@z.example\n\nHi\n\n")
+    expect process.wait_for_exit(5m) == 0
+    book = json.decode_saved<ledger.Ledger>(read_file("state/ledger.json") else "") catch e {
+      panic("{e}")
+    }
+
+    expect book.handoffs.map(past => past.intent.earlier_mail.size) == [1, 1]
   })
 }
 
