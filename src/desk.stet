@@ -22,7 +22,7 @@ pub type Desk {
   turn: store.Turn,
   inbox: Mailbox = Mailbox(),
   sent_folder: Mailbox = Mailbox(),
-  mail_from: Map<Text, List<Text>> = Map(),  // the fingerprints of each person's mail
+  mail_from: Map<Text, Set<Text>> = Map(),  // the fingerprints of each person's mail
 }
   claim every method { identical(@work, old @work) }
   // The ledger is never swapped for one that has less in it.
@@ -166,7 +166,7 @@ fn Desk.note_replies(edit self) {
   @stop_all(replies.repliers(@book, news.mail), :replied)
   for message in news.mail {
     for author in message.authors {
-      @mail_from.get_or_insert(author, []).push(message.fingerprint)
+      @mail_from.get_or_insert(author, Set()).add(message.fingerprint)
     }
   }
 
@@ -265,7 +265,7 @@ pub fn Desk.send(edit self, pick: schedule.Pick) -> Attempt {
 
   // A reply may have come while the last message was being sent.
   @catch_up()
-  earlier_mail = copy @mail_from.get(@work.contacts[pick.contact].person) else []
+  earlier_mail = @mail_from.get(@work.contacts[pick.contact].person)?.keys() else []
   draft = compose.draft(@work, @book, pick, earlier_mail)
   @book.begin(draft.intent, @work.terms(pick.next.step, Clock.now())) catch reason {
     return :refused(reason)
