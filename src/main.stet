@@ -91,6 +91,7 @@ fn run() -> u8 {
 }
 
 fn resolve(number: questions.Number, answer: ledger.Answer) -> u8 {
+  claim if succeeds { questions.resolve returned _ }
   claim before questions.resolve(_, given_number, given) {
     given_number == number and given == answer
   }

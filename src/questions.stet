@@ -73,6 +73,7 @@ pub fn ask(edit open: Desk) {
 // Records her answer, and returns a line on where that leaves the person.
 pub fn resolve(edit open: Desk, number: Number, answer: Answer) -> Text {
   claim Desk.answer.calls.size <= 1
+  claim if succeeds { Desk.answer returned _ }
   claim before Desk.answer(_, index, given) { index == number - 1 and given == answer }
 
   open.answer(number - 1, answer)
