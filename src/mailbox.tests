@@ -185,3 +185,41 @@ test "a fingerprint tells what was written, and not how it's kept" (
     later == earlier or (earlier.has_id and Letter { ..later, body: earlier.body } == earlier)
   expect (afterward[1] == at_first[0]) == is_same
 }
+
+test "a reply is read as a webmail service writes it and a delivery agent files it" {
+  Fs.files["mbox"] = """
+    From ann.lee@example.org  Thu Jan  7 10:15:02 2027
+    Return-Path: <ann.lee@example.org>
+    Delivered-To: ada@example.com
+    Received: from out.example.org (out.example.org [192.0.2.41])
+    \tby mx.example.com (Postfix) with ESMTPS id 4Xk2Lq0d7Tz9sR4
+    \tfor <ada@example.com>; Thu,  7 Jan 2027 10:15:02 +0000 (UTC)
+    DKIM-Signature: v=1; a=rsa-sha256; c=relaxed/relaxed; d=example.org; s=s1;
+            h=to:subject:message-id:date:from:in-reply-to:references;
+            bh=47DEQpj8HBSa+/TImW+5JCeuQeRkm5NMpJWZG3hSuFU=; b=Zm9vYmFy
+    MIME-Version: 1.0
+    References: <followup.c0.1.0a1b2c3d.ab12@example.com>
+    In-Reply-To: <followup.c0.1.0a1b2c3d.ab12@example.com>
+    From: =?UTF-8?Q?Ann_L=C3=A9e?= <Ann.Lee@example.org>
+    Date: Thu, 7 Jan 2027 11:14:50 +0100
+    Message-ID: <CAF=x+7Qe_9w@mail.example.org>
+    Subject: Re: Your question about invoicing
+    To: Ada Founder <ada@example.com>
+    Content-Type: multipart/alternative; boundary="0000a1"
+    Status: RO
+
+    --0000a1
+    Content-Type: text/plain; charset="UTF-8"
+
+    >From Monday on, yes.
+
+    From: Ada Founder <ada@example.com>
+    --0000a1--
+
+    """.bytes
+  var mailbox = Mailbox()
+  [found] = mailbox.read_new(["mbox"]).mail else panic("there's one message")
+  expect found.authors == ["ann.lee@example.org"] and found.recipients == ["ada@example.com"]
+  expect found.message_id == "CAF=x+7Qe_9w@mail.example.org"
+  expect found.references == ["followup.c0.1.0a1b2c3d.ab12@example.com"]
+}
