@@ -12,6 +12,19 @@ SPEC.md is silent on these. Each has the answer that the program uses for now.
 - **On which day does an interrupted message count?** On every day from its intent until the program
   next starts, since nothing says when in between it left. The next follow-up's wait begins then too.
 - **Does one uncertain message hold everybody back?** No, only the person that it was for.
+- **Should mail that names nobody stop a run?** No. Mail with no address in From, Sender or Reply-To
+  and no reference to a message of ours is nobody's reply, even if its Return-Path is a contact. So
+  is a message that damage to an mbox has turned into body text. Stopping instead would let any piece
+  of spam halt the campaign.
+- **Should a run refuse to send when the clock is behind the ledger?** No, it warns, and counts the
+  later messages against today. But a note that it sends is dated by that clock, so its follow-up
+  comes early once the clock is put right. Refusing instead would halt the campaign for as long as
+  the clock had once been ahead.
+- **Is restoring a backup, or `init` after losing the ledger, an approval to resend?** In effect, yes.
+  After a restore, a later message with no copy in the sent folder is sent again, and a later reply
+  or opt-out that has since been deleted is forgotten. After `init`, everyone starts again. The
+  alternative is to hold the campaign until she confirms, which needs a record outside state/.
+- **Are ann.lee@ and annlee@ one person?** No, though some providers deliver both to one mailbox.
 
 ## Rules that must always hold
 1. No message is handed to my sending command until its intent is safely on disk.
@@ -34,8 +47,9 @@ SPEC.md is silent on these. Each has the answer that the program uses for now.
 - Earlier mail is known by its Message-ID, Date and Subject. With no Message-ID, it's known by its
   header and its file's size, or in an mbox by its text apart from a mail program's flags. So such a
   question counts as a reply if it's edited, or moved into or out of an mbox.
-- A reply or an opt-out is permanent from the moment that any command but `init` sees it. Both are
-  read again before each message.
+- A reply or an opt-out is permanent once any command but `init` has read all the replies, or all
+  the opt-outs. One that's deleted before then is never seen. Both are read again before each
+  message, while the settings, contacts and templates are read once for each command.
 - Approved resends go first, then follow-ups with the longest overdue first, then first notes in the
   order of contacts.csv.
 - A resend counts against the limit as well as the first try, and has a new Message-ID.
@@ -46,6 +60,7 @@ SPEC.md is silent on these. Each has the answer that the program uses for now.
   cell that a template needs, or a file among the replies that isn't mail. Hidden files and a
   Maildir's own indexes are passed over. An index is a file at its top whose name begins with
   courier, dovecot, maildirfolder, maildirsize or subscriptions.
+- A Maildir is a folder that has a `cur`, so a hidden subfolder without one isn't read.
 - A link inside a mail folder can't lead out of it. List its target under `replies` instead.
 - Editing `steps` never repeats anything: nobody gets the same position or the same template name
   twice, so some people may miss a step that was inserted or moved.
