@@ -144,6 +144,19 @@ test "a lost or damaged ledger is never taken for an empty one" with scenarios {
   })
 }
 
+test "a ledger that has lost a whole key is damaged, and is left alone" with scenarios {
+  damaged = each(
+    `{"campaign": "0123456789abcdef", "stops": {}}`,
+    `{"campaign": "0123456789abcdef", "handoffs": []}`,
+  )
+  with_campaign(() => {
+    write_file("state/ledger.json", damaged)
+    write_file("opt-outs.txt", "bob@b.example\n")  // There's something to save.
+    expect_refusal(each("run", "plan", "status", "resolve 1 sent"), "state/ledger.json is damaged")
+    expect delivered() == "" and read_file("state/ledger.json") == damaged
+  })
+}
+
 table BadSetting | from: Str               | to: Str          | complaint: Str {
   sender         | "<ada@founder.example>" | "ada"            | "has to be like"
   limit          | ": 2,"                  | ": -2,"          | "daily_limit"
