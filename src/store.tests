@@ -8,3 +8,34 @@ test "any ledger is read back as it was saved" (book: Ledger) {
   turn.save(book)
   expect turn.load() == book
 }
+
+// A person's key in `stops` is data. Losing `earlier_mail` only makes more mail count as a reply.
+test "no ledger opens once it has lost a key" (book: Ledger) {
+  create()
+  turn = take_turn()
+  turn.save(book)
+  saved = json.decode<json.Tree>(io.read(ledger_file))
+  for key in keys_in(saved, "") {
+    if key.starts_with("stops/") or key.ends_with("/earlier_mail") { continue }
+    var damaged = copy saved
+    expect damaged.remove_at(key.split('/').list()) is not none
+    io.save(ledger_file, damaged.json())
+    expect turn.load() fails Mistake { .. }
+  }
+}
+
+// Returns the path of every key, as in "handoffs/0/began".
+fn keys_in(tree: json.Tree, prefix: Str) -> List<Text> {
+  var keys = List<Text>()
+  if tree is :object(fields) {
+    for index, name in fields.names {
+      keys.append(["{prefix}{name}"] + keys_in(fields.values[index], "{prefix}{name}/"))
+    }
+  }
+
+  if tree is :list(items) {
+    for index, item in items { keys.append(keys_in(item, "{prefix}{index}/")) }
+  }
+
+  keys
+}
