@@ -36,6 +36,7 @@ SPEC.md is silent on these. Each has the answer that the program uses for now.
    was down.
 6. I'm asked about every message that can't be accounted for, and that person gets nothing more
    until it's settled.
+7. A damaged ledger is never taken for an empty one.
 
 ## Other rules
 - Addresses that differ only in case, a +tag or a domain's Unicode spelling are one person. Their
@@ -64,8 +65,9 @@ SPEC.md is silent on these. Each has the answer that the program uses for now.
 - A link inside a mail folder can't lead out of it. List its target under `replies` instead.
 - Editing `steps` never repeats anything: nobody gets the same position or the same template name
   twice, so some people may miss a step that was inserted or moved.
-- A missing or damaged ledger is an error. One that's restored from a backup takes in this campaign's
-  messages from the sent folder as if they had just gone out. Where that includes a first note, any
-  mail from that person counts as a reply. One whose template isn't in `steps` at the time is known
-  only by its position.
+- A missing or damaged ledger is an error, and the file is left alone. One with no `handoffs` or no
+  `stops` key is damaged.
+- A ledger that's restored from a backup takes in this campaign's messages from the sent folder as if
+  they had just gone out. Where that includes a first note, any mail from that person counts as a
+  reply. One whose template isn't in `steps` at the time is known only by its position.
 - One command works on a campaign at a time. Another waits 15 seconds, and then fails.

@@ -2,7 +2,7 @@
 // or the new one, and there's never a torn record to guess about.
 import codec
 import io
-import json
+import json { Json }
 import system
 import ./ledger { Ledger }
 import ./mistake { Mistake }
@@ -61,6 +61,11 @@ pub fn create() {
   turn.save(Ledger(codec.hex(Random.bytes(8))))
 }
 
+// Every save writes these keys. A Ledger would read one that's missing as empty, and a saved type's
+// defaults can't be removed.
+data RequiredKeys { handoffs: json.RawJson, stops: json.RawJson }
+RequiredKeys is Json
+
 pub fn Turn.load(self) -> Ledger {
   claim if succeeds {
     last io.read(path, _) returned saved
@@ -71,7 +76,10 @@ pub fn Turn.load(self) -> Ledger {
   }
 
   saved = io.read(ledger_file)
-  json.decode_saved<Ledger>(saved) catch e {
+  {
+    _ = json.decode<RequiredKeys>(saved)
+    json.decode_saved<Ledger>(saved)
+  } catch e {
     fail Mistake { message: "state/ledger.json is damaged: {e}" }
   }
 }

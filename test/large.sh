@@ -28,7 +28,7 @@ awk -v count="$count" 'BEGIN {
     print "From: " (i <= count - 10 ? person : "other@example.net") "\n\nYes" > file
     close(file)
   }
-  print "]}" > ledger
+  print "],\"stops\":{}}" > ledger
 }'
 
 "$PROGRAM" run > out
