@@ -319,6 +319,18 @@ test "a reply counts in any of the places that she lists" with scenarios {
   })
 }
 
+test "a reply counts in a Maildir's subfolder that has lost its empty cur" with scenarios {
+  with_campaign(() => {
+    _ = run_command("run")
+    write_file("inbox/cur/.keep", "")
+    write_file(
+      "inbox/.Leads/new/1",
+      "From: ann@a.example\nMessage-ID: <r@a.example>\n\nplease stop",
+    )
+    expect play_out("ann") == "hello" and play_out("bob") == "hello nudge last"
+  })
+}
+
 test "a reply is seen even if a mail program moves it during the look" with scenarios {
   set_time_limit(120s)
   (from, to): (Path, Path) = each(("inbox/new/1", "inbox/cur/1:2,S"), ("archive/1", "inbox/cur/1"))
