@@ -123,8 +123,12 @@ type Batch = List<(Spot, Opening)> where it.size <= 10
 type Batches = List<Batch> where it.size <= 4
 
 test "each look finds all the mail that came since the last" (batches: Batches) {
-  for path in ["box/cur/.keep", "box/.Archive/cur/.keep", "box/mbox", "saved/mbox", "mbox"] {
-    Fs.files[path] = []
+  for path in ["box/mbox", "saved/mbox", "mbox"] { Fs.files[path] = [] }
+
+  // A copy may have dropped either folder, if it was empty.
+  kept = each("cur", "new")
+  for maildir in ["box", "box/.Archive"] {
+    for name in ["{kept}/.keep", "tmp/1", "dovecot.index"] { Fs.files["{maildir}/{name}"] = [0] }
   }
 
   var mailbox = Mailbox(), number = 0
