@@ -61,7 +61,7 @@ SPEC.md is silent on these. Each has the answer that the program uses for now.
   cell that a template needs, or a file among the replies that isn't mail. Hidden files and a
   Maildir's own indexes are passed over. An index is a file at its top whose name begins with
   courier, dovecot, maildirfolder, maildirsize or subscriptions.
-- A Maildir is a folder that has a `cur`, so a hidden subfolder without one isn't read.
+- A Maildir is a folder that has a `cur` or a `new`. A hidden subfolder with neither isn't read.
 - A link inside a mail folder can't lead out of it. List its target under `replies` instead.
 - Editing `steps` never repeats anything: nobody gets the same position or the same template name
   twice, so some people may miss a step that was inserted or moved.

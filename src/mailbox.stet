@@ -117,7 +117,7 @@ fn list_files(places: [Path]) -> List<File> {
     entries = io.walk(path, enter: _ => true)
     maildirs = Set.of(
       entries
-        .filter(entry => entry.stat.kind is :folder and split(entry.name).1 == "cur")
+        .filter(entry => entry.stat.kind is :folder and split(entry.name).1 is "cur" | "new")
         .map(entry => Text(split(entry.name).0))
     )
     for entry in entries {
