@@ -380,6 +380,20 @@ test "a reply counts even if it reuses the Message-ID of the person's question" 
   })
 }
 
+// A reply from Ann that reuses the Message-ID of her first note.
+fn reply_with_our_id(to: Str) -> Text {
+  "From: ann@a.example\nTo: {to}\nMessage-ID: <{Post.delivered[0].message_id}>\n\nplease stop\n"
+}
+
+test "a reply counts even if it has our Message-ID and its author in To" with scenarios {
+  with_campaign(() => {
+    _ = run_command("run")
+    write_file("inbox/1.eml", reply_with_our_id("ada@founder.example, ann@a.example"))
+    write_file("inbox/2.eml", Post.delivered[1].text)
+    expect play_out("ann") == "hello" and play_out("bob") == "hello nudge last"
+  })
+}
+
 test "a question with no Message-ID isn't a reply once its mbox has grown" with scenarios {
   question = "From ann Mon\nFrom: ann@a.example\n\nAnyone?\n\n"
   with_campaign(() => {
@@ -527,6 +541,14 @@ test "only a copy in the sent folder is evidence, and not mail that mentions one
     kill_during_send(:hangs_after)
     write_file("inbox/ours", Post.delivered[0].text)
     write_file("sent/by-hand", "To: ann@a.example\nIn-Reply-To: <{Post.delivered[0].message_id}>\n")
+    expect run_command("run").exit_code == 3 and play_out("ann") == "hello"
+  })
+}
+
+test "a reply in the sent folder is no evidence, even with our Message-ID" with scenarios {
+  with_campaign(() => {
+    kill_during_send(:hangs_after)
+    write_file("sent/reply", reply_with_our_id("ada@founder.example, ann@a.example"))
     expect run_command("run").exit_code == 3 and play_out("ann") == "hello"
   })
 }
@@ -696,6 +718,19 @@ test "a ledger restored from a backup catches up from the sent folder" with scen
     expect run_command("run") == CommandResult { stdout: "Used today: 2 of 2.\n" }
     expect play_out("bob") == "hello nudge last"
     expect play_out("ann") == "hello"  // Her question can no longer be told from a reply.
+  })
+}
+
+test "a restored ledger doesn't take a reply with our Message-ID for the copy" with scenarios {
+  with_campaign(() => {
+    change_file("followup.json", `"sent": "sent"`, `"sent": "inbox"`)
+    backup = read_file("state/ledger.json") else panic("init made it")
+    _ = run_command("run")
+    write_file("inbox/1", reply_with_our_id("ada@founder.example"))
+    write_file("inbox/2", Post.delivered[0].text)
+
+    write_file("state/ledger.json", backup)
+    expect play_out("ann") == "hello"
   })
 }
 
