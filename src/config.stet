@@ -3,6 +3,7 @@ import json { Json }
 import settings
 import smtp
 import extra/mime
+import ./address
 import ./schedule
 
 pub data Config {
@@ -48,6 +49,9 @@ pub fn load() -> Config {
 pub fn Config.sender(self) -> smtp.Mailbox {
   parse_sender(@from) else panic("its type has checked it")
 }
+
+// The person whom the messages are from.
+pub fn Config.user(self) -> Text { address.person(@sender().address.as_str()) }
 
 pub fn Config.sequence(self) -> List<schedule.Step> {
   claim result.size == @steps.size

@@ -163,7 +163,7 @@ fn Desk.note_replies(edit self) {
   claim if succeeds { has_replies(@book, @work.config.replies) }
 
   news = @inbox.read_new(@work.config.replies)
-  @stop_all(replies.repliers(@book, news.mail), :replied)
+  @stop_all(replies.repliers(@book, news.mail, @work.config.user()), :replied)
   for message in news.mail {
     for author in message.authors {
       @mail_from.get_or_insert(author, Set()).add(message.fingerprint)

@@ -734,6 +734,26 @@ test "a restored ledger doesn't take a reply with our Message-ID for the copy" w
   })
 }
 
+test "a reply is never her copy, whatever its id and its fields" with scenarios {
+  set_time_limit(120s)
+  field = each("From:", "From: desk@z.example\nSender:", "From: desk@z.example\nReply-To:")
+  to = each("ada@founder.example", "ada@founder.example, ann@a.example", "ann@a.example")
+  name = each("0-before", "2-after")
+  (is_restored, has_copy) = each((false, false), (false, true), (true, true))
+  with_campaign(() => {
+    change_file("followup.json", `"sent": "sent"`, `"sent": "inbox"`)
+    backup = read_file("state/ledger.json") else panic("init made it")
+    kill_during_send(:hangs_after)
+    write_file("inbox/{name}", reply_with_our_id(to).replace("From:", field))
+    if has_copy { write_file("inbox/1-copy", Post.delivered[0].text) }
+    if is_restored { write_file("state/ledger.json", backup) }
+
+    status = run_command("status").stdout
+    expect status.starts_with("ann@a.example: replied\n") and status.contains("Used today: 1 of 2.")
+    expect status.contains("the sent folder has no copy") == not has_copy
+  })
+}
+
 test "a restored ledger takes in follow-ups too, however the steps were edited" with scenarios {
   (from, to, expected) = each(
     ("nudge", "nudge", "hello nudge last"),

@@ -5,12 +5,14 @@ import ./mail { Mail }
 
 // Returns everyone that these messages are replies from, or for. An answer to one of our messages
 // counts whoever wrote it, since it may come from a second address, a colleague or a mail server.
-pub fn repliers(book: Ledger, arrived: [Mail]) -> List<Text> {
+// `user` is the person in her `from` setting.
+pub fn repliers(book: Ledger, arrived: [Mail], user: Str) -> List<Text> {
   claim every person: Text {
     result.has(person) == any message in arrived { is_reply(book.handoffs, message, person) }
   }
 
-  // The harm: someone whom we've written to sends her new mail, and is written to again.
+  // The harm: someone whom we've written to sends her new mail, and is written to again. She may
+  // be a contact herself, and then what she sends to a contact may be one of our messages.
   claim every message in arrived {
     every past in book.handoffs {
       person = past.intent.person
@@ -20,7 +22,7 @@ pub fn repliers(book: Ledger, arrived: [Mail]) -> List<Text> {
       if past.outcome is not :not_started
           and message.authors.has(person)
           and is_new
-          and not is_to_a_contact {
+          and (person != user or not is_to_a_contact) {
         result.has(person)
       }
     }

@@ -8,7 +8,7 @@ fn repliers_after_note(people: [Text], header: Str) -> List<Text> {
     book.adopt(note, noon)
   }
 
-  repliers(book, [mail.parse(header, 9) else panic("it's mail")])
+  repliers(book, [mail.parse(header, 9) else panic("it's mail")], "ada@f")
 }
 
 // A restored ledger has a handoff for each recipient of a copy in the sent folder.
@@ -61,5 +61,5 @@ test "a question that an older ledger lists by its id still isn't a reply" {
 
   book.adopt(note, noon)
   question = mail.parse("From: ann@a\nMessage-ID: <question@a>\n", 9) else panic("it's mail")
-  expect repliers(book, [question]) == []
+  expect repliers(book, [question], "ada@f") == []
 }
