@@ -45,6 +45,10 @@ SPEC.md is silent on these. Each has the answer that the program uses for now.
   refers to a message that they were sent, whoever wrote it. So an out-of-office note stops the
   sequence too, as does a bounce that refers to the message. A copy of our own message isn't a reply.
   That's mail with both its Message-ID and its recipient in To.
+- Mail with the person's address in From, Sender or Reply-To is never our copy, unless that person
+  is my own `from` address. So it's a reply whatever its Message-ID, and in the sent folder it
+  settles nothing. A restored ledger still learns from it that they had that message, if they're in
+  its To, so that they don't get it twice.
 - Earlier mail is known by its Message-ID, Date and Subject. With no Message-ID, it's known by its
   header and its file's size, or in an mbox by its text apart from a mail program's flags. So such a
   question counts as a reply if it's edited, or moved into or out of an mbox.

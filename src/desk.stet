@@ -3,6 +3,7 @@ import io
 import ./address
 import ./campaign { Campaign }
 import ./compose
+import ./config { Config }
 import ./contacts
 import ./ledger { Ledger }
 import ./mail { Mail }
@@ -70,9 +71,7 @@ pub fn open() -> Desk {
 // Takes in what has happened in the sent folder, the inbox and the opt-outs since the last look.
 pub fn Desk.catch_up(edit self) {
   claim never uses Ledger.finish
-  claim if succeeds {
-    has_opt_outs(@book) and has_replies(@book, @work.config.replies)
-  }
+  claim if succeeds { has_opt_outs(@book) and has_replies(@book, @work.config) }
 
   @note_evidence()
   @note_opt_outs()
@@ -87,48 +86,62 @@ fn Desk.note_evidence(edit self) {
 
   // The ledger is given the id of every copy there, and no other.
   claim if succeeds { Ledger.confirm called }
-  claim before Ledger.confirm(_, ids) {
-    last Mailbox.read_new returned news
-      and every id: Text { ids.has(id) == has_copy(news.mail, id) }
+  claim before Ledger.confirm(book, ids) {
+    last Mailbox.read_new returned news and every id: Text {
+      ids.has(id) == any sent in news.mail {
+        sent.message_id == id
+          and not replies.is_from_its_recipient(book.handoffs, sent, (old @work).config.user())
+      }
+    }
   }
 
   claim before Ledger.adopt(_, intent, now) {
-    (last Mailbox.read_new returned news and has_copy(news.mail, intent.message_id))
+    (last Mailbox.read_new returned news and has_id(news.mail, intent.message_id))
       and last Clock.now returned now
   }
 
   copies = @sent_folder.read_new([@work.config.sent]).mail
-  has_confirmed = @book.confirm(Set.of(copies.filter_map(sent => sent.message_id)))
+  has_confirmed = @book.confirm(replies.ids_of_copies(@book, copies, @work.config.user()))
   forgotten = @forgotten_intents(copies)
   for intent in forgotten { @book.adopt(intent, Clock.now()) }
   if has_confirmed or not forgotten.is_empty() { @turn.save(@book) }
 }
 
-spec fn has_copy(copies: [Mail], id: Str) -> Bool {
+spec fn has_id(copies: [Mail], id: Str) -> Bool {
   any sent in copies { sent.message_id is some(found) and found == id }
 }
 
 // Finds this campaign's messages that the ledger lacks, as it would after a restore from a backup.
 fn Desk.forgotten_intents(self, copies: [Mail]) -> List<ledger.Intent> {
   claim every intent in result {
-    has_copy(copies, intent.message_id)
+    has_id(copies, intent.message_id)
       and message_id.step_of(intent.message_id, @book.campaign) == intent.step
   }
 
-  var known = Set.of(@book.handoffs.map(handoff => handoff.intent.message_id))
-  var forgotten = List<ledger.Intent>()
+  known = Set.of(@book.handoffs.map(handoff => handoff.intent.message_id))
+  var recipients_of = Map<Str, List<Text>>()
+  for sent in copies {
+    id = sent.message_id else continue
+    if not known.has(id) { recipients_of.get_or_insert(id, []).extend(sent.recipients) }
+  }
+
+  user = @work.config.user()
+  var forgotten = List<ledger.Intent>(), taken = Set<(Text, Text)>()
   for sent in copies {
     id = sent.message_id else continue
     step = message_id.step_of(id, @book.campaign) else continue
-    if known.has(id) { continue }
-    known.add(id)
+    recipients = recipients_of.get(id) else continue
 
     // She may have moved the step. If she has renamed or removed it, only its position is known.
     named = @work.templates.first_where(
       candidate => message_id.is_for(id, @book.campaign, step, candidate.name)
     )
     template = named?.name else @work.templates.get(step - 1)?.name else ""
-    for person in sent.recipients {
+
+    // An answer that reuses the id only shows that its author got the message.
+    authors = replies.authors_among(sent, recipients, user)
+    for person in if authors.is_empty() { sent.recipients } else { authors } {
+      if not taken.add((id, person)) { continue }
       forgotten.push(ledger.Intent {
         message_id: id,
         person,
@@ -160,7 +173,7 @@ spec fn has_opt_outs(book: Ledger) -> Bool {
 fn Desk.note_replies(edit self) {
   // Mail is only news once, so another look could use up a reply.
   claim Mailbox.read_new.calls.size <= 1
-  claim if succeeds { has_replies(@book, @work.config.replies) }
+  claim if succeeds { has_replies(@book, @work.config) }
 
   news = @inbox.read_new(@work.config.replies)
   @stop_all(replies.repliers(@book, news.mail, @work.config.user()), :replied)
@@ -175,14 +188,16 @@ fn Desk.note_replies(edit self) {
   }
 }
 
-// All of `places` have been read, they had nothing but mail, and everyone who replied is stopped.
-spec fn has_replies(book: Ledger, places: [Path]) -> Bool {
+// All her places have been read, they had nothing but mail, and everyone who replied is stopped.
+spec fn has_replies(book: Ledger, settings: Config) -> Bool {
   last Mailbox.read_new(_, looked_in) returned news
-    and looked_in == places
+    and looked_in == settings.replies
     and news.not_mail.is_empty()
     and every message in news.mail {
       every person: Text {
-        if replies.is_reply(book.handoffs, message, person) { book.stops.has(person) }
+        if replies.is_reply(book.handoffs, message, person, settings.user()) {
+          book.stops.has(person)
+        }
       }
     }
 }

@@ -553,6 +553,17 @@ test "a reply in the sent folder is no evidence, even with our Message-ID" with 
   })
 }
 
+test "a note to her own address is settled by its copy, which isn't a reply" with scenarios {
+  with_campaign(() => {
+    change_file("followup.json", `"sent": "sent"`, `"sent": "inbox"`)
+    change_file("followup.json", "<ada@founder", "<Ada+news@Founder")
+    change_file("contacts.csv", "ann@a.example", "ada+test@founder.example")
+    kill_during_send(:hangs_after)
+    write_file("inbox/ours", Post.delivered[0].text)
+    expect play_out("ada") == "hello nudge last"
+  })
+}
+
 test "every run asks about an uncertain message until she answers" with scenarios {
   with_campaign(() => {
     kill_during_send(:hangs_after)
@@ -729,6 +740,16 @@ test "a restored ledger doesn't take a reply with our Message-ID for the copy" w
     write_file("inbox/1", reply_with_our_id("ada@founder.example"))
     write_file("inbox/2", Post.delivered[0].text)
 
+    write_file("state/ledger.json", backup)
+    expect play_out("ann") == "hello"
+  })
+}
+
+test "after a restore, a reply with our id still shows that its author had it" with scenarios {
+  with_campaign(() => {
+    backup = read_file("state/ledger.json") else panic("init made it")
+    _ = run_command("run")
+    write_file("sent/reply", reply_with_our_id("ada@founder.example, ann@a.example"))
     write_file("state/ledger.json", backup)
     expect play_out("ann") == "hello"
   })

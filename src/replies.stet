@@ -8,7 +8,7 @@ import ./mail { Mail }
 // `user` is the person in her `from` setting.
 pub fn repliers(book: Ledger, arrived: [Mail], user: Str) -> List<Text> {
   claim every person: Text {
-    result.has(person) == any message in arrived { is_reply(book.handoffs, message, person) }
+    result.has(person) == any message in arrived { is_reply(book.handoffs, message, person, user) }
   }
 
   // The harm: someone whom we've written to sends her new mail, and is written to again. She may
@@ -36,15 +36,16 @@ pub fn repliers(book: Ledger, arrived: [Mail], user: Str) -> List<Text> {
   var people = List<Text>()
   for at, message in arrived {
     invariant every person: Text {
-      people.has(person) == any done in arrived[..at] { is_reply(book.handoffs, done, person) }
+      people.has(person)
+        == any done in arrived[..at] { is_reply(book.handoffs, done, person, user) }
     }
 
     // The id alone doesn't make it a copy of ours, since an automatic answer may reuse that.
     is_copy = message.message_id is some(id)
       and recipients_of.get(id) is some(recipients)
       and recipients.any(person => message.recipients.has(person))
-    prove is_copy == is_our_own(book.handoffs, message)
-    if is_copy { continue }
+      and authors_among(message, recipients, user).is_empty()
+    prove is_copy == is_our_own(book.handoffs, message, user)
 
     answered = people_answered(recipients_of, message)
     prove every person: Text {
@@ -58,10 +59,47 @@ pub fn repliers(book: Ledger, arrived: [Mail], user: Str) -> List<Text> {
       authors.has(person) == is_new_from(book.handoffs, message, person)
     }
 
-    people.append(answered + authors)
+    // Even what looks like our message to one person is a reply from another who wrote it.
+    people.append(
+      if is_copy { authors.filter(author => author != user) } else { answered + authors }
+    )
   }
 
   people
+}
+
+// Returns those of `recipients` who wrote the mail, so that it's their answer and not her copy. She
+// is left out, since she may send a note to herself.
+pub fn authors_among(message: Mail, recipients: [Text], user: Str) -> List<Text> {
+  message.authors.filter(author => author != user and recipients.has(author))
+}
+
+// Returns the Message-IDs in her sent mail, leaving out an answer that only reuses one.
+pub fn ids_of_copies(book: Ledger, sent: [Mail], user: Str) -> Set<Text> {
+  claim every id: Text {
+    result.has(id) == any message in sent {
+      message.message_id == id and not is_from_its_recipient(book.handoffs, message, user)
+    }
+  }
+
+  var ids = Set<Text>()
+  if sent.is_empty() { return ids }
+
+  recipients_of = recipients_by_id(book.handoffs)
+  for at, message in sent {
+    invariant every id: Text {
+      ids.has(id) == any done in sent[..at] {
+        done.message_id == id and not is_from_its_recipient(book.handoffs, done, user)
+      }
+    }
+
+    id = message.message_id else continue
+    is_answer = recipients_of.get(id) is some(recipients)
+      and not authors_among(message, recipients, user).is_empty()
+    if not is_answer { ids.add(id) }
+  }
+
+  ids
 }
 
 // Older ledgers list a message by its id alone.
@@ -123,20 +161,33 @@ fn mail_before_first_note(handoffs: [Handoff]) -> Map<Str, [Text]> {
   earlier
 }
 
-pub spec fn is_reply(handoffs: [Handoff], message: Mail, person: Str) -> Bool {
-  not is_our_own(handoffs, message)
-    and (refers_to_theirs(handoffs, message, person) or is_new_from(handoffs, message, person))
+pub spec fn is_reply(handoffs: [Handoff], message: Mail, person: Str, user: Str) -> Bool {
+  if is_our_own(handoffs, message, user) {
+    person != user and is_new_from(handoffs, message, person)
+  } else {
+    refers_to_theirs(handoffs, message, person) or is_new_from(handoffs, message, person)
+  }
 }
 
 spec fn went_to(past: Handoff, person: Str) -> Bool {
   past.outcome is not :not_started and past.intent.person == person
 }
 
-spec fn is_our_own(handoffs: [Handoff], message: Mail) -> Bool {
-  any past in handoffs {
+spec fn is_our_own(handoffs: [Handoff], message: Mail, user: Str) -> Bool {
+  not is_from_its_recipient(handoffs, message, user) and any past in handoffs {
     past.outcome is not :not_started
       and message.message_id == past.intent.message_id
       and message.recipients.has(past.intent.person)
+  }
+}
+
+// It has the id of a message to someone else, and that person wrote it.
+pub spec fn is_from_its_recipient(handoffs: [Handoff], message: Mail, user: Str) -> Bool {
+  any past in handoffs {
+    past.outcome is not :not_started
+      and message.message_id == past.intent.message_id
+      and message.authors.has(past.intent.person)
+      and past.intent.person != user
   }
 }
 

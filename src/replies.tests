@@ -26,6 +26,24 @@ test "a note that she sends to herself isn't her reply" {
   expect repliers_after_note(["ada@f"], "From: ada@f\nTo: ada+test@f\nMessage-ID: <note@f>\n") == []
 }
 
+test "a reply to a message with two recipients isn't a copy for either" {
+  header = "From: ann@a\nTo: bob@b\nMessage-ID: <note@f>\nReferences: <note@f>\n"
+  expect Set.of(repliers_after_note(["ann@a", "bob@b"], header)) == Set.of(["ann@a", "bob@b"])
+}
+
+test "a copy that names another contact as an author only stops that contact" {
+  var book = Ledger("c")
+  for (id, person) in [("1@f", "ann@a"), ("2@f", "bob@b")] {
+    book.adopt(
+      ledger.Intent { message_id: id, person, step: 1, template: "hi", subject: "Hi" },
+      noon,
+    )
+  }
+
+  header = "From: ada@f\nReply-To: ann@a\nTo: bob@b\nMessage-ID: <2@f>\nReferences: <2@f>\n"
+  expect repliers(book, [mail.parse(header, 9) else panic("it's mail")], "ada@f") == ["ann@a"]
+}
+
 test "a reply counts even if its field is malformed" {
   header = each(
     "From: Ann <3 <ann@a>\n",
