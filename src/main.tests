@@ -1062,6 +1062,40 @@ test "setting the clock back makes no room, and is pointed out" with scenarios {
   })
 }
 
+test "a clock that was a week behind doesn't make a follow-up early" with scenarios {
+  with_campaign(() => {
+    change_file("followup.json", ": 2,", ": 20,")
+    change_file("contacts.csv", "bob@b.example,Bob\ncat@c.example,Cat\n", "")
+    _ = run_command("run")
+    change_file("contacts.csv", "Ann\n", "Ann\nbob@b.example,Bob\n")
+
+    move_clock(-7 * day)
+    _ = run_command("run")
+    move_clock(7 * day)
+    _ = run_command("run")
+    expect delivered() == "ann:hello bob:hello"
+  })
+}
+
+test "a copy that's taken in while the clock is behind isn't dated by that clock" with scenarios {
+  with_campaign(() => {
+    change_file("contacts.csv", "bob@b.example,Bob\ncat@c.example,Cat\n", "")
+    _ = run_command("run")
+    backup = read_file("state/ledger.json") else panic("init made it")
+    change_file("contacts.csv", "Ann\n", "Ann\nbob@b.example,Bob\n")
+    _ = run_command("run")
+    file_copy(1)
+
+    write_file("state/ledger.json", backup)
+    move_clock(-7 * day)
+    expect run_command("status").exit_code == 0
+    move_clock(8 * day)
+    _ = run_command("run")
+    expect delivered() == "ann:hello bob:hello"
+    expect play_out("bob") == "hello nudge last"
+  })
+}
+
 test "the day changes at local midnight" with scenarios {
   with_campaign(() => {
     // The next 04:30 in UTC is 23:30 in this zone.
