@@ -100,6 +100,9 @@ fn Desk.note_evidence(edit self) {
       and last Clock.now returned now
   }
 
+  // A clock that's behind mustn't shorten the wait after it.
+  claim before Ledger.adopt(_, _, time) { ledger.has_nothing_after(old @book, time) }
+
   copies = @sent_folder.read_new([@work.config.sent]).mail
   has_confirmed = @book.confirm(replies.ids_of_copies(@book, copies, @work.config.user()))
   forgotten = @forgotten_intents(copies)

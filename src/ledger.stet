@@ -129,6 +129,10 @@ pub spec fn is_allowed(book: Ledger, next: Intent, terms: Terms) -> Bool {
     }
 }
 
+pub spec fn has_nothing_after(book: Ledger, time: Moment) -> Bool {
+  every past in book.handoffs { past.began <= time and past.ended <= time }
+}
+
 spec fn sent_today(handoffs: [Handoff], day_start: Moment) -> Int {
   handoffs.count(past => past.outcome is not :not_started and past.ended >= day_start)
 }
@@ -174,6 +178,10 @@ pub fn Ledger.begin(edit self, intent: Intent, terms: Terms) {
       }
     }
   }
+
+  // Nor is a message dated before something that has already happened, which would shorten the
+  // wait after it.
+  claim if succeeds { has_nothing_after(old self, terms.now) }
 
   if @refusal(intent, terms) is some(reason) { fail reason }
   @handoffs.push(Handoff { intent, began: terms.now, ended: terms.now, outcome: :in_flight })

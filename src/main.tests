@@ -924,6 +924,7 @@ type Name = ann | bob | cat
 type Event =
   | run
   | sleep_and_run(Nights)
+  | run_behind(Nights)  // with the clock that long before the last try
   | fail_run(has_gone: Bool)
   | kill_run(has_gone: Bool)
   | reply(Name)
@@ -998,6 +999,12 @@ fn Model.play(edit self, event: Event) {
       @today += nights
       move_clock(nights * day + 1m)
       @run()
+    }
+    :run_behind(nights) => if @try_days.last() is some(last_day) {
+      behind = (@today - last_day + nights) * day
+      move_clock(-behind)
+      expect run_command("run").exit_code == 1
+      move_clock(behind)
     }
     :fail_run(has_gone) => if @next() is not none {
       Post.next_conduct = if has_gone { :fails_after } else { :fails_before }
