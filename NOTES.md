@@ -16,10 +16,6 @@ SPEC.md is silent on these. Each has the answer that the program uses for now.
   and no reference to a message of ours is nobody's reply, even if its Return-Path is a contact. So
   is a message that damage to an mbox has turned into body text. Stopping instead would let any piece
   of spam halt the campaign.
-- **Should a run refuse to send when the clock is behind the ledger?** No, it warns, and counts the
-  later messages against today. But a note that it sends is dated by that clock, so its follow-up
-  comes early once the clock is put right. Refusing instead would halt the campaign for as long as
-  the clock had once been ahead.
 - **Is restoring a backup, or `init` after losing the ledger, an approval to resend?** In effect, yes.
   After a restore, a later message with no copy in the sent folder is sent again, and a later reply
   or opt-out that has since been deleted is forgotten. After `init`, everyone starts again. The
@@ -37,6 +33,7 @@ SPEC.md is silent on these. Each has the answer that the program uses for now.
 6. I'm asked about every message that can't be accounted for, and that person gets nothing more
    until it's settled.
 7. A damaged ledger is never taken for an empty one.
+8. Nothing is sent while the clock is behind the ledger.
 
 ## Other rules
 - Addresses that differ only in case, a +tag or a domain's Unicode spelling are one person. Their
@@ -74,4 +71,9 @@ SPEC.md is silent on these. Each has the answer that the program uses for now.
 - A ledger that's restored from a backup takes in this campaign's messages from the sent folder as if
   they had just gone out. Where that includes a first note, any mail from that person counts as a
   reply. One whose template isn't in `steps` at the time is known only by its position.
+- The clock is behind while any time in the ledger is later, even that of a message that never
+  started. `run` then says until when it will wait, and exits with 1 even if nothing is due or a
+  question is waiting. It still records replies and opt-outs, and prints its closing lines and
+  questions. `plan` lists no messages, and `status` and `resolve` work as usual. A copy that's taken
+  in meanwhile is dated at the ledger's latest time.
 - One command works on a campaign at a time. Another waits 15 seconds, and then fails.

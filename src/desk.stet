@@ -95,9 +95,12 @@ fn Desk.note_evidence(edit self) {
     }
   }
 
-  claim before Ledger.adopt(_, intent, now) {
+  claim before Ledger.adopt(_, intent, time) {
     (last Mailbox.read_new returned news and has_id(news.mail, intent.message_id))
       and last Clock.now returned now
+      and time >= now
+      and (time == now
+        or any past in (old @book).handoffs { past.began == time or past.ended == time })
   }
 
   // A clock that's behind mustn't shorten the wait after it.
@@ -106,7 +109,9 @@ fn Desk.note_evidence(edit self) {
   copies = @sent_folder.read_new([@work.config.sent]).mail
   has_confirmed = @book.confirm(replies.ids_of_copies(@book, copies, @work.config.user()))
   forgotten = @forgotten_intents(copies)
-  for intent in forgotten { @book.adopt(intent, Clock.now()) }
+  now = Clock.now()
+  found_at = @book.ahead_until(now) else now
+  for intent in forgotten { @book.adopt(intent, found_at) }
   if has_confirmed or not forgotten.is_empty() { @turn.save(@book) }
 }
 

@@ -79,7 +79,27 @@ pub fn Ledger.new(campaign: Str) -> Ledger { Ledger { campaign } }
 // The facts that a new handoff is judged by. `wait` is its step's minimum spacing.
 pub data Terms { now: Moment, day_start: Moment, daily_limit: Int, wait: Duration }
 
-pub type Refusal = stopped | in_flight | unsettled | repeat | too_soon | limit_reached
+pub type Refusal =
+  | clock_behind(until: Moment)
+  | stopped
+  | in_flight
+  | unsettled
+  | repeat
+  | too_soon
+  | limit_reached
+
+// Returns the latest time in the ledger, if the clock is behind that.
+pub fn Ledger.ahead_until(self, now: Moment) -> Moment? {
+  claim (result is none) == has_nothing_after(self, now)
+  claim if result is some(latest) {
+    has_nothing_after(self, latest)
+      and any past in @handoffs { past.began == latest or past.ended == latest }
+  }
+
+  var latest = now
+  for past in @handoffs { latest = max(latest, max(past.began, past.ended)) }
+  if latest > now { latest } else { none }
+}
 
 // Counts the messages that may have left since `day_start`. That includes any that are dated in the
 // future, so setting the clock back doesn't make room for more.
@@ -107,6 +127,7 @@ fn Handoff.is_too_close_to(self, next: Intent, terms: Terms) -> Bool {
 }
 
 pub fn Ledger.refusal(self, next: Intent, terms: Terms) -> Refusal? {
+  if @ahead_until(terms.now) is some(latest) { return :clock_behind(latest) }
   if @stops.has(next.person) { return :stopped }
   if @handoffs.any(past => past.outcome is :in_flight) { return :in_flight }
   if @handoffs.any(past => past.intent.person == next.person and past.outcome is :uncertain) {
@@ -121,7 +142,8 @@ pub fn Ledger.refusal(self, next: Intent, terms: Terms) -> Refusal? {
 
 // The user's rules in her own terms. It shares no helper with `refusal`, which it checks.
 pub spec fn is_allowed(book: Ledger, next: Intent, terms: Terms) -> Bool {
-  not book.stops.has(next.person)
+  has_nothing_after(book, terms.now)
+    and not book.stops.has(next.person)
     and sent_today(book.handoffs, terms.day_start) < terms.daily_limit
     and every past in book.handoffs {
       past.outcome is not :in_flight

@@ -45,8 +45,18 @@ test "an uncertain message counts against the limit, even if the clock goes back
   var book = after_first_note(:uncertain)
   book.begin(note("bob", 1), on_day(0))
   book.finish(:accepted, noon)
-  expect book.refusal(note("cat", 1), on_day(each(0, -1, -9000))) == :limit_reached
+  expect book.refusal(note("cat", 1), on_day(0)) == :limit_reached
+
+  earlier = on_day(each(-1, -9000))
+  expect book.used_since(earlier.day_start) == 2
+  expect book.refusal(note("cat", 1), earlier) == :clock_behind(noon)
   expect book.refusal(note("cat", 1), on_day(1)) is none
+}
+
+test "nothing begins until the clock has reached the ledger, however a handoff ended" {
+  book = after_first_note(each(:not_started, :accepted, :uncertain))
+  expect book.refusal(note("bob", 1), Terms { ..on_day(0), now: noon - 1us }) == :clock_behind(noon)
+  expect book.refusal(note("bob", 1), on_day(0)) is none
 }
 
 test "a handoff that crosses midnight counts on both days" {
@@ -82,7 +92,7 @@ test "one approval is good for one more try, which counts and restarts the wait"
 
   expect not book.answer(0, :resend)
   expect book.refusal(note("ann", 1), on_day(9)) == :unsettled
-  expect book.refusal(note("bob", 1), on_day(0)) == :limit_reached
+  expect book.refusal(note("bob", 1), Terms { ..on_day(0), now: noon + 1h }) == :limit_reached
 
   expect book.answer(1, :sent)
   expect book.refusal(note("ann", 1), on_day(9)) == :repeat

@@ -84,6 +84,10 @@ fn run() -> u8 {
   end = sending.send_due(edit open)
   if end is :interrupted(signal) { Signals.exit_with_signal(signal) }
   if end is :command_failed { open.catch_up() }  // It may have filed a copy before it failed.
+  if end is :clock_behind(until) {
+    time = open.work.local_time(until)
+    io.print_error("followup: the clock is behind the ledger, so nothing is sent until {time}")
+  }
 
   io.write_stdout(report.usage(open.work, open.book, Clock.now()) + questions.list(open))
   if end is not :done { return 1 }

@@ -1103,6 +1103,73 @@ test "a copy that's taken in while the clock is behind isn't dated by that clock
   })
 }
 
+const in_the_future =
+  "Some messages are dated in the future, and count every day until then. Check the clock.\n"
+
+// Writes a ledger whose one handoff is Ann's first note.
+fn write_ledger(began: Str, ended: Str, outcome: Str) {
+  write_file(
+    "state/ledger.json",
+    """
+      \{"campaign": "0123456789abcdef", "stops": \{}, "handoffs": [\{
+        "intent": \{
+          "message_id": "followup.0123456789abcdef.1.34127b75.000000000000000000000001@f.example",
+          "person": "ann@a.example", "step": 1, "template": "hello", "subject": "Hello",
+          "earlier_mail": []
+        },
+        "began": "{began}-01-06T09:00:00Z", "ended": "{ended}-01-06T09:00:00Z", "outcome": "{outcome}"
+      }]}
+      """,
+  )
+}
+
+test "while the clock is behind, run says until when, and plan lists nothing" with scenarios {
+  (began, ended) = each(("2099", "2099"), ("2098", "2099"), ("2099", "2098"))
+  opt_outs = each("", "bob@b.example\ncat@c.example\n")  // With these, nothing is due.
+  with_campaign(() => {
+    write_ledger(began, ended, "accepted")
+    write_file("opt-outs.txt", opt_outs)
+    closing = "Used today: 1 of 2.\n{in_the_future}"
+    expect run_command("TZ=EST5 run") == CommandResult {
+      exit_code: 1,
+      stdout: closing,
+      stderr: "followup: the clock is behind the ledger, so nothing is sent until 2099-01-06 04:00\n",
+    }
+
+    expect run_command("plan") == CommandResult { stdout: closing } and delivered() == ""
+  })
+}
+
+test "while the clock is behind, stops are recorded and questions are answered" with scenarios {
+  with_campaign(() => {
+    write_ledger("2099", "2099", "in_flight")
+    write_file("opt-outs.txt", "bob@b.example\n")
+    write_file("inbox/reply", anns_reply)
+    asked = run_command("run")
+    expect asked.exit_code == 1 and asked.stdout.contains("followup resolve 1 resend\n")
+
+    write_file("opt-outs.txt", "")
+    for name in ["question", "reply"] { remove_file("inbox/{name}") }
+    expect run_command("resolve 1 sent") == CommandResult { stdout: "ann@a.example: replied\n" }
+    status = run_command("status")
+    expect status.exit_code == 0 and status.stdout.contains("bob@b.example: opted out\n")
+    expect delivered() == ""
+  })
+}
+
+test "a clock that's set back during a run stops it, until it has caught up" with scenarios {
+  with_campaign(() => {
+    Post.next_conduct = :slow
+    process = start_command("run")
+    expect process.wait_for_exit(10s) is none
+    move_clock(-hour)
+    expect process.wait_for_exit(5m) == 1 and delivered() == "ann:hello"
+
+    move_clock(hour)
+    expect run_command("run").exit_code == 0 and delivered() == "ann:hello bob:hello"
+  })
+}
+
 test "the day changes at local midnight" with scenarios {
   with_campaign(() => {
     // The next 04:30 in UTC is 23:30 in this zone.

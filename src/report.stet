@@ -42,6 +42,8 @@ fn step_name(work: Campaign, next: Next) -> Text {
 
 // Lists what a run would send now, with the messages' text if `is_full`.
 pub fn plan(work: Campaign, book: Ledger, now: Moment, is_full: Bool) -> Text {
+  if book.ahead_until(now) is not none { return usage(work, book, now) }
+
   due = schedule.due_now(work.standings(book), now)
   room = max(work.config.daily_limit - book.used_since(work.day_start(now)), 0)
 
@@ -68,6 +70,6 @@ pub fn plan(work: Campaign, book: Ledger, now: Moment, is_full: Bool) -> Text {
 
 pub fn usage(work: Campaign, book: Ledger, now: Moment) -> Text {
   used = "Used today: {book.used_since(work.day_start(now))} of {work.config.daily_limit}.\n"
-  if not book.handoffs.any(past => past.ended > now) { return used }
+  if book.ahead_until(now) is none { return used }
   used + "Some messages are dated in the future, and count every day until then. Check the clock.\n"
 }

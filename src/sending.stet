@@ -5,7 +5,7 @@ import unix
 import ./desk { Desk }
 import ./schedule
 
-pub type End = done | command_failed | interrupted(unix.SignalKind)
+pub type End = done | command_failed | clock_behind(until: Moment) | interrupted(unix.SignalKind)
 
 // Sends what's due, up to the daily limit. A signal takes effect between two messages, since
 // stopping a command halfway would leave its message uncertain.
@@ -17,7 +17,8 @@ pub fn send_due(edit open: Desk) -> End {
       if end is some(reason) { return reason }
     }
 
-    :done
+    // She's told of a clock that's behind even if nothing was due.
+    if open.book.ahead_until(Clock.now()) is some(until) { :clock_behind(until) } else { :done }
   })
 }
 
@@ -27,6 +28,7 @@ fn send_one(edit open: Desk, pick: schedule.Pick) -> End? {
   recipient = open.work.contacts[pick.contact].address.as_str()
   what = "{open.work.templates[pick.next.step - 1].name} to {recipient}"
   match open.send(pick) {
+    :refused(:clock_behind(until)) => return :clock_behind(until)
     :refused(:limit_reached) => return :done
     :refused(_) => io.write_stdout("skipped {what}, which is no longer due\n")
     :made(result) if result.ending is :accepted => io.write_stdout("sent {what}\n")
