@@ -875,6 +875,19 @@ test "a restored ledger counts the copy of a step that she has removed" with sce
   })
 }
 
+test "init doesn't start over with people whom the sent folder shows as written to" with scenarios {
+  with_campaign(() => {
+    _ = run_command("run")
+    for index in 0..2 { file_copy(index) }
+    write_file("inbox/reply", anns_reply)
+    remove_file("state/ledger.json")
+
+    _ = run_command("init")
+    _ = run_command("run")
+    expect delivered() == "ann:hello bob:hello"
+  })
+}
+
 // Nobody has a message twice, and what anyone lacks is something that she's being asked about.
 fn expect_each_once_or_asked() {
   for name in ["ann", "bob", "cat"] {
