@@ -888,6 +888,64 @@ test "init doesn't start over with people whom the sent folder shows as written 
   })
 }
 
+// The forms of Message-ID that her sent folder may hold.
+table SentId | prefix: Str                             | campaign: Str {
+  current    | "followup.0123456789abcdef.1.34127b75." | "0123456789abcdef"
+  follow_up  | "followup.0123456789abcdef.2.0a1b2c3d." | "0123456789abcdef"
+  no_digest  | "followup.fedcba9876543210.1."          | "fedcba9876543210"
+  by_hand    | "CAF.0123456789abcdef.1."               | ""
+  short      | "followup.2026.1."                      | ""
+  not_hex    | "followup.notes-from-march.1."          | ""
+  no_step    | "followup.0123456789abcdef.notes."      | ""
+}
+
+table SentTo | field: Str                                    | contacts: Str {
+  ann        | "ann@a.example"                               | "ann"
+  tagged     | "Ann <ANN+demo@A.example>"                    | "ann"
+  bob        | "bob@b.example"                               | "bob"
+  several    | "zed@z.example, cat@c.example, bob@b.example" | "cat bob"
+  stranger   | "zed@z.example"                               | ""
+}
+
+type SentMail = List<(SentId, SentTo)> where it.size <= 6
+
+// Loses the ledger, and fills the sent folder.
+fn lose_ledger(sent: SentMail) {
+  remove_file("state/ledger.json")
+  for index, (id, to) in sent {
+    write_file("sent/{index}", "To: {to.field}\nMessage-ID: <{id.prefix}{index}@f.example>\n\nHi\n")
+  }
+}
+
+fn written_to(sent: SentMail, campaign_id: Str) -> Set<Text> {
+  var names = Set<Text>()
+  for (id, to) in sent {
+    if id.campaign == campaign_id { names.extend(to.contacts.words().map(name => Text(name))) }
+  }
+
+  names
+}
+
+test "init starts a campaign just when none has written to a contact" (sent: SentMail)
+    with scenarios {
+  with_campaign(() => {
+    lose_ledger(sent)
+    result = run_command("init")
+    var is_fresh = true
+    for id in ["0123456789abcdef", "fedcba9876543210"] {
+      count = written_to(sent, id).size
+      expect result.stderr.count(id) == Int(count > 0)
+      if count > 0 {
+        expect result.stderr.contains("{id} wrote to {count} of your contacts\n")
+        is_fresh = false
+      }
+    }
+
+    expect result.exit_code == if is_fresh { 0 } else { 1 }
+    expect (read_file("state/ledger.json") is not none) == is_fresh
+  })
+}
+
 // Nobody has a message twice, and what anyone lacks is something that she's being asked about.
 fn expect_each_once_or_asked() {
   for name in ["ann", "bob", "cat"] {
