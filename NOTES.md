@@ -34,6 +34,8 @@ SPEC.md is silent on these. Each has the answer that the program uses for now.
    until it's settled.
 7. A damaged ledger is never taken for an empty one.
 8. Nothing is sent while the clock is behind the ledger.
+9. Nobody whom my sent folder shows as written to by this program starts over, unless I ask for a new
+   campaign.
 
 ## Other rules
 - Addresses that differ only in case, a +tag or a domain's Unicode spelling are one person. Their
@@ -68,6 +70,9 @@ SPEC.md is silent on these. Each has the answer that the program uses for now.
   twice, so some people may miss a step that was inserted or moved.
 - A missing or damaged ledger is an error, and the file is left alone. One with no `handoffs` or no
   `stops` key is damaged.
+- `init` makes no ledger if it can't read the sent folder, or if a message there has a Message-ID of
+  this program's and a contact in To. As for a run, a file there that isn't mail is no evidence.
+  `init --new` doesn't read the sent folder. No `init` replaces a ledger, even a damaged one.
 - A ledger that's restored from a backup takes in this campaign's messages from the sent folder as if
   they had just gone out. Where that includes a first note, any mail from that person counts as a
   reply. One whose template isn't in `steps` at the time is known only by its position.

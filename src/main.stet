@@ -11,14 +11,15 @@ import ./questions
 import ./report
 import ./sender
 import ./sending
+import ./start
 import ./store
 
 // Sends a first note and timed follow-ups, and never repeats one without your approval.
 type Command =
-  | init               // start the campaign in this folder
-  | plan(PlanOptions)  // list what a run would send now
-  | run                // send the messages that are due
-  | status             // show where each contact stands
+  | init(start.Options)  // start the campaign in this folder
+  | plan(PlanOptions)    // list what a run would send now
+  | run                  // send the messages that are due
+  | status               // show where each contact stands
   // answer `sent` or `resend` about an uncertain message
   | resolve(message: questions.Number, answer: ledger.Answer)
 
@@ -32,8 +33,12 @@ Command is cli.Cli
 claim never uses programs except [sender.hand_over]
 claim never uses sender.hand_over except [desk.Desk.send]
 
-// Mail is only news once, so nothing else may read it and drop it.
-claim never uses mailbox.Mailbox.read_new except [desk.Desk.note_evidence, desk.Desk.note_replies]
+// Mail is only news once, so nothing else may read it and drop it. `init` has no Desk to miss it.
+claim never uses mailbox.Mailbox.read_new except [
+  desk.Desk.note_evidence,
+  desk.Desk.note_replies,
+  start.campaign_id,
+]
 
 // Only the user approves a resend, by `resolve` or at the prompt.
 claim never uses ledger.Ledger.answer except [questions.resolve]
@@ -64,9 +69,21 @@ claim never uses io.File.unlock
 
 const needs_answer: u8 = 3
 
-fn init() -> u8 {
+fn init(options: start.Options) -> u8 {
+  claim before store.Turn.save(_, book) {
+    last campaign.load returned loaded
+      and last start.campaign_id(judged, given) returned id
+      and identical(judged, loaded)
+      and given == options
+      and book.campaign == id
+  }
+
   work = campaign.load()
-  store.create()
+  store.create(() => start.campaign_id(work, options)) catch start.WrittenBefore(earlier) {
+    io.print_error("followup: {earlier.explanation()}")
+    return 1
+  }
+
   io.write_stdout("Started a campaign for {work.contacts.size.with_noun("contact", "contacts")}.\n")
   0
 }
@@ -118,7 +135,7 @@ fn show<E>(describe: fn(desk.Desk) -> Text fails E) -> u8 {
 
 fn perform(command: Command) -> u8 {
   match command {
-    :init => init()
+    :init(options) => init(options)
     :plan(options) => show(open => report.plan(open.work, open.book, Clock.now(), options.full))
     :resolve(number, answer) => resolve(number, answer)
     :run => run()

@@ -888,6 +888,38 @@ test "init doesn't start over with people whom the sent folder shows as written 
   })
 }
 
+test "init --new starts over, but never replaces a ledger" with scenarios {
+  with_campaign(() => {
+    _ = run_command("run")
+    for index in 0..2 { file_copy(index) }
+    expect_refusal(each("init", "init --new"), "started already")
+
+    remove_file("state/ledger.json")
+    expect_refusal("init", "followup init --new")
+    expect run_command("init --new")
+      == CommandResult { stdout: "Started a campaign for 3 contacts.\n" }
+    expect play_out("bob") == "hello hello nudge last"
+  })
+}
+
+test "init fails if it can't read the sent folder, which --new doesn't need" with scenarios {
+  with_campaign(() => {
+    remove_file("state/ledger.json")
+    change_file("followup.json", `"sent": "sent"`, `"sent": "unmounted"`)
+    expect_refusal("init", "unmounted")
+    expect read_file("state/ledger.json") is none and run_command("init --new").exit_code == 0
+  })
+}
+
+test "whatever fails during init, nobody who was written to starts over" with scenarios {
+  set_time_limit(120s)
+  with_campaign(() => {
+    lose_ledger([(:current, :ann)])
+    _ = simulate(() => run_command("init"))
+    expect read_file("state/ledger.json") is none
+  })
+}
+
 // The forms of Message-ID that her sent folder may hold.
 table SentId | prefix: Str                             | campaign: Str {
   current    | "followup.0123456789abcdef.1.34127b75." | "0123456789abcdef"

@@ -3,6 +3,8 @@ import codec
 import sha256
 import ./ledger { StepNumber }
 
+pub fn new_campaign() -> Text { codec.hex(Random.bytes(8)) }
+
 // Every try has its own `unique_id`, so a copy of one is never taken as evidence of another.
 pub fn make(campaign: Str, step: StepNumber, template: Str, unique_id: Str, domain: Str) -> Text {
   "{prefix(campaign, step, template)}{unique_id}@{domain}"
@@ -22,6 +24,20 @@ fn prefix(campaign: Str, step: StepNumber, template: Str) -> Text {
 pub fn step_of(id: Str, campaign: Str) -> StepNumber? {
   (digits, _) = (try id.strip_prefix("followup.{campaign}.")).cut('.')
   StepNumber.of(try digits.to_int())
+}
+
+const hex_digits = ascii_set("0123456789abcdef")
+
+// Returns none if the id isn't one of this program's.
+pub fn campaign_of(id: Str) -> Str? {
+  (campaign, _) = (try id.strip_prefix("followup.")).cut('.')
+  is_well_formed = campaign.size == 16 and campaign.bytes.all(digit => hex_digits.has(digit))
+  if is_well_formed and step_of(id, campaign) is not none { campaign } else { none }
+}
+
+test "an id gives its campaign" (step: StepNumber, template: Text) {
+  campaign = new_campaign()
+  expect campaign_of(make(campaign, step, template, "ab12", "founder.example")) == campaign
 }
 
 test "an id gives its step to its own campaign alone" (step: StepNumber) {

@@ -1,6 +1,5 @@
 // Keeps the ledger in state/. Each save replaces the whole file, so a crash leaves the old ledger
 // or the new one, and there's never a torn record to guess about.
-import codec
 import io
 import json { Json }
 import system
@@ -46,7 +45,8 @@ fn wait_for_turn() -> Turn {
 }
 
 // Nothing else makes a ledger, since taking a lost one for an empty one would resend everything.
-pub fn create() {
+// `choose_campaign` runs under the lock, and only if there's no ledger.
+pub fn create<E>(choose_campaign: fn() -> Text fails E) {
   claim before Turn.save(_, _) {
     wait_for_turn returned _
       and after wait_for_turn() returned _ { io.exists(ledger_file) returned false }
@@ -58,7 +58,7 @@ pub fn create() {
     fail Mistake { message: "this campaign has been started already" }
   }
 
-  turn.save(Ledger(codec.hex(Random.bytes(8))))
+  turn.save(Ledger(choose_campaign()))
 }
 
 // Every save writes these keys. A Ledger would read one that's missing as empty, and a saved type's

@@ -3,7 +3,7 @@ import system { FakeDisk }
 with Fs, Disk, FileInfo, FileControl = FakeDisk.new()
 
 test "any ledger is read back as it was saved" (book: Ledger) {
-  create()
+  create(() => "c")
   turn = take_turn()
   turn.save(book)
   expect turn.load() == book
@@ -11,7 +11,7 @@ test "any ledger is read back as it was saved" (book: Ledger) {
 
 // A person's key in `stops` is data. Losing `earlier_mail` only makes more mail count as a reply.
 test "no ledger opens once it has lost a key" (book: Ledger) {
-  create()
+  create(() => "c")
   turn = take_turn()
   turn.save(book)
   saved = json.decode<json.Tree>(io.read(ledger_file))

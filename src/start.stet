@@ -1,0 +1,63 @@
+// Decides which campaign `init` starts. The sent folder is what remains once a ledger is lost.
+import cli
+import ./campaign { Campaign }
+import ./mail { Mail }
+import ./mailbox { Mailbox }
+import ./message_id
+
+pub data Options {
+  new: Bool,  // start over, even with people whom an earlier campaign wrote to
+}
+
+pub Options is cli.Cli
+
+// The contacts that each earlier campaign wrote to.
+pub data WrittenBefore { people: Map<Text, Set<Text>> }
+
+// Returns the id for the new ledger.
+pub fn campaign_id(work: Campaign, options: Options) -> Text {
+  // The harm: someone whom the program has written to starts over, and she didn't ask for that.
+  claim if succeeds and not options.new {
+    last Mailbox.read_new(_, places) returned news
+      and places == [work.config.sent]
+      and every sent in news.mail {
+        campaign_of(sent) is none
+          or every contact in work.contacts { not sent.recipients.has(contact.person) }
+      }
+  }
+
+  if options.new { return message_id.new_campaign() }
+
+  var sent_folder = Mailbox()
+  copies = sent_folder.read_new([work.config.sent]).mail
+  people = written_to(Set.of(work.contacts.map(contact => contact.person)), copies)
+  if not people.is_empty() { fail WrittenBefore { people } }
+  message_id.new_campaign()
+}
+
+fn campaign_of(sent: Mail) -> Str? { message_id.campaign_of(try sent.message_id) }
+
+fn written_to(contacts: Set<Text>, copies: [Mail]) -> Map<Text, Set<Text>> {
+  claim result.is_empty() == every sent in copies {
+    campaign_of(sent) is none or every person in sent.recipients { not contacts.has(person) }
+  }
+
+  var people = Map<Text, Set<Text>>()
+  for sent in copies {
+    id = campaign_of(sent) else continue
+    for person in sent.recipients {
+      if contacts.has(person) { people.get_or_insert(id, Set()).add(person) }
+    }
+  }
+
+  people
+}
+
+pub fn WrittenBefore.explanation(self) -> Text {
+  var text = "the sent folder has mail from an earlier campaign, so none was started.\n"
+  for id, people in @people {
+    text.add("  Campaign {id} wrote to {people.size} of your contacts\n")
+  }
+
+  text + "To write to those people again:  followup init --new"
+}
