@@ -35,7 +35,7 @@ SPEC.md is silent on these. Each has the answer that the program uses for now.
 7. A damaged ledger is never taken for an empty one.
 8. Nothing is sent while the clock is behind the ledger.
 9. Nobody whom my sent folder shows as written to by this program starts over, unless I ask for a new
-   campaign.
+   campaign or choose another to recover.
 
 ## Other rules
 - Addresses that differ only in case, a +tag or a domain's Unicode spelling are one person. Their
@@ -73,6 +73,8 @@ SPEC.md is silent on these. Each has the answer that the program uses for now.
 - `init` makes no ledger if it can't read the sent folder, or if a message there has a Message-ID of
   this program's and a contact in To. As for a run, a file there that isn't mail is no evidence.
   `init --new` doesn't read the sent folder. No `init` replaces a ledger, even a damaged one.
+- `init --recover` takes any campaign that has a message in the sent folder, whoever that went to.
+  It makes an empty ledger, and the next command takes the copies in, as after a restore.
 - A ledger that's restored from a backup takes in this campaign's messages from the sent folder as if
   they had just gone out. Where that includes a first note, any mail from that person counts as a
   reply. One whose template isn't in `steps` at the time is known only by its position.

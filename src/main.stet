@@ -84,7 +84,14 @@ fn init(options: start.Options) -> u8 {
     return 1
   }
 
-  io.write_stdout("Started a campaign for {work.contacts.size.with_noun("contact", "contacts")}.\n")
+  contacts = work.contacts.size.with_noun("contact", "contacts")
+  if options.recover is none {
+    io.write_stdout("Started a campaign for {contacts}.\n")
+  } else {
+    io.write_stdout("Recovered a campaign for {contacts}.\n")
+    io.write_stdout("A message with no copy in the sent folder may be sent again.\n")
+  }
+
   0
 }
 

@@ -958,6 +958,77 @@ fn written_to(sent: SentMail, campaign_id: Str) -> Set<Text> {
   names
 }
 
+test "a recovered campaign goes on from its copies, and honors a reply" with scenarios {
+  with_campaign(() => {
+    change_file("followup.json", ": 2,", ": 20,")
+    lose_ledger([(:current, :ann), (:current, :bob)])
+    write_file(
+      "inbox/1.eml",
+      "From: ann@a.example\nIn-Reply-To: <{SentId.current.prefix}0@f.example>\n\nplease stop\n",
+    )
+    expect_refusal("init", "followup init --recover CAMPAIGN")
+
+    expect run_command("init --recover 0123456789abcdef") == CommandResult {
+      stdout: "Recovered a campaign for 3 contacts.\nA message with no copy in the sent folder may be sent again.\n",
+    }
+
+    expect run_command("run")
+      == CommandResult { stdout: "sent hello to cat@c.example\nUsed today: 3 of 20.\n" }
+    expect play_out("ann") == "" and play_out("bob") == "nudge last"
+  })
+}
+
+test "a campaign is recovered just if it has a copy, and nobody that it wrote to starts over" (
+  sent: SentMail,
+) with scenarios {
+  named = each("0123456789abcdef", "fedcba9876543210", "2026", "0123")
+  with_campaign(() => {
+    lose_ledger(sent)
+    if not sent.any(((id, _)) => id.campaign == named) {
+      expect_refusal("init --recover {named}", "no message of campaign {named}")
+      expect read_file("state/ledger.json") is none
+      return
+    }
+
+    expect run_command("init --recover {named}").exit_code == 0
+    status = run_command("status").stdout
+    for name in Name.all {
+      expect status.contains("{address_of(name)}: hello")
+        == not written_to(sent, named).has(name.name)
+    }
+  })
+}
+
+test "init takes only one of its options, and neither replaces a ledger" with scenarios {
+  with_campaign(() => {
+    lose_ledger([(:current, :ann)])
+    expect run_command("init --new --recover 0123456789abcdef").exit_code == 2
+    expect read_file("state/ledger.json") is none
+
+    if each(true, false) {
+      _ = run_command("init --new")
+    } else {
+      write_file("state/ledger.json", "")
+    }
+
+    saved = read_file("state/ledger.json")
+    expect_refusal(each("init --new", "init --recover 0123456789abcdef"), "started already")
+    expect read_file("state/ledger.json") == saved
+  })
+}
+
+test "of two inits at once, only one makes a ledger" with scenarios {
+  set_time_limit(120s)
+  with_campaign(() => {
+    lose_ledger([(:current, :ann)])
+    commands = ["init --new", "init --recover 0123456789abcdef"]
+    codes =
+      simulate(only: [], () => tasks.map_index(2, index => run_command(commands[index]).exit_code))
+    expect codes.sorted() == [0, 1]
+    expect (read_file("state/ledger.json") else "").contains("0123456789abcdef") == (codes[1] == 0)
+  })
+}
+
 test "init starts a campaign just when none has written to a contact" (sent: SentMail)
     with scenarios {
   with_campaign(() => {

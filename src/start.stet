@@ -4,12 +4,14 @@ import ./campaign { Campaign }
 import ./mail { Mail }
 import ./mailbox { Mailbox }
 import ./message_id
+import ./mistake { Mistake }
 
 pub data Options {
-  new: Bool,  // start over, even with people whom an earlier campaign wrote to
-}
+  recover: Text?,  // take up an earlier campaign whose ledger is lost
+  new: Bool,       // start over, even with people whom an earlier campaign wrote to
+} where recover is none or not new, "give either --recover or --new, and not both"
 
-pub Options is cli.Cli
+pub Options is cli.Cli { recover as "--recover CAMPAIGN" }
 
 // The contacts that each earlier campaign wrote to.
 pub data WrittenBefore { people: Map<Text, Set<Text>> }
@@ -17,7 +19,7 @@ pub data WrittenBefore { people: Map<Text, Set<Text>> }
 // Returns the id for the new ledger.
 pub fn campaign_id(work: Campaign, options: Options) -> Text {
   // The harm: someone whom the program has written to starts over, and she didn't ask for that.
-  claim if succeeds and not options.new {
+  claim if succeeds and not options.new and options.recover is none {
     last Mailbox.read_new(_, places) returned news
       and places == [work.config.sent]
       and every sent in news.mail {
@@ -26,10 +28,23 @@ pub fn campaign_id(work: Campaign, options: Options) -> Text {
       }
   }
 
+  // What's recovered is the campaign that she named, and the sent folder has a message of it.
+  claim if succeeds and options.recover is some(named) {
+    result == named
+      and last Mailbox.read_new(_, places) returned news
+      and places == [work.config.sent]
+      and any sent in news.mail { campaign_of(sent) == named }
+  }
+
   if options.new { return message_id.new_campaign() }
 
   var sent_folder = Mailbox()
   copies = sent_folder.read_new([work.config.sent]).mail
+  if options.recover is some(id) {
+    if copies.any(sent => campaign_of(sent) == id) { return id }
+    fail Mistake { message: "the sent folder has no message of campaign {id}" }
+  }
+
   people = written_to(Set.of(work.contacts.map(contact => contact.person)), copies)
   if not people.is_empty() { fail WrittenBefore { people } }
   message_id.new_campaign()
@@ -59,5 +74,6 @@ pub fn WrittenBefore.explanation(self) -> Text {
     text.add("  Campaign {id} wrote to {people.size} of your contacts\n")
   }
 
+  text.add("To take a campaign up again:     followup init --recover CAMPAIGN\n")
   text + "To write to those people again:  followup init --new"
 }
