@@ -8,13 +8,14 @@ sed -i 's/"daily_limit": 2/"daily_limit": 10/' followup.json
 "$PROGRAM" init > /dev/null
 
 # Everyone has replied but the last ten.
-awk -v count="$count" 'BEGIN {
+campaign=0123456789abcdef
+awk -v count="$count" -v campaign="$campaign" 'BEGIN {
   ledger = "state/ledger.json"
   print "email,name,topic" > "contacts.csv"
-  printf "{\"campaign\":\"c\",\"handoffs\":[" > ledger
+  printf "{\"campaign\":\"%s\",\"handoffs\":[", campaign > ledger
   for (i = 1; i <= count; i++) {
     person = "p" i "@example.org"
-    id = "followup.c.1." i "@example.com"
+    id = "followup." campaign ".1." i "@example.com"
     print person ",Name,topic" > "contacts.csv"
     printf "%s{\"intent\":{\"message_id\":\"%s\",\"person\":\"%s\",\"step\":1,", \
       (i > 1 ? "," : ""), id, person > ledger
@@ -35,3 +36,14 @@ awk -v count="$count" 'BEGIN {
 [ "$(grep -c '^sent nudge.txt' out)" = 10 ]
 "$PROGRAM" status > out
 [ "$(grep -c ': replied$' out)" = $((count - 10)) ]
+
+# The ledger is lost, and the whole campaign is recovered from the sent folder.
+rm -r state
+code=0
+"$PROGRAM" init 2> out || code=$?
+[ "$code" = 1 ]
+grep -q "$campaign wrote to $count of your contacts" out
+"$PROGRAM" init --recover "$campaign" > /dev/null
+"$PROGRAM" status > out
+[ "$(grep -c ': replied$' out)" = $((count - 10)) ]
+[ "$(grep -c ': last.txt is due' out)" = 10 ]
