@@ -1,26 +1,7 @@
 # Notes
 
 ## Open questions
-SPEC.md is silent on these. Each has the answer that the program uses for now.
-
-- **Is mail that came before the first note a reply?** No. These people asked about the product, so
-  their question may be in the same inbox. Any mail from them that wasn't there when the first note
-  was handed over is a reply, whatever its date. To keep the first note from someone, opt them out.
-- **Does a sending command that fails mean that nothing went out?** No. It may fail after the server
-  has taken the message, so that message is held just as after a kill. Only a command that couldn't
-  be started is known to have sent nothing.
-- **On which day does an interrupted message count?** On every day from its intent until the program
-  next starts, since nothing says when in between it left. The next follow-up's wait begins then too.
-- **Does one uncertain message hold everybody back?** No, only the person that it was for.
-- **Should mail that names nobody stop a run?** No. Mail with no address in From, Sender or Reply-To
-  and no reference to a message of ours is nobody's reply, even if its Return-Path is a contact. So
-  is a message that damage to an mbox has turned into body text. Stopping instead would let any piece
-  of spam halt the campaign.
-- **Is restoring a backup, or `init` after losing the ledger, an approval to resend?** In effect, yes.
-  After a restore, a later message with no copy in the sent folder is sent again, and a later reply
-  or opt-out that has since been deleted is forgotten. After `init`, everyone starts again. The
-  alternative is to hold the campaign until she confirms, which needs a record outside state/.
-- **Are ann.lee@ and annlee@ one person?** No, though some providers deliver both to one mailbox.
+None.
 
 ## Rules that must always hold
 1. No message is handed to my sending command until its intent is safely on disk.
@@ -39,7 +20,7 @@ SPEC.md is silent on these. Each has the answer that the program uses for now.
 
 ## Other rules
 - Addresses that differ only in case, a +tag or a domain's Unicode spelling are one person. Their
-  first row in contacts.csv is the one that's used.
+  first row in contacts.csv is the one that's used. ann.lee@ and annlee@ are two people.
 - Mail is a reply if the person's address is anywhere in its From, Sender or Reply-To, or if it
   refers to a message that they were sent, whoever wrote it. So an out-of-office note stops the
   sequence too, as does a bounce that refers to the message. A copy of our own message isn't a reply.
@@ -48,6 +29,12 @@ SPEC.md is silent on these. Each has the answer that the program uses for now.
   is my own `from` address. So it's a reply whatever its Message-ID, and in the sent folder it
   settles nothing. A restored ledger still learns from it that they had that message, if they're in
   its To, so that they don't get it twice.
+- Mail with no address in From, Sender or Reply-To and no reference to a message of ours is nobody's
+  reply, even if its Return-Path is a contact, and it doesn't stop a run. The same goes for a message
+  that damage to an mbox has turned into body text.
+- Mail that came before a person's first note isn't a reply, since it may be their question. Any mail
+  from them that wasn't there when the first note was handed over is a reply, whatever its date. To
+  keep the first note from someone, opt them out.
 - Earlier mail is known by its Message-ID, Date and Subject. With no Message-ID, it's known by its
   header and its file's size, or in an mbox by its text apart from a mail program's flags. So such a
   question counts as a reply if it's edited, or moved into or out of an mbox.
@@ -59,6 +46,11 @@ SPEC.md is silent on these. Each has the answer that the program uses for now.
 - A resend counts against the limit as well as the first try, and has a new Message-ID.
 - A resend doesn't wait after the try that it repeats, unless its step has been renamed or moved.
 - An approval that hasn't been used is withdrawn by a copy in the sent folder, or by answering `sent`.
+- A sending command that fails may still have sent its message, which is held just as after a kill.
+  Only a command that couldn't be started is known to have sent nothing.
+- An uncertain message holds back only the person that it was for.
+- An interrupted message counts on every day from its intent until the program next starts. The next
+  follow-up's wait begins then too.
 - A run ends at the first sending command that fails. The next run goes on with the other people.
 - Nothing is sent while any input is missing or can't be understood, such as a bad address, a blank
   cell that a template needs, or a file among the replies that isn't mail. Hidden files and a
@@ -72,12 +64,14 @@ SPEC.md is silent on these. Each has the answer that the program uses for now.
   `stops` key is damaged.
 - `init` makes no ledger if it can't read the sent folder, or if a message there has a Message-ID of
   this program's and a contact in To. As for a run, a file there that isn't mail is no evidence.
-  `init --new` doesn't read the sent folder. No `init` replaces a ledger, even a damaged one.
+  Someone who's added to contacts.csv afterward isn't checked against earlier campaigns.
+- `init --new` doesn't read the sent folder. No `init` replaces a ledger, even a damaged one.
 - `init --recover` takes any campaign that has a message in the sent folder, whoever that went to.
   It makes an empty ledger, and the next command takes the copies in, as after a restore.
 - A ledger that's restored from a backup takes in this campaign's messages from the sent folder as if
   they had just gone out. Where that includes a first note, any mail from that person counts as a
   reply. One whose template isn't in `steps` at the time is known only by its position.
+- Restoring a backup is my approval to send again any later message with no copy in the sent folder.
 - The clock is behind while any time in the ledger is later, even that of a message that never
   started. `run` then says until when it will wait, and exits with 1 even if nothing is due or a
   question is waiting. It still records replies and opt-outs, and prints its closing lines and
