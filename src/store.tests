@@ -11,6 +11,7 @@ test "any ledger is read back as it was saved" (book: Ledger) {
 
 // A person's key in `stops` is data. Losing `earlier_mail` only makes more mail count as a reply.
 test "no ledger opens once it has lost a key" (book: Ledger) {
+  set_time_limit(120s)
   create(() => "c")
   turn = take_turn()
   turn.save(book)
