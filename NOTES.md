@@ -17,14 +17,18 @@ None.
 8. Nothing is sent while the clock is behind the ledger.
 9. Nobody whom my sent folder shows as written to by this program starts over, unless I ask for a new
    campaign or choose another to recover.
+10. Nobody gets a message while they're away, or after a message to them has bounced.
+11. Automatic mail never hides a reply. Any other mail from that person still stops everything, even
+    while they're away.
+12. Being away only delays. It never shortens a wait or reopens a stopped sequence.
 
 ## Other rules
 - Addresses that differ only in case, a +tag or a domain's Unicode spelling are one person. Their
   first row in contacts.csv is the one that's used. ann.lee@ and annlee@ are two people.
 - Mail is a reply if the person's address is anywhere in its From, Sender or Reply-To, or if it
-  refers to a message that they were sent, whoever wrote it. So an out-of-office note stops the
-  sequence too, as does a bounce that refers to the message. A copy of our own message isn't a reply.
-  That's mail with both its Message-ID and its recipient in To.
+  refers to a message that they were sent, whoever wrote it. The exceptions are their away note, a
+  bounce, a harmless report and a copy of our own message. A copy is mail with both our message's
+  Message-ID and its recipient in To.
 - Mail with the person's address in From, Sender or Reply-To is never our copy, unless that person
   is my own `from` address. So it's a reply whatever its Message-ID, and in the sent folder it
   settles nothing. A restored ledger still learns from it that they had that message, if they're in
@@ -38,14 +42,34 @@ None.
 - Earlier mail is known by its Message-ID, Date and Subject. With no Message-ID, it's known by its
   header and its file's size, or in an mbox by its text apart from a mail program's flags. So such a
   question counts as a reply if it's edited, or moved into or out of an mbox.
-- A reply or an opt-out is permanent once any command but `init` has read all the replies, or all
-  the opt-outs. One that's deleted before then is never seen. Both are read again before each
-  message, while the settings, contacts and templates are read once for each command.
+- Mail that would be a person's reply is their away note if their own address is in its From, it
+  isn't a delivery report, and it has `Auto-Submitted: auto-replied`, or `auto-generated` and a
+  Subject that begins `Automatic reply:`. Case, parameters and comments don't matter. An address
+  that's only a display name isn't enough. For anyone else, the same mail may still be a reply.
+- A note makes them away for `away_days` days of 24 hours from when it's first seen, or from the
+  ledger's latest time if the clock is behind. It never shortens their time away. With 0 days they
+  aren't away at all, and keep their place in the order.
+- Each note counts once. It's known by its Message-ID, Date and Subject, or with no Message-ID by
+  its text apart from a mail program's flags, in an mbox or out of one.
+- `away` replaces a contact's return, including one from notes that have already come. Their next
+  message, even an approved resend, is due at the later of its usual time and their return.
+- A delivery report is mail whose own type is `multipart/report` with `report-type=delivery-status`.
+  It's about each message in the ledger that may have gone out and whose Message-ID it refers to or
+  returns. If any Action is `failed`, whoever that message went to has bounced, for good. If there
+  are Actions and each is `delayed`, `delivered`, `relayed` or `expanded`, it's harmless. Either way
+  it's nobody's reply, whoever wrote it. Any other report is judged as ordinary mail.
+- A bounce or a harmless report settles the message that it's about, as a copy in the sent folder
+  does. So does an away note, for a message that it refers to.
+- `status` shows the first of these that applies: replied or opted out, bounced, held, finished, away.
+- A reply, a bounce, an away note or an opt-out is recorded once any command but `init` has read all
+  the replies, or all the opt-outs. One that's deleted before then is never seen. They're read again
+  before each message, while the settings, contacts and templates are read once for each command.
 - Approved resends go first, then follow-ups with the longest overdue first, then first notes in the
-  order of contacts.csv.
+  order of contacts.csv. After time away a follow-up is overdue only from the return, and a first
+  note keeps its place among the first notes.
 - A resend counts against the limit as well as the first try, and has a new Message-ID.
 - A resend doesn't wait after the try that it repeats, unless its step has been renamed or moved.
-- An approval that hasn't been used is withdrawn by a copy in the sent folder, or by answering `sent`.
+- An approval that hasn't been used is withdrawn by whatever settles its message, or by answering `sent`.
 - A sending command that fails may still have sent its message, which is held just as after a kill.
   Only a command that couldn't be started is known to have sent nothing.
 - An uncertain message holds back only the person that it was for.
@@ -61,7 +85,8 @@ None.
 - Editing `steps` never repeats anything: nobody gets the same position or the same template name
   twice, so some people may miss a step that was inserted or moved.
 - A missing or damaged ledger is an error, and the file is left alone. One with no `handoffs` or no
-  `stops` key is damaged.
+  `stops` key is damaged. So is one with only one of `returns` and `away_notes`, which an older
+  ledger has neither of.
 - `init` makes no ledger if it can't read the sent folder, or if a message there has a Message-ID of
   this program's and a contact in To. As for a run, a file there that isn't mail is no evidence.
   Someone who's added to contacts.csv afterward isn't checked against earlier campaigns.
@@ -72,9 +97,10 @@ None.
   they had just gone out. Where that includes a first note, any mail from that person counts as a
   reply. One whose template isn't in `steps` at the time is known only by its position.
 - Restoring a backup is my approval to send again any later message with no copy in the sent folder.
-- The clock is behind while any time in the ledger is later, even that of a message that never
-  started. `run` then says until when it will wait, and exits with 1 even if nothing is due or a
-  question is waiting. It still records replies and opt-outs, and prints its closing lines and
-  questions. `plan` lists no messages, and `status` and `resolve` work as usual. A copy that's taken
-  in meanwhile is dated at the ledger's latest time.
+  It forgets the dates that I set since, and a later away note that's still there counts afresh.
+- The clock is behind while any message's time in the ledger is later, even if it never started. A
+  return doesn't count. `run` then says until when it will wait, and exits with 1 even if nothing is
+  due or a question is waiting. It still records replies and opt-outs, and prints its closing lines
+  and questions. `plan` lists no messages, and `status`, `resolve` and `away` work as usual. A copy
+  that's taken in meanwhile is dated at the ledger's latest time.
 - One command works on a campaign at a time. Another waits 15 seconds, and then fails.
