@@ -3,6 +3,7 @@ import codec
 import sha256
 import extra/mime
 import ./address
+import ./delivery_report { Report }
 
 pub data Mail {
   message_id: Text?,
@@ -11,14 +12,23 @@ pub data Mail {
   recipients: List<Text>,
   subject: Text,
   references: List<Text>,
+  kind: Kind = :ordinary,
 }
+
+// A report that isn't understood is ordinary mail.
+pub type Kind = ordinary | report(Report)
 
 const author_fields: List<Text> = ["from", "sender", "reply-to"]
 const reference_fields: List<Text> = ["in-reply-to", "references"]
 
+// Most mail is judged by its header alone, and the search rules that out without a parse.
+pub fn needs_body(header: [u8]) -> Bool {
+  header.lower_ascii().contains("report") and delivery_report.is_report(mime.Headers.parse(header))
+}
+
 // Returns none if there's no header at all, so that it isn't mail. `body_mark` is a size or a
-// checksum, which tells two messages with the same header apart.
-pub fn parse(header: [u8], body_mark: Int) -> Mail? {
+// checksum, which tells two messages with the same header apart. `body` is for `needs_body`'s mail.
+pub fn parse(header: [u8], body_mark: Int, body: [u8] = []) -> Mail? {
   headers = mime.Headers.parse(header)
   if headers.fields().is_empty() { return none }
 
@@ -45,7 +55,13 @@ pub fn parse(header: [u8], body_mark: Int) -> Mail? {
     recipients: people_in(headers.get_all("to")),
     subject,
     references: without_repeats(ids_in(reference_values) + words_with_at(reference_values)),
+    kind: kind_of(headers, body),
   }
+}
+
+fn kind_of(headers: mime.Headers, body: [u8]) -> Kind {
+  if body.is_empty() or not delivery_report.is_report(headers) { return :ordinary }
+  :report(delivery_report.parse(concat([headers.raw, "\n", body])) else return :ordinary)
 }
 
 fn digest(bytes: [u8]) -> Text { codec.hex(sha256.sha256(bytes)) }

@@ -43,8 +43,8 @@ pub fn Mailbox.read_new(edit self, places: [Path]) -> News {
 fn Mailbox.read_if_changed(edit self, path: Path, stat: io.Stat, edit news: News) {
   name = path.display()
   if @seen.get(name) == stat { return }
-  for index, stored in read_messages(path, stat.size) {
-    if mail.parse(stored.header, stored.body_mark) is some(parsed) {
+  for index, message in take read_messages(path, stat.size) {
+    if take message is some(parsed) {
       news.mail.push(parsed)
     } else if index == 0 {
       news.not_mail.push(name)
@@ -54,11 +54,8 @@ fn Mailbox.read_if_changed(edit self, path: Path, stat: io.Stat, edit news: News
   @seen[name] = stat
 }
 
-// What's needed of one message. `mail.parse` says what its mark is for.
-data Stored { header: List<u8>, body_mark: Int }
-
-// Only an mbox has to be read to its end.
-fn read_messages(path: Path, file_size: Int) -> List<Stored> {
+// Gives none for what isn't mail. Only an mbox, or mail whose body matters, is read to its end.
+fn read_messages(path: Path, file_size: Int) -> List<Mail?> {
   var reader = io.reader(path)
   first = reader.read_line() else return []
   if is_separator(first) { return read_mbox(edit reader, first) }
@@ -68,28 +65,30 @@ fn read_messages(path: Path, file_size: Int) -> List<Stored> {
     header.append(concat([line, "\n"]))
   }
 
-  [Stored { header, body_mark: file_size }]
+  body = if mail.needs_body(header) { reader.read_all() } else { [] }
+  [mail.parse(header, file_size, body)]
 }
 
 // A message's mark is a checksum of its separator and its body, so its neighbors don't change it.
-fn read_mbox(edit reader: io.Reader, first_separator: [u8]) -> List<Stored> {
-  var messages = List<Stored>(), header = List<u8>(), is_in_header = true
-  var checksum = crc.crc32(0, first_separator)
+fn read_mbox(edit reader: io.Reader, first_separator: [u8]) -> List<Mail?> {
+  var messages = List<Mail?>(), header = List<u8>(), body = List<u8>()
+  var checksum = crc.crc32(0, first_separator), is_in_header = true, keeps_body = false
   while reader.read_line() is some(line) {
     if is_separator(line) {
-      messages.push(Stored { header: replace(edit header, []), body_mark: checksum })
-      (checksum, is_in_header) = (crc.crc32(0, line), true)
-    } else if line.is_empty() {
-      is_in_header = false
+      messages.push(mail.parse(header, checksum, body))
+      (header, body, checksum, is_in_header) = ([], [], crc.crc32(0, line), true)
     } else if not is_in_header {
       checksum = crc.crc32(checksum, line)
+      if keeps_body { body.append(concat([line, "\n"])) }
+    } else if line.is_empty() {
+      (is_in_header, keeps_body) = (false, mail.needs_body(header))
     } else if not is_bookkeeping(line) and (not header.is_empty() or mail.starts_field(line)) {
       // Other lines may come before the first field, such as an earlier separator.
       header.append(concat([line, "\n"]))
     }
   }
 
-  messages.push(Stored { header, body_mark: checksum })
+  messages.push(mail.parse(header, checksum, body))
   messages
 }
 

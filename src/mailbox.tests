@@ -1,5 +1,7 @@
+import codec
 import file_details
 import system { FakeDisk }
+import ./delivery_report { Report }
 
 with Fs, Disk, FileInfo, FileControl = FakeDisk.new()
 
@@ -226,4 +228,105 @@ test "a reply is read as a webmail service writes it and a delivery agent files 
   expect found.authors == ["ann.lee@example.org"] and found.recipients == ["ada@example.com"]
   expect found.message_id == "CAF=x+7Qe_9w@mail.example.org"
   expect found.references == ["followup.c0.1.0a1b2c3d.ab12@example.com"]
+}
+
+// Reads a message from a file of its own or from the middle of an mbox, with either line ending.
+fn kind_read(message: Str) -> mail.Kind {
+  is_mbox = each(false, true)
+  text = if is_mbox {
+    "From a Mon\nFrom: a\n\nHi\n\nFrom b Mon\n{message}\nFrom c Mon\nFrom: c\n\nAction: failed\n"
+  } else {
+    message
+  }
+
+  Fs.files["box"] = text.replace("\n", each("\n", "\r\n")).bytes
+  var mailbox = Mailbox()
+  found = mailbox.read_new(["box"]).mail
+  expect found.size == if is_mbox { 3 } else { 1 }
+  if is_mbox {
+    expect found[0].kind is :ordinary and found[2].kind is :ordinary
+  }
+
+  found[Int(is_mbox)].kind
+}
+
+const report_type = "multipart/report; report-type=delivery-status; boundary=B"
+const failed_part = "Content-Type: message/delivery-status\n\nAction: failed\n"
+
+fn multipart(parts: [Text], content_type: Str = report_type) -> Text {
+  body = parts.map(part => "--B\n{part}\n").join("")
+  "From: daemon@mx\nContent-Type: {content_type}\n\n{body}--B--\n"
+}
+
+table Action | field: Str                              | meaning: Str {
+  failed     | "Action: failed"                        | "failed"
+  shouted    | "ACTION:FAILED (no such user)"          | "failed"
+  folded     | "Action:\n\tfailed"                     | "failed"
+  delayed    | "Action: delayed"                       | "harmless"
+  delivered  | "action : Delivered "                   | "harmless"
+  relayed    | "Action: relayed"                       | "harmless"
+  expanded   | "Action: expanded; to=list"             | "harmless"
+  unknown    | "Action: failed-over"                   | "unknown"
+  blank      | "Action:"                               | "unknown"
+  quoted     | "Diagnostic-Code: 550\n Action: failed" | "no action"
+  other      | "X-Action: failed"                      | "no action"
+}
+
+type Actions = List<Action> where it.size <= 4
+
+test "a report's actions decide what it is, and its other parts don't" (actions: Actions) {
+  blocks = actions.map(action => "\nFinal-Recipient: rfc822; a@a\n{action.field}\nStatus: 5.1.1\n")
+  kind = kind_read(multipart([
+    "Content-Type: text/plain\n\nAction: failed\nMessage-ID: <text@f>\n",
+    "Content-Type: Message/Delivery-Status\n\nReporting-MTA: dns; mx\n{blocks.join("")}",
+    "Content-Type: message/rfc822\n\nMessage-ID: <1@f>\nContent-Type: multipart/mixed; boundary=C\n"
+      + "\n--C\n{failed_part}\n--C\nContent-Type: message/rfc822\n\nMessage-ID: <2@f>\n\n--C--\n",
+  ]))
+
+  meanings = Set.of(actions.map(action => Text(action.meaning)))
+  has_failed = meanings.has("failed")
+  if has_failed or (meanings.has("harmless") and not meanings.has("unknown")) {
+    expect kind == :report(Report { has_failed, returned_ids: ["1@f"] })
+  } else {
+    expect kind is :ordinary
+  }
+}
+
+test "only mail whose own type says so is a report" {
+  (content_type, is_report) = each(
+    ("Multipart/Report; boundary=\"B\"; x=y;\n\tReport-Type=\"Delivery-Status\"", true),
+    ("multipart/report; report-type=disposition-notification; boundary=B", false),
+    ("multipart/report; boundary=B", false),
+    ("multipart/mixed; report-type=delivery-status; boundary=B", false),
+  )
+  expect (kind_read(multipart([failed_part], content_type)) is :report(_)) == is_report
+}
+
+test "a report that someone forwards is ordinary mail" {
+  header = "From: ann\nSubject: a report\nContent-Type: message/rfc822\n"
+  expect kind_read("{header}\n{multipart([failed_part])}") is :ordinary
+}
+
+test "what a report returns is known by its own Message-ID, however it's sent" {
+  header = "To: ann@a\nReferences: <0@f>\nmessage-id:\n <1@f>\n"
+  returned = each(
+    "Content-Type: message/rfc822\n\n{header}\nMessage-ID: <body@f>\n",
+    "Content-Type: message/rfc822\n\n>From ada Mon\n{header}\nHi\n",
+    "Content-Type: TEXT/RFC822-Headers; charset=us-ascii\n\n{header}",
+    "Content-Type: text/rfc822-headers\nContent-Transfer-Encoding: base64\n\n{codec.base64(header)}\n",
+  )
+  status = each(
+    failed_part,
+    "Content-Type: message/delivery-status\nContent-Transfer-Encoding: quoted-printable\n\nAction: fa=\niled\n",
+  )
+  expect kind_read(multipart([status, returned]))
+    == :report(Report { has_failed: true, returned_ids: ["1@f"] })
+}
+
+test "no report makes it panic, wherever it's cut or damaged" (at: u8, damage: List<u8>) {
+  whole = multipart([failed_part, "Content-Type: message/rfc822\n\nMessage-ID: <1@f>\n"])
+  cut = min(Int(at), whole.size)
+  Fs.files["box"] = concat([whole.bytes[..cut], damage, whole.bytes[each(cut, whole.size)..]])
+  var mailbox = Mailbox()
+  _ = mailbox.read_new(["box"])
 }
