@@ -184,7 +184,9 @@ fn Desk.note_replies(edit self) {
   claim if succeeds { has_replies(@book, @work.config) }
 
   news = @inbox.read_new(@work.config.replies)
-  @stop_all(replies.repliers(@book, news.mail, @work.config.user()), :replied)
+  found = replies.sort_out(@book, news.mail, @work.config.user())
+  @stop_all(found.repliers, :replied)
+  @stop_all(found.bounced, :bounced)
   for message in news.mail {
     for author in message.authors {
       @mail_from.get_or_insert(author, Set()).add(message.fingerprint)
@@ -196,14 +198,16 @@ fn Desk.note_replies(edit self) {
   }
 }
 
-// All her places have been read, they had nothing but mail, and everyone who replied is stopped.
+// All her places have been read, they had nothing but mail, and everyone who replied or bounced is
+// stopped.
 spec fn has_replies(book: Ledger, settings: Config) -> Bool {
   last Mailbox.read_new(_, looked_in) returned news
     and looked_in == settings.replies
     and news.not_mail.is_empty()
     and every message in news.mail {
       every person: Text {
-        if replies.is_reply(book.handoffs, message, person, settings.user()) {
+        if replies.is_reply(book.handoffs, message, person, settings.user())
+            or replies.is_bounce(book.handoffs, message, person) {
           book.stops.has(person)
         }
       }
@@ -220,9 +224,12 @@ fn Desk.stop_all(edit self, people: [Text], reason: ledger.Stop) {
   claim @book.handoffs == (old @book).handoffs
   claim if succeeds { is_saved(old @book, @book) }
 
-  if people.all(person => @book.stops.has(person)) { return }
-  for person in people { @book.stop(person, reason) }
-  @turn.save(@book)
+  var has_changed = false
+  for person in people {
+    if @book.stop(person, reason) { has_changed = true }
+  }
+
+  if has_changed { @turn.save(@book) }
 }
 
 // Either the ledger hasn't changed, or it's on disk as it is now.

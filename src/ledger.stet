@@ -33,7 +33,7 @@ pub data Intent {
 // If the message left, it was between `began` and `ended`. They're equal while it's in flight.
 pub data Handoff { intent: Intent, began: Moment, ended: Moment, outcome: Outcome }
 
-pub type Stop = replied | opted_out
+pub type Stop = replied | opted_out | bounced
 
 pub type Ledger {
   pub readonly campaign: Text,  // random, and part of each Message-ID
@@ -45,7 +45,7 @@ pub type Ledger {
     @handoffs.size >= (old @handoffs).size
       and every i in 0..(old @handoffs).size { continues((old @handoffs)[i], @handoffs[i]) }
   }
-  // A reply or an opt-out is never forgotten.
+  // A reply, an opt-out or a bounce is never forgotten.
   claim every method {
     every person, _ in old @stops { @stops.has(person) }
   }
@@ -308,12 +308,23 @@ pub fn Ledger.answer(edit self, index: Size, answer: Answer) -> Bool {
   true
 }
 
-// Cancels all of a person's later steps, for good. The first reason is the one that's kept.
-pub fn Ledger.stop(edit self, person: Str, reason: Stop) {
+// Cancels all of a person's later steps, for good, and returns whether that's news. The first
+// reason is the one that's kept, unless it was a bounce.
+pub fn Ledger.stop(edit self, person: Str, reason: Stop) -> Bool {
+  claim result or identical(self, old self)
   claim @stops.has(person) and @handoffs == old @handoffs
   claim every other: Text {
     other == person or @stops.has(other) == (old @stops).has(other)
   }
 
-  if not @stops.has(person) { @stops[person] = reason }
+  // The harm: a bounce that hides a reply or an opt-out, whichever came first.
+  claim if reason is not :bounced { @stops.get(person) != :bounced }
+  claim every other, was in old @stops { was is :bounced or @stops.get(other) == was }
+
+  if @stops.get(person) is some(was) and (was is not :bounced or reason is :bounced) {
+    return false
+  }
+
+  @stops[person] = reason
+  true
 }

@@ -80,7 +80,7 @@ test "spacing is measured from the last message, and not from the first" {
 
 test "a stop cancels every later step" {
   var book = after_first_note(:accepted)
-  book.stop("ann", each(Stop.all))
+  expect book.stop("ann", each(Stop.all))
   expect book.refusal(note("ann", each(2, 3)), on_day(400)) == :stopped
 }
 

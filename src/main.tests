@@ -1092,6 +1092,119 @@ test "three runs at once send what one would" with scenarios {
   })
 }
 
+// A report on the message with this id, which it returns. It gives an address that's nobody's.
+fn delivery_report(action: Str, id: Str, fields: Str = "From: MAILER-DAEMON@mx.example\n") -> Text {
+  """
+    {fields}Auto-Submitted: auto-replied
+    Content-Type: multipart/report; report-type=delivery-status;
+    \tboundary="B"
+
+    --B
+    Content-Type: text/plain
+
+    This is the mail system.
+
+    --B
+    Content-Type: message/delivery-status
+
+    Reporting-MTA: dns; mx.example
+
+    Final-Recipient: rfc822; old.box@elsewhere.example
+    Action: {action}
+
+    --B
+    Content-Type: message/rfc822
+
+    From: Ada <ada@founder.example>
+    Message-ID:
+     <{id}>
+
+    Hi
+
+    --B--
+
+    """
+}
+
+fn status_of(name: Str) -> Text {
+  lines = run_command("status").stdout.lines().map(line => Text(line))
+  line = lines.first_where(each_line => each_line.starts_with("{name}@")) else panic("it's there")
+  line.cut_text(": ").1 else panic("a line has a colon")
+}
+
+test "a bounce stops the sequence for good, and a harmless report doesn't" with scenarios {
+  (action, expected) = each(("failed", "hello"), ("delayed", "hello nudge last"))
+  way = each(0..4)
+  with_campaign(() => {
+    _ = run_command("run")
+    id = Post.delivered[0].message_id
+    write_file("inbox/report", match way {
+      0 => delivery_report(action, id)
+      1 => delivery_report(action, "other@f", "From: daemon@mx\nIn-Reply-To: <{id}>\n")
+      2 => "From daemon Mon\n" + delivery_report(action, "other@f", "References: <a@z> <{id}>\n")
+      else => delivery_report(action, id, "From: ann@a.example\nReply-To: bob@b.example\n")
+    })
+
+    expect (status_of("ann") == "bounced") == (action == "failed")
+    remove_file("inbox/report")
+    power_loss()
+    expect play_out("ann") == expected and play_out("bob") == "hello nudge last"
+  })
+}
+
+test "a report that's unclear, or isn't about our message, is judged as other mail" with scenarios {
+  is_unclear = each(true, false)
+  has_author = each(true, false)
+  with_campaign(() => {
+    _ = run_command("run")
+    (action, id) = if is_unclear {
+      ("lost", Post.delivered[0].message_id)
+    } else {
+      ("failed", "by-hand@f")
+    }
+
+    from = if has_author { "ann@a.example" } else { "daemon@mx" }
+    write_file("inbox/report", delivery_report(action, id, "From: {from}\n"))
+    expect status_of("ann").starts_with(if has_author { "replied" } else { "nudge is due" })
+  })
+}
+
+test "a reply or an opt-out is shown in place of a bounce, whichever came first" with scenarios {
+  (path, text, shown) =
+    each(("inbox/reply", anns_reply, "replied"), ("opt-outs.txt", "ann@a.example", "opted out"))
+  order = each("before", "together", "after")
+  with_campaign(() => {
+    _ = run_command("run")
+    if order != "after" { write_file(path, text) }
+    if order == "before" { expect status_of("ann") == shown }
+    write_file("inbox/bounce", delivery_report("failed", Post.delivered[0].message_id))
+    if order == "after" {
+      expect status_of("ann") == "bounced"
+      write_file(path, text)
+    }
+
+    expect status_of("ann") == shown
+    write_file(path, "")
+    expect status_of("ann") == shown
+  })
+}
+
+test "a late bounce is shown in place of held and finished" with scenarios {
+  with_campaign(() => {
+    _ = run_command("run")
+    move_clock(4 * day)
+    kill_during_send(:hangs_before)
+    expect play_out("bob") == "hello nudge last"
+    for index in 0..2 {
+      write_file("inbox/{index}", delivery_report("failed", Post.delivered[index].message_id))
+    }
+
+    status = run_command("status").stdout
+    expect status.starts_with("ann@a.example: bounced\nbob@b.example: bounced\n")
+    expect status.contains("A message to them has bounced, so they'll get nothing more either way.")
+  })
+}
+
 // A model of the whole program, written from the rules in NOTES.md. It counts in whole days.
 type Name = ann | bob | cat
 

@@ -21,8 +21,14 @@ fn question(open: Desk, index: Size) -> Text {
       Handed over: {open.work.local_time(handoff.began)}
 
     """
-  if open.book.stops.has(intent.person) {
-    text.add("  They have replied or opted out, so they'll get nothing more either way.\n")
+  if open.book.stops.get(intent.person) is some(reason) {
+    why = if reason is :bounced {
+      "A message to them has bounced"
+    } else {
+      "They have replied or opted out"
+    }
+
+    text.add("  {why}, so they'll get nothing more either way.\n")
   }
 
   text

@@ -1,18 +1,17 @@
-// Decides which mail is a reply. No date is trusted, since a sender's clock may be wrong and a
-// file's time changes when it's copied.
+// Decides which mail is a reply, and which is only automatic. No date is trusted, since a sender's
+// clock may be wrong and a file's time changes when it's copied.
 import ./ledger { Handoff, Ledger }
 import ./mail { Mail }
 
-// Returns everyone that these messages are replies from, or for. An answer to one of our messages
-// counts whoever wrote it, since it may come from a second address, a colleague or a mail server.
-// `user` is the person in her `from` setting.
-pub fn repliers(book: Ledger, arrived: [Mail], user: Str) -> List<Text> {
-  claim every person: Text {
-    result.has(person) == any message in arrived { is_reply(book.handoffs, message, person, user) }
-  }
+pub data Findings { repliers: List<Text> = [], bounced: List<Text> = [] }
 
-  // The harm: someone whom we've written to sends her new mail, and is written to again. She may
-  // be a contact herself, and then what she sends to a contact may be one of our messages.
+// Says what these messages mean for the campaign. `user` is the person in her `from` setting.
+pub fn sort_out(book: Ledger, arrived: [Mail], user: Str) -> Findings {
+  claim are_findings(result, book.handoffs, arrived, user)
+
+  // The harm: someone whom we've written to sends her new mail, and is written to again, whatever
+  // automatic mail came with it. She may be a contact herself, and then what she sends to a contact
+  // may be one of our messages.
   claim every message in arrived {
     every past in book.handoffs {
       person = past.intent.person
@@ -20,52 +19,93 @@ pub fn repliers(book: Ledger, arrived: [Mail], user: Str) -> List<Text> {
 
       is_to_a_contact = any other in book.handoffs { message.recipients.has(other.intent.person) }
       if past.outcome is not :not_started
+          and message.kind is :ordinary
           and message.authors.has(person)
           and is_new
           and (person != user or not is_to_a_contact) {
-        result.has(person)
+        result.repliers.has(person)
       }
     }
   }
 
   // This runs before each message, when there's seldom new mail to index the ledger for.
-  if arrived.is_empty() { return [] }
+  var found = Findings {}
+  if arrived.is_empty() { return found }
 
-  recipients_of = recipients_by_id(book.handoffs)
-  earlier_mail = mail_before_first_note(book.handoffs)
-  var people = List<Text>()
+  index = Index(book.handoffs)
   for at, message in arrived {
-    invariant every person: Text {
-      people.has(person)
-        == any done in arrived[..at] { is_reply(book.handoffs, done, person, user) }
+    invariant are_findings(found, book.handoffs, arrived[..at], user)
+
+    if message.kind is :report(report) {
+      people = index.recipients(message.references) + index.recipients(report.returned_ids)
+      if report.has_failed { found.bounced.extend(people) }
+      if not people.is_empty() { continue }
     }
 
-    // The id alone doesn't make it a copy of ours, since an automatic answer may reuse that.
-    is_copy = message.message_id is some(id)
-      and recipients_of.get(id) is some(recipients)
-      and recipients.any(person => message.recipients.has(person))
-      and authors_among(message, recipients, user).is_empty()
-    prove is_copy == is_our_own(book.handoffs, message, user)
-
-    answered = people_answered(recipients_of, message)
-    prove every person: Text {
-      answered.has(person) == refers_to_theirs(book.handoffs, message, person)
-    }
-
-    authors = message.authors.filter(
-      author => earlier_mail.get(author) is some(earlier) and not is_listed(message, earlier)
-    )
-    prove every person: Text {
-      authors.has(person) == is_new_from(book.handoffs, message, person)
-    }
-
-    // Even what looks like our message to one person is a reply from another who wrote it.
-    people.append(
-      if is_copy { authors.filter(author => author != user) } else { answered + authors }
-    )
+    found.repliers.append(index.answerers(message, user))
   }
 
-  people
+  found
+}
+
+spec fn are_findings(found: Findings, handoffs: [Handoff], arrived: [Mail], user: Str) -> Bool {
+  every person: Text {
+    found.repliers.has(person)
+      == any message in arrived { is_reply(handoffs, message, person, user) }
+  }
+    and every person: Text {
+      found.bounced.has(person) == any message in arrived { is_bounce(handoffs, message, person) }
+    }
+}
+
+// Finds the handoffs that a message bears on, without a search of them all.
+type Index {
+  handoffs: [Handoff],
+  recipients_of: Map<Str, List<Text>>,
+  earlier_mail: Map<Str, [Text]>,
+}
+  claim lists_recipients(@recipients_of, @handoffs)
+  claim lists_earlier_mail(@earlier_mail, @handoffs)
+
+fn Index.new(handoffs: [Handoff]) -> Index {
+  Index {
+    handoffs,
+    recipients_of: recipients_by_id(handoffs),
+    earlier_mail: mail_before_first_note(handoffs),
+  }
+}
+
+// Returns everyone that a message is an answer from, or for. An answer to one of our messages
+// counts whoever wrote it, since it may come from a second address, a colleague or a mail server.
+fn Index.answerers(self, message: Mail, user: Str) -> List<Text> {
+  claim every person: Text {
+    result.has(person) == is_answer(@handoffs, message, person, user)
+  }
+
+  // The id alone doesn't make it a copy of ours, since an automatic answer may reuse that.
+  is_copy = message.message_id is some(id)
+    and @recipients_of.get(id) is some(recipients)
+    and recipients.any(person => message.recipients.has(person))
+    and authors_among(message, recipients, user).is_empty()
+  prove is_copy == is_our_own(@handoffs, message, user)
+
+  authors = message.authors.filter(
+    author => @earlier_mail.get(author) is some(earlier) and not is_listed(message, earlier)
+  )
+  prove every person: Text {
+    authors.has(person) == is_new_from(@handoffs, message, person)
+  }
+
+  // Even what looks like our message to one person is an answer from another who wrote it.
+  if is_copy { return authors.filter(author => author != user) }
+  @recipients(message.references) + authors
+}
+
+// Returns the people whom these messages went to.
+fn Index.recipients(self, ids: [Text]) -> List<Text> {
+  claim every person: Text { result.has(person) == has_theirs(@handoffs, ids, person) }
+
+  ids.flat_map(id => copy @recipients_of.get(id) else [])
 }
 
 // Returns those of `recipients` who wrote the mail, so that it's their answer and not her copy. She
@@ -94,9 +134,9 @@ pub fn ids_of_copies(book: Ledger, sent: [Mail], user: Str) -> Set<Text> {
     }
 
     id = message.message_id else continue
-    is_answer = recipients_of.get(id) is some(recipients)
+    is_theirs = recipients_of.get(id) is some(recipients)
       and not authors_among(message, recipients, user).is_empty()
-    if not is_answer { ids.add(id) }
+    if not is_theirs { ids.add(id) }
   }
 
   ids
@@ -107,33 +147,13 @@ fn is_listed(message: Mail, earlier: [Text]) -> Bool {
   earlier.has(message.fingerprint) or (message.message_id is some(id) and earlier.has(id))
 }
 
-fn people_answered(recipients_of: Map<Str, List<Text>>, message: Mail) -> List<Text> {
-  claim every person: Text {
-    result.has(person) == any id in message.references {
-      recipients_of.get(id) is some(people) and people.has(person)
-    }
-  }
-
-  message.references.flat_map(id => copy recipients_of.get(id) else [])
-}
-
 // An id has several recipients only if it was taken in from the sent folder.
 fn recipients_by_id(handoffs: [Handoff]) -> Map<Str, List<Text>> {
-  claim every id: Text {
-    every person: Text {
-      (result.get(id) is some(people) and people.has(person))
-        == any past in handoffs { went_to(past, person) and past.intent.message_id == id }
-    }
-  }
+  claim lists_recipients(result, handoffs)
 
   var recipients = Map<Str, List<Text>>()
   for at, handoff in handoffs {
-    invariant every id: Text {
-      every person: Text {
-        (recipients.get(id) is some(people) and people.has(person))
-          == any past in handoffs[..at] { went_to(past, person) and past.intent.message_id == id }
-      }
-    }
+    invariant lists_recipients(recipients, handoffs[..at])
 
     if handoff.outcome.may_have_gone() {
       recipients.get_or_insert(handoff.intent.message_id, []).push(handoff.intent.person)
@@ -143,13 +163,17 @@ fn recipients_by_id(handoffs: [Handoff]) -> Map<Str, List<Text>> {
   recipients
 }
 
-fn mail_before_first_note(handoffs: [Handoff]) -> Map<Str, [Text]> {
-  claim every person: Text {
-    match handoffs.find_where(past => went_to(past, person)) {
-      some(first) => result.get(person) == handoffs[first].intent.earlier_mail[..]
-      none => not result.has(person)
+spec fn lists_recipients(recipients: Map<Str, List<Text>>, handoffs: [Handoff]) -> Bool {
+  every id: Text {
+    every person: Text {
+      (recipients.get(id) is some(people) and people.has(person))
+        == any past in handoffs { went_to(past, person) and past.intent.message_id == id }
     }
   }
+}
+
+fn mail_before_first_note(handoffs: [Handoff]) -> Map<Str, [Text]> {
+  claim lists_earlier_mail(result, handoffs)
 
   var earlier = Map<Str, [Text]>()
   for handoff in handoffs {
@@ -161,11 +185,40 @@ fn mail_before_first_note(handoffs: [Handoff]) -> Map<Str, [Text]> {
   earlier
 }
 
+spec fn lists_earlier_mail(earlier: Map<Str, [Text]>, handoffs: [Handoff]) -> Bool {
+  every person: Text {
+    match handoffs.find_where(past => went_to(past, person)) {
+      some(first) => earlier.get(person) == handoffs[first].intent.earlier_mail[..]
+      none => not earlier.has(person)
+    }
+  }
+}
+
 pub spec fn is_reply(handoffs: [Handoff], message: Mail, person: Str, user: Str) -> Bool {
+  is_answer(handoffs, message, person, user)
+    and not any past in handoffs { is_report_on(past, message) }
+}
+
+pub spec fn is_bounce(handoffs: [Handoff], message: Mail, person: Str) -> Bool {
+  message.kind is :report(report)
+    and report.has_failed
+    and any past in handoffs { past.intent.person == person and is_report_on(past, message) }
+}
+
+// It's a bounce or a harmless report, and it's about this message.
+spec fn is_report_on(past: Handoff, message: Mail) -> Bool {
+  id = past.intent.message_id
+  past.outcome is not :not_started
+    and message.kind is :report(report)
+    and (message.references.has(id) or report.returned_ids.has(id))
+}
+
+// It would be the person's reply, if no mail were automatic.
+spec fn is_answer(handoffs: [Handoff], message: Mail, person: Str, user: Str) -> Bool {
   if is_our_own(handoffs, message, user) {
     person != user and is_new_from(handoffs, message, person)
   } else {
-    refers_to_theirs(handoffs, message, person) or is_new_from(handoffs, message, person)
+    has_theirs(handoffs, message.references, person) or is_new_from(handoffs, message, person)
   }
 }
 
@@ -191,10 +244,8 @@ pub spec fn is_from_its_recipient(handoffs: [Handoff], message: Mail, user: Str)
   }
 }
 
-spec fn refers_to_theirs(handoffs: [Handoff], message: Mail, person: Str) -> Bool {
-  any past in handoffs {
-    went_to(past, person) and message.references.has(past.intent.message_id)
-  }
+spec fn has_theirs(handoffs: [Handoff], ids: [Text], person: Str) -> Bool {
+  any past in handoffs { went_to(past, person) and ids.has(past.intent.message_id) }
 }
 
 // The person wrote it, and it wasn't there when their first note was handed over.

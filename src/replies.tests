@@ -8,7 +8,7 @@ fn repliers_after_note(people: [Text], header: Str) -> List<Text> {
     book.adopt(note, noon)
   }
 
-  repliers(book, [mail.parse(header, 9) else panic("it's mail")], "ada@f")
+  sort_out(book, [mail.parse(header, 9) else panic("it's mail")], "ada@f").repliers
 }
 
 // A restored ledger has a handoff for each recipient of a copy in the sent folder.
@@ -41,7 +41,8 @@ test "a copy that names another contact as an author only stops that contact" {
   }
 
   header = "From: ada@f\nReply-To: ann@a\nTo: bob@b\nMessage-ID: <2@f>\nReferences: <2@f>\n"
-  expect repliers(book, [mail.parse(header, 9) else panic("it's mail")], "ada@f") == ["ann@a"]
+  expect sort_out(book, [mail.parse(header, 9) else panic("it's mail")], "ada@f").repliers
+    == ["ann@a"]
 }
 
 test "a reply counts even if its field is malformed" {
@@ -79,5 +80,5 @@ test "a question that an older ledger lists by its id still isn't a reply" {
 
   book.adopt(note, noon)
   question = mail.parse("From: ann@a\nMessage-ID: <question@a>\n", 9) else panic("it's mail")
-  expect repliers(book, [question], "ada@f") == []
+  expect sort_out(book, [question], "ada@f").repliers == []
 }

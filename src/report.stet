@@ -27,6 +27,7 @@ fn describe(work: Campaign, standing: Standing, now: Moment) -> Text {
   match standing {
     :stopped(:replied) => "replied"
     :stopped(:opted_out) => "opted out"
+    :stopped(:bounced) => "bounced"
     :held => "held, since a message may have gone out"
     :finished => "finished"
     :next(next) if next.due is some(due) and due > now =>

@@ -81,7 +81,7 @@ test "the schedule proposes the first step that the ledger allows" (events: List
   for event in events {
     match event {
       :wait(hours) => now += 1h * hours
-      :stop(name) => book.stop(name.name, :replied)
+      :stop(name) => _ = book.stop(name.name, :replied)
       :approve_resends => for index in book.unsettled() { expect book.answer(index, :resend) }
       :reverse_steps => sequence.reverse()
       :rotate_steps => sequence = [sequence[1], sequence[2], sequence[0]]
