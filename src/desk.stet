@@ -1,5 +1,6 @@
 // A campaign with its ledger, open for one command. Every change to the ledger is saved here.
 import io
+import time { Date }
 import ./address
 import ./campaign { Campaign }
 import ./compose
@@ -249,6 +250,15 @@ pub fn Desk.answer(edit self, index: Size, answer: ledger.Answer) {
     fail Mistake { message: "message {index + 1} isn't in question, since {reason}" }
   }
 
+  @turn.save(@book)
+}
+
+// Makes a person away until a local day begins.
+pub fn Desk.set_return(edit self, person: Str, date: Date) {
+  claim if succeeds { is_saved(old @book, @book) }
+  claim @book.returns.get(person) == @work.time_zone.start_of_day(date)
+
+  @book.set_return(person, @work.time_zone.start_of_day(date))
   @turn.save(@book)
 }
 

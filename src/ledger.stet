@@ -39,6 +39,7 @@ pub type Ledger {
   pub readonly campaign: Text,  // random, and part of each Message-ID
   pub readonly handoffs: List<Handoff> = [],
   pub readonly stops: Map<Text, Stop> = Map(),
+  pub readonly returns: Map<Text, Moment> = Map(),  // when each person's time away ends, or ended
 }
   // No handoff is ever forgotten, reworded or moved to an earlier time.
   claim every method {
@@ -48,6 +49,10 @@ pub type Ledger {
   // A reply, an opt-out or a bounce is never forgotten.
   claim every method {
     every person, _ in old @stops { @stops.has(person) }
+  }
+  // Only the user cuts someone's time away short.
+  claim every method except [set_return] {
+    every person, back in old @returns { @returns.get(person) is some(later) and later >= back }
   }
   // Once a message may have gone out, only the user's answer frees it for another try.
   claim every method except [answer] {
@@ -85,10 +90,11 @@ pub type Refusal =
   | in_flight
   | unsettled
   | repeat
+  | away
   | too_soon
   | limit_reached
 
-// Returns the latest time in the ledger, if the clock is behind that.
+// Returns the latest time of any handoff, if the clock is behind that.
 pub fn Ledger.ahead_until(self, now: Moment) -> Moment? {
   claim (result is none) == has_nothing_after(self, now)
   claim if result is some(latest) {
@@ -135,6 +141,7 @@ pub fn Ledger.refusal(self, next: Intent, terms: Terms) -> Refusal? {
   }
 
   if @handoffs.any(past => past.rules_out(next)) { return :repeat }
+  if @returns.get(next.person) is some(back) and terms.now < back { return :away }
   if @handoffs.any(past => past.is_too_close_to(next, terms)) { return :too_soon }
   if @used_since(terms.day_start) >= terms.daily_limit { return :limit_reached }
   none
@@ -144,6 +151,7 @@ pub fn Ledger.refusal(self, next: Intent, terms: Terms) -> Refusal? {
 pub spec fn is_allowed(book: Ledger, next: Intent, terms: Terms) -> Bool {
   has_nothing_after(book, terms.now)
     and not book.stops.has(next.person)
+    and (book.returns.get(next.person) else terms.now) <= terms.now
     and sent_today(book.handoffs, terms.day_start) < terms.daily_limit
     and every past in book.handoffs {
       past.outcome is not :in_flight
@@ -204,6 +212,12 @@ pub fn Ledger.begin(edit self, intent: Intent, terms: Terms) {
   // Nor is a message dated before something that has already happened, which would shorten the
   // wait after it.
   claim if succeeds { has_nothing_after(old self, terms.now) }
+
+  // Nor does it go to someone who's away, or whose address is dead.
+  claim if succeeds {
+    @stops.get(intent.person) != :bounced
+      and every person, back in @returns { person != intent.person or back <= terms.now }
+  }
 
   if @refusal(intent, terms) is some(reason) { fail reason }
   @handoffs.push(Handoff { intent, began: terms.now, ended: terms.now, outcome: :in_flight })
@@ -327,4 +341,16 @@ pub fn Ledger.stop(edit self, person: Str, reason: Stop) -> Bool {
 
   @stops[person] = reason
   true
+}
+
+// Replaces a person's time away.
+pub fn Ledger.set_return(edit self, person: Str, back: Moment) {
+  claim @returns.get(person) == back
+  claim every other: Text {
+    other == person or @returns.get(other) == (old @returns).get(other)
+  }
+
+  claim identical(self, Ledger { ..old self, returns: @returns })
+
+  @returns[person] = back
 }

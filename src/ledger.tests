@@ -84,6 +84,18 @@ test "a stop cancels every later step" {
   expect book.refusal(note("ann", each(2, 3)), on_day(400)) == :stopped
 }
 
+test "time away delays a message to the microsecond, and does nothing else" {
+  var book = after_first_note(:accepted)
+  back = on_day(9).now
+  book.set_return("ann", back)
+  expect book.refusal(note("ann", 2), Terms { ..on_day(9), now: back - 1us }) == :away
+  expect book.refusal(note("ann", 2), on_day(9)) is none
+  expect book.refusal(note("bob", 1), on_day(0)) is none
+
+  book.set_return("ann", noon)
+  expect book.refusal(note("ann", 2), on_day(2)) == :too_soon
+}
+
 test "one approval is good for one more try, which counts and restarts the wait" {
   var book = after_first_note(:uncertain)
   expect book.answer(0, :resend)

@@ -3,10 +3,13 @@ import cli
 import exec
 import io
 import sockets
+import time
+import ./address
 import ./campaign
 import ./desk
 import ./ledger
 import ./mailbox
+import ./mistake { Mistake }
 import ./questions
 import ./report
 import ./sender
@@ -22,6 +25,8 @@ type Command =
   | status               // show where each contact stands
   // answer `sent` or `resend` about an uncertain message
   | resolve(message: questions.Number, answer: ledger.Answer)
+  // send a contact nothing until a day, given as YYYY-MM-DD
+  | away(address: Text, date: time.Date)
 
 data PlanOptions {
   full: Bool,  // show each message's text
@@ -43,6 +48,10 @@ claim never uses mailbox.Mailbox.read_new except [
 // Only the user approves a resend, by `resolve` or at the prompt.
 claim never uses ledger.Ledger.answer except [questions.resolve]
 claim never uses questions.resolve except [resolve, questions.ask]
+
+// Only the user replaces someone's time away.
+claim never uses ledger.Ledger.set_return except [desk.Desk.set_return]
+claim never uses desk.Desk.set_return except [away]
 
 // Each other change to the ledger has one way in, whose claims say what it's given.
 claim never uses ledger.Ledger.begin except [desk.Desk.send]
@@ -129,6 +138,22 @@ fn resolve(number: questions.Number, answer: ledger.Answer) -> u8 {
   0
 }
 
+// Opening the desk counts the notes that have come, so none of them can undo this later.
+fn away(email: Str, date: time.Date) -> u8 {
+  claim if succeeds { desk.Desk.set_return returned _ }
+  claim before desk.Desk.set_return(_, person, given) {
+    person == address.person(email) and given == date
+  }
+
+  var open = desk.open()
+  person = address.person(email)
+  index = open.work.contacts.find_where(contact => contact.person == person)
+    else fail Mistake { message: "{email} isn't in contacts.csv" }
+  open.set_return(person, date)
+  io.write_stdout(report.status_of(open.work, open.book, open.work.contacts[index], Clock.now()))
+  0
+}
+
 // Prints once the lock is released, so that a pager doesn't hold up the next run.
 fn show<E>(describe: fn(desk.Desk) -> Text fails E) -> u8 {
   text = {
@@ -142,6 +167,7 @@ fn show<E>(describe: fn(desk.Desk) -> Text fails E) -> u8 {
 
 fn perform(command: Command) -> u8 {
   match command {
+    :away(email, date) => away(email, date)
     :init(options) => init(options)
     :plan(options) => show(open => report.plan(open.work, open.book, Clock.now(), options.full))
     :resolve(number, answer) => resolve(number, answer)

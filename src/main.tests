@@ -4,6 +4,7 @@ import io
 import json
 import sim
 import tasks
+import time
 import extra/mime
 import server/scenarios {
   CommandResult, becomes_true, power_loss, day, hour, move_clock, read_file, remove_file,
@@ -1202,6 +1203,88 @@ test "a late bounce is shown in place of held and finished" with scenarios {
     status = run_command("status").stdout
     expect status.starts_with("ann@a.example: bounced\nbob@b.example: bounced\n")
     expect status.contains("A message to them has bounced, so they'll get nothing more either way.")
+  })
+}
+
+// Returns the date in UTC, some days from now.
+fn date_in(days: Int) -> Text { "{time.date(Clock.now() + days * day)}" }
+
+test "away holds even a first note until the local day begins" with scenarios {
+  with_campaign(() => {
+    change_file("contacts.csv", "ann@a", "Ann+demo@a")
+    move_to_midnight()
+    date = date_in(2)
+    expect run_command("TZ=EST5 away ANN@a.example {date}")
+      == CommandResult { stdout: "Ann+demo@a.example: away, and hello is due {date} 00:00\n" }
+
+    power_loss()
+    expect not run_command("plan").stdout.contains("Ann")
+    expect run_command("run").exit_code == 0  // So the clock isn't taken to be behind.
+    move_to_midnight()
+    move_to_midnight()
+    move_clock(5h - 1s)
+    expect run_command("run").stdout == "Used today: 0 of 2.\n"
+    expect status_of("Ann+demo") == "away, and hello is due {date} 05:00"
+    move_clock(1s)
+    expect run_command("run").stdout.starts_with("sent hello to Ann+demo@a.example\n")
+  })
+}
+
+fn move_to_midnight() {
+  move_clock(Duration.from_seconds(86_400 - Clock.now().seconds() % 86_400))
+}
+
+test "away only delays, and a past date ends it" with scenarios {
+  with_campaign(() => {
+    _ = run_command("run")
+    usual = status_of("ann")
+    expect run_command("away ann@a.example 9999-12-31").stdout
+      == "ann@a.example: away, and nudge is due 9999-12-31 00:00\n"
+    expect run_command("away ann@a.example {date_in(1)}").stdout
+      == "ann@a.example: away, and {usual}\n"
+
+    past = if each(true, false) { date_in(0) } else { "0000-01-01" }
+    expect run_command("TZ=JST-9 away ann@a.example {past}").exit_code == 0
+    expect status_of("ann") == usual
+  })
+}
+
+test "away holds an approved resend, and gives way to every other status" with scenarios {
+  with_campaign(() => {
+    kill_during_send(:hangs_after)
+    expect run_command("away ann@a.example 2999-03-01").stdout
+      == "ann@a.example: held, since a message may have gone out\n"
+    expect run_command("resolve 1 resend").stdout
+      == "ann@a.example: away, and hello (approved resend) is due 2999-03-01 00:00\n"
+    expect play_out("ann") == "hello"
+    expect run_command("away bob@b.example 2999-03-01").stdout == "bob@b.example: finished\n"
+
+    write_file("inbox/reply", anns_reply)
+    expect status_of("ann") == "replied"
+    expect run_command("away ann@a.example 2020-01-01").stdout == "ann@a.example: replied\n"
+    expect play_out("ann") == "hello"
+  })
+}
+
+test "away refuses a stranger and a bad date, and changes nothing" with scenarios {
+  date = each("2999-02-30", "2999-3-1", "2999-03-01T09:00", "tomorrow", "")
+  with_campaign(() => {
+    saved = read_file("state/ledger.json")
+    expect_refusal("away Zed+x@z.example 2999-03-01", "Zed+x@z.example")
+    expect run_command("away ann@a.example {date}").exit_code == 2
+    expect read_file("state/ledger.json") == saved
+  })
+}
+
+test "away during a run is neither lost nor loses a message" with scenarios {
+  set_time_limit(120s)
+  commands = ["run", "away bob@b.example 2999-03-01", "away cat@c.example 2999-03-02"]
+  with_campaign(() => {
+    codes =
+      simulate(only: [], () => tasks.map_index(3, index => run_command(commands[index]).exit_code))
+    expect codes == [0, 0, 0] and status_of("ann").starts_with("nudge is due")
+    expect status_of("bob").ends_with("2999-03-01 00:00")
+    expect status_of("cat").ends_with("2999-03-02 00:00")
   })
 }
 

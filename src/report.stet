@@ -1,6 +1,7 @@
 // The text that `status` and `plan` print.
 import printf
 import ./campaign { Campaign }
+import ./contacts { Contact }
 import ./ledger { Ledger }
 import ./schedule { Next, Standing }
 
@@ -8,10 +9,19 @@ import ./schedule { Next, Standing }
 pub fn status(work: Campaign, book: Ledger, now: Moment) -> Text {
   var text = ""
   for index, standing in work.standings(book) {
-    text.add("{work.contacts[index].address.as_str()}: {describe(work, standing, now)}\n")
+    text.add(status_line(work, work.contacts[index], standing, now))
   }
 
   text + usage(work, book, now)
+}
+
+pub fn status_of(work: Campaign, book: Ledger, contact: Contact, now: Moment) -> Text {
+  standing = schedule.standings(book, [contact.person], work.config.sequence())[0]
+  status_line(work, contact, standing, now)
+}
+
+fn status_line(work: Campaign, contact: Contact, standing: Standing, now: Moment) -> Text {
+  "{contact.address.as_str()}: {describe(work, standing, now)}\n"
 }
 
 pub fn standing_of(work: Campaign, book: Ledger, person: Str) -> Text {
@@ -30,8 +40,10 @@ fn describe(work: Campaign, standing: Standing, now: Moment) -> Text {
     :stopped(:bounced) => "bounced"
     :held => "held, since a message may have gone out"
     :finished => "finished"
-    :next(next) if next.due is some(due) and due > now =>
-      "{step_name(work, next)} is due {work.local_time(due)}"
+    :next(next) if next.due() is some(due) and due > now => {
+      away = if next.back is some(back) and back > now { "away, and " } else { "" }
+      "{away}{step_name(work, next)} is due {work.local_time(due)}"
+    }
     :next(next) => "{step_name(work, next)} is due"
   }
 }

@@ -33,7 +33,7 @@ test "after long downtime one step is due, and the next waits from then" {
 
   book.send("ann", 2, 90)
   expect standings(book, ["ann"], steps)
-    == [:next(Next { step: 3, due: start + 24h * 95, is_resend: false })]
+    == [:next(Next { step: 3, wait_end: start + 24h * 95, is_resend: false })]
 
   book.send("ann", 3, 95)
   expect standings(book, ["ann"], steps) == [:finished]
@@ -58,6 +58,19 @@ test "an approved resend comes before a follow-up that's overdue" {
   expect due_now(everyone, start + 24h * 9).map(pick => pick.contact) == [2, 1, 0]
 }
 
+test "after time away a follow-up is overdue from the return, and a first note keeps its place" {
+  var book = Ledger("c")
+  book.send("cat", 1, 0)
+  book.send("bob", 1, 1)
+  book.send("eve", 1, 2)
+  for (person, day) in [("cat", 6), ("eve", 1), ("ann", 2), ("zed", 3), ("ivy", 10)] {
+    book.set_return(person, start + 24h * day)
+  }
+
+  everyone = standings(book, ["zed", "joe", "ann", "bob", "cat", "eve", "ivy"], steps)
+  expect due_now(everyone, start + 24h * 9).map(pick => pick.contact) == [3, 5, 4, 0, 1, 2]
+}
+
 test "editing the sequence repeats nothing" {
   var book = Ledger("c")
   book.send("ann", 1, 0)
@@ -72,6 +85,7 @@ type Event =
   | wait(u8)
   | try_next(Name, ledger.Ending)
   | stop(Name)
+  | set_return(Name, hours: i8)
   | approve_resends
   | reverse_steps
   | rotate_steps
@@ -82,6 +96,7 @@ test "the schedule proposes the first step that the ledger allows" (events: List
     match event {
       :wait(hours) => now += 1h * hours
       :stop(name) => _ = book.stop(name.name, :replied)
+      :set_return(name, hours) => book.set_return(name.name, now + 1h * hours)
       :approve_resends => for index in book.unsettled() { expect book.answer(index, :resend) }
       :reverse_steps => sequence.reverse()
       :rotate_steps => sequence = [sequence[1], sequence[2], sequence[0]]

@@ -9,7 +9,8 @@ test "any ledger is read back as it was saved" (book: Ledger) {
   expect turn.load() == book
 }
 
-// A person's key in `stops` is data. Losing `earlier_mail` only makes more mail count as a reply.
+// A person's key in `stops` or `returns` is data. Losing `earlier_mail` only makes more mail count
+// as a reply. An older ledger has no `returns`.
 test "no ledger opens once it has lost a key" (book: Ledger) {
   set_time_limit(120s)
   create(() => "c")
@@ -17,7 +18,10 @@ test "no ledger opens once it has lost a key" (book: Ledger) {
   turn.save(book)
   saved = json.decode<json.Tree>(io.read(ledger_file))
   for key in keys_in(saved, "") {
-    if key.starts_with("stops/") or key.ends_with("/earlier_mail") { continue }
+    if key.starts_with("stops/") or key.starts_with("returns") or key.ends_with("/earlier_mail") {
+      continue
+    }
+
     var damaged = copy saved
     expect damaged.remove_at(key.split('/').list()) is not none
     io.save(ledger_file, damaged.json())
