@@ -16,14 +16,24 @@ pub data Mail {
 }
 
 // A report that isn't understood is ordinary mail.
-pub type Kind = ordinary | report(Report)
+pub type Kind = ordinary | report(Report) | auto_reply(AutoReply)
+
+pub data AutoReply {
+  from: List<Text>,
+  mark: Text,  // tells it from other notes, even after it's moved into or out of an mbox
+}
 
 const author_fields: List<Text> = ["from", "sender", "reply-to"]
 const reference_fields: List<Text> = ["in-reply-to", "references"]
 
-// Most mail is judged by its header alone, and the search rules that out without a parse.
+// Only a report, or an automatic reply with no id, can't be judged by its header alone.
 pub fn needs_body(header: [u8]) -> Bool {
-  header.lower_ascii().contains("report") and delivery_report.is_report(mime.Headers.parse(header))
+  // This spares most mail a second parse.
+  lower = header.lower_ascii()
+  if not lower.contains("report") and not lower.contains("auto-submitted") { return false }
+
+  headers = mime.Headers.parse(header)
+  delivery_report.is_report(headers) or (is_auto_reply(headers) and own_id(headers) is none)
 }
 
 // Returns none if there's no header at all, so that it isn't mail. `body_mark` is a size or a
@@ -40,29 +50,69 @@ pub fn parse(header: [u8], body_mark: Int, body: [u8] = []) -> Mail? {
   author_values = values_of(headers, author_fields) + values_of(tidied, author_fields)
   reference_values = values_of(headers, reference_fields) + values_of(tidied, reference_fields)
 
-  message_id = copy ids_in(headers.get_all("message-id")).first()
+  message_id = own_id(headers)
   subject = headers.get_text("subject") else ""
+
+  // Some mail programs use an id more than once.
+  fingerprint = match message_id {
+    some(id) => digest("{id}\n{headers.get_text("date") else ""}\n{subject}")
+    none => digest(concat([header, "{body_mark}"]))
+  }
+
+  var kind = Kind.ordinary
+  if delivery_report.is_report(headers) {
+    if delivery_report.parse(concat([headers.raw, "\n", body])) is some(report) {
+      kind = :report(report)
+    }
+  } else if is_auto_reply(headers) {
+    kind = :auto_reply(AutoReply {
+      from: people_in(headers.get_all("from")),
+      mark: if message_id is none { text_digest(header, body) } else { fingerprint },
+    })
+  }
+
   Mail {
     message_id,
-    // Some mail programs use an id more than once.
-    fingerprint: match message_id {
-      some(id) => digest("{id}\n{headers.get_text("date") else ""}\n{subject}")
-      none => digest(concat([header, "{body_mark}"]))
-    },
+    fingerprint,
     authors: without_repeats(
       people_in(author_values) + words_with_at(author_values).map(word => address.person(word))
     ),
     recipients: people_in(headers.get_all("to")),
     subject,
     references: without_repeats(ids_in(reference_values) + words_with_at(reference_values)),
-    kind: kind_of(headers, body),
+    kind,
   }
 }
 
-fn kind_of(headers: mime.Headers, body: [u8]) -> Kind {
-  if body.is_empty() or not delivery_report.is_report(headers) { return :ordinary }
-  :report(delivery_report.parse(concat([headers.raw, "\n", body])) else return :ordinary)
+fn own_id(headers: mime.Headers) -> Text? { copy ids_in(headers.get_all("message-id")).first() }
+
+fn is_auto_reply(headers: mime.Headers) -> Bool {
+  headers.get_all("auto-submitted").any(value => match delivery_report.keyword(value) {
+    "auto-replied" => true
+    "auto-generated" =>
+      (headers.get_text("subject") else "").lower_ascii().starts_with("automatic reply:")
+    else => false
+  })
 }
+
+// Leaves out what depends on how it's kept: flags, line ends, blank lines and an mbox's quoting.
+fn text_digest(header: [u8], body: [u8]) -> Text {
+  var text = List<u8>()
+  for line in header.split('\n') {
+    if not is_bookkeeping(line) { text.extend(line.trim()) }
+  }
+
+  for line in body.split('\n') { text.extend(line.trim().trim_chars(">")) }
+  digest(text)
+}
+
+// How the fields begin that mail programs add to an mbox's messages as they're read.
+const bookkeeping: List<Text> = [
+  "Content-Length:", "Lines:", "Status:", "X-IMAPbase:", "X-Keywords:", "X-Mozilla-", "X-Status:",
+  "X-UID:",
+]
+
+pub fn is_bookkeeping(line: [u8]) -> Bool { bookkeeping.any(prefix => line.starts_with(prefix)) }
 
 fn digest(bytes: [u8]) -> Text { codec.hex(sha256.sha256(bytes)) }
 

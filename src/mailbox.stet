@@ -82,7 +82,7 @@ fn read_mbox(edit reader: io.Reader, first_separator: [u8]) -> List<Mail?> {
       if keeps_body { body.append(concat([line, "\n"])) }
     } else if line.is_empty() {
       (is_in_header, keeps_body) = (false, mail.needs_body(header))
-    } else if not is_bookkeeping(line) and (not header.is_empty() or mail.starts_field(line)) {
+    } else if not mail.is_bookkeeping(line) and (not header.is_empty() or mail.starts_field(line)) {
       // Other lines may come before the first field, such as an earlier separator.
       header.append(concat([line, "\n"]))
     }
@@ -91,14 +91,6 @@ fn read_mbox(edit reader: io.Reader, first_separator: [u8]) -> List<Mail?> {
   messages.push(mail.parse(header, checksum, body))
   messages
 }
-
-// How the fields begin that mail programs add to an mbox's messages as they're read.
-const bookkeeping: List<Text> = [
-  "Content-Length:", "Lines:", "Status:", "X-IMAPbase:", "X-Keywords:", "X-Mozilla-", "X-Status:",
-  "X-UID:",
-]
-
-fn is_bookkeeping(line: [u8]) -> Bool { bookkeeping.any(prefix => line.starts_with(prefix)) }
 
 // A field may have a space before its colon, as in "From : ann".
 fn is_separator(line: [u8]) -> Bool { line.starts_with("From ") and not mail.starts_field(line) }

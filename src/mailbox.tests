@@ -330,3 +330,47 @@ test "no report makes it panic, wherever it's cut or damaged" (at: u8, damage: L
   var mailbox = Mailbox()
   _ = mailbox.read_new(["box"])
 }
+
+table Heading | fields: Str                                         | is_auto_reply: Bool {
+  replied     | "Auto-Submitted: auto-replied"                      | true
+  any_case    | "AUTO-SUBMITTED: Auto-Replied; owner-email=\"a@a\"" | true
+  commented   | "Auto-Submitted:\n auto-replied (vacation)"         | true
+  generated   | "Auto-Submitted: auto-generated\nSubject: Automatic reply: Hi" | true
+  encoded     | "Auto-Submitted: Auto-Generated\nSubject: =?utf-8?Q?AUTOMATIC_REPLY:?=" | true
+  ticket      | "Auto-Submitted: auto-generated\nSubject: Re: Automatic reply: Hi" | false
+  no_subject  | "Auto-Submitted: auto-generated"                    | false
+  by_hand     | "Auto-Submitted: no (auto-replied)\nSubject: Automatic reply: Hi" | false
+  subject     | "Subject: Automatic reply: Hi"                      | false
+  longer      | "Auto-Submitted: auto-replied-not"                  | false
+  other       | "X-Auto-Submitted: auto-replied\nX-Autoreply: yes\nPrecedence: bulk" | false
+  quoted      | "Subject: Yes\n\nAuto-Submitted: auto-replied"      | false
+  report      | "Auto-Submitted: auto-replied\nContent-Type: {report_type}" | false
+}
+
+test "only the two kinds of header make an automatic reply" {
+  heading = each(Heading.all)
+  body = each("", "\nI'm away.\n")
+  kind = kind_read("From: \"bob@b\" <Ann+x@a>\nSender: cat@c\n{heading.fields}\n{body}")
+  if heading.is_auto_reply {
+    expect kind is :auto_reply(note) and note.from == ["ann@a"]
+  } else {
+    expect kind is :ordinary
+  }
+}
+
+test "an automatic reply's mark tells what was written, in an mbox or out of one" (
+  earlier: Letter,
+  later: Letter,
+) {
+  automatic = "Auto-Submitted: auto-replied\n"
+  Fs.files["mbox"] = "{earlier.written("{automatic}Status: RO\n")}>From May\n\n".bytes
+  file = later.written(automatic).trim_prefix("From a Mon\n") + "From May\n"
+  Fs.files["file"] = file.replace("\n", each("\n", "\r\n")).bytes
+
+  var mailbox = Mailbox()
+  kinds = mailbox.read_new(["mbox", "file"]).mail.map(found => found.kind)
+  [:auto_reply(first), :auto_reply(second)] = kinds else panic("both are automatic")
+  is_same =
+    later == earlier or (earlier.has_id and Letter { ..later, body: earlier.body } == earlier)
+  expect (first.mark == second.mark) == is_same
+}
