@@ -14,6 +14,7 @@ pub data Config {
   replies: Places,
   sent: Path,
   steps: Sequence,
+  away_days: Days = 7,
 }
 
 pub Config is Json
@@ -60,6 +61,12 @@ pub fn Config.sequence(self) -> List<schedule.Step> {
   }
 
   @steps.map(step => schedule.Step { template: step.template, wait: 24h * step.wait_days })
+}
+
+pub fn Config.time_away(self) -> Duration {
+  claim is_days(result, @away_days)
+
+  24h * @away_days
 }
 
 // A day is 86,400 seconds. A wait beyond the longest Duration, some 36,000 years, is cut to that.

@@ -188,6 +188,7 @@ fn Desk.note_replies(edit self) {
   found = replies.sort_out(@book, news.mail, @work.config.user())
   @stop_all(found.repliers, :replied)
   @stop_all(found.bounced, :bounced)
+  @count_notes(found.away_notes)
   for message in news.mail {
     for author in message.authors {
       @mail_from.get_or_insert(author, Set()).add(message.fingerprint)
@@ -199,8 +200,8 @@ fn Desk.note_replies(edit self) {
   }
 }
 
-// All her places have been read, they had nothing but mail, and everyone who replied or bounced is
-// stopped.
+// All her places have been read, and they had nothing but mail. Everyone who replied or bounced is
+// stopped, and every away note has been counted.
 spec fn has_replies(book: Ledger, settings: Config) -> Bool {
   last Mailbox.read_new(_, looked_in) returned news
     and looked_in == settings.replies
@@ -213,6 +214,38 @@ spec fn has_replies(book: Ledger, settings: Config) -> Bool {
         }
       }
     }
+    and every message in news.mail {
+      every note: ledger.AwayNote {
+        if replies.is_note(book.handoffs, message, note, settings.user()) {
+          book.away_notes.has(note)
+        }
+      }
+    }
+}
+
+fn Desk.count_notes(edit self, notes: [ledger.AwayNote]) {
+  claim every note in notes { @book.away_notes.has(note) }
+  claim @book.handoffs == (old @book).handoffs and identical(@book.stops, (old @book).stops)
+  claim if succeeds { is_saved(old @book, @book) }
+
+  // It's for her number of days, and a clock that's behind mustn't shorten that.
+  claim before Ledger.count_note(_, _, time, length) {
+    config.is_days(length, (old @work).config.away_days)
+      and ledger.has_nothing_after(old @book, time)
+      and last Clock.now returned now
+      and time >= now
+      and (time == now
+        or any past in (old @book).handoffs { past.began == time or past.ended == time })
+  }
+
+  now = Clock.now()
+  seen_at = @book.ahead_until(now) else now
+  var has_changed = false
+  for note in notes {
+    if @book.count_note(note, seen_at, @work.config.time_away()) { has_changed = true }
+  }
+
+  if has_changed { @turn.save(@book) }
 }
 
 // Saves at once, so that a stop lasts even if this command fails, or its line or its file is

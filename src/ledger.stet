@@ -35,11 +35,15 @@ pub data Handoff { intent: Intent, began: Moment, ended: Moment, outcome: Outcom
 
 pub type Stop = replied | opted_out | bounced
 
+// `mark` is from `mail.AutoReply`.
+pub data AwayNote { person: Text, mark: Text }
+
 pub type Ledger {
   pub readonly campaign: Text,  // random, and part of each Message-ID
   pub readonly handoffs: List<Handoff> = [],
   pub readonly stops: Map<Text, Stop> = Map(),
   pub readonly returns: Map<Text, Moment> = Map(),  // when each person's time away ends, or ended
+  pub readonly away_notes: Set<AwayNote> = Set(),   // those that have been counted
 }
   // No handoff is ever forgotten, reworded or moved to an earlier time.
   claim every method {
@@ -49,6 +53,10 @@ pub type Ledger {
   // A reply, an opt-out or a bounce is never forgotten.
   claim every method {
     every person, _ in old @stops { @stops.has(person) }
+  }
+  // Nor is an away note, which could then count again.
+  claim every method {
+    every note in old @away_notes { @away_notes.has(note) }
   }
   // Only the user cuts someone's time away short.
   claim every method except [set_return] {
@@ -73,6 +81,7 @@ pub spec fn has_all_of(now: Ledger, was: Ledger) -> Bool {
     and now.handoffs.size >= was.handoffs.size
     and every i in 0..was.handoffs.size { continues(was.handoffs[i], now.handoffs[i]) }
     and every person, _ in was.stops { now.stops.has(person) }
+    and every note in was.away_notes { now.away_notes.has(note) }
 }
 
 spec fn is_freed(was: Handoff, now: Handoff) -> Bool {
@@ -353,4 +362,29 @@ pub fn Ledger.set_return(edit self, person: Str, back: Moment) {
   claim identical(self, Ledger { ..old self, returns: @returns })
 
   @returns[person] = back
+}
+
+// Makes a note's author away for `length` from `now`, or returns false if it has counted already.
+pub fn Ledger.count_note(edit self, note: AwayNote, now: Moment, length: Duration) -> Bool {
+  claim result == not (old @away_notes).has(note) and @away_notes.has(note)
+  claim result or identical(self, old self)
+  claim identical(self, Ledger { ..old self, returns: @returns, away_notes: @away_notes })
+  claim every person: Text {
+    was = (old @returns).get(person)
+    if result and person == note.person and length > 0s {
+      @returns.get(person) == max(was else now + length, now + length)
+    } else {
+      @returns.get(person) == was
+    }
+  }
+
+  if not @away_notes.add(note) { return false }
+
+  // With no time away there's no return, which would cost them their place in the order.
+  if length > 0s {
+    edit back = @returns.get_or_insert(note.person, now + length)
+    back = max(back, now + length)
+  }
+
+  true
 }

@@ -59,6 +59,7 @@ claim never uses ledger.Ledger.finish except [desk.open, desk.Desk.send]
 claim never uses ledger.Ledger.confirm except [desk.Desk.note_evidence]
 claim never uses ledger.Ledger.adopt except [desk.Desk.note_evidence]
 claim never uses ledger.Ledger.stop except [desk.Desk.stop_all]
+claim never uses ledger.Ledger.count_note except [desk.Desk.count_notes]
 
 // Only `init` starts an empty ledger, and nothing else is written.
 claim never uses store.create except [init]

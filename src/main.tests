@@ -158,13 +158,14 @@ test "a ledger that has lost a whole key is damaged, and is left alone" with sce
   })
 }
 
-table BadSetting | from: Str               | to: Str          | complaint: Str {
-  sender         | "<ada@founder.example>" | "ada"            | "has to be like"
-  limit          | ": 2,"                  | ": -2,"          | "daily_limit"
-  misspelled     | "wait_days\": 5"        | "wait_dyas\": 5" | "wait_dyas"
-  no_wait        | ": 3 "                  | ": 0 "           | "1 or more"
-  same_template  | "last"                  | "hello"          | "twice"
-  no_template    | "last"                  | "lost"           | "templates/lost"
+table BadSetting | from: Str               | to: Str                   | complaint: Str {
+  sender         | "<ada@founder.example>" | "ada"                     | "has to be like"
+  limit          | ": 2,"                  | ": -2,"                   | "daily_limit"
+  misspelled     | "wait_days\": 5"        | "wait_dyas\": 5"          | "wait_dyas"
+  no_wait        | ": 3 "                  | ": 0 "                    | "1 or more"
+  same_template  | "last"                  | "hello"                   | "twice"
+  away_days      | ": 2,"                  | ": 2, \"away_days\": -1," | "away_days"
+  no_template    | "last"                  | "lost"                    | "templates/lost"
 }
 
 test "a mistake in the settings is named" with scenarios {
@@ -1285,6 +1286,154 @@ test "away during a run is neither lost nor loses a message" with scenarios {
     expect codes == [0, 0, 0] and status_of("ann").starts_with("nudge is due")
     expect status_of("bob").ends_with("2999-03-01 00:00")
     expect status_of("cat").ends_with("2999-03-02 00:00")
+  })
+}
+
+fn away_note(from: Str, fields: Str = "") -> Text {
+  "From: {from}\nAuto-Submitted: auto-replied\n{fields}\nBack on 2999-03-01.\n"
+}
+
+fn set_away_days(days: Int) {
+  write_file("followup.json", settings_text.replace(": 2,", ": 2, \"away_days\": {days},"))
+}
+
+// Sends Ann and Bob their first notes as a day begins, and leaves Cat out.
+fn send_at_midnight() {
+  change_file("contacts.csv", "cat@c.example,Cat\n", "")
+  move_to_midnight()
+  _ = run_command("run")
+}
+
+fn away_for(days: Int) -> Text { "away, and nudge is due {date_in(days)} 00:00" }
+
+test "an away note delays the next message by a week from when it's first seen" with scenarios {
+  with_campaign(() => {
+    send_at_midnight()
+    write_file("inbox/note", away_note("Ann <ANN@a.example>", "Date: 1 Jan 1990 00:00 +0000\n"))
+    move_clock(2 * day)
+    expect status_of("ann") == away_for(7)
+
+    power_loss()
+    move_clock(7 * day - 1s)
+    expect run_command("run").stdout == "sent nudge to bob@b.example\nUsed today: 1 of 2.\n"
+    move_clock(1s)
+    expect run_command("run").stdout.starts_with("sent nudge to ann@a.example\n")
+  })
+}
+
+test "a note counts once, even if it's moved, deleted or put back" with scenarios {
+  note = away_note("ann@a.example", each("", "Message-ID: <away@a>\n"))
+  with_campaign(() => {
+    add_reply_places()
+    send_at_midnight()
+    write_file("inbox/new/1", note)
+    expected = away_for(7)
+    expect status_of("ann") == expected
+
+    remove_file("inbox/new/1")
+    for (path, text) in [("archive/1", note), ("mbox", "From ann Mon\nStatus: RO\n{note}\n")] {
+      move_clock(day)
+      expect status_of("ann") == expected
+      write_file(path, text)
+      expect status_of("ann") == expected
+    }
+
+    expect play_out("ann") == "hello nudge last"
+  })
+}
+
+test "a new note only lengthens the time away, by the setting as it is then" with scenarios {
+  with_campaign(() => {
+    send_at_midnight()
+    for index, (setting, days) in [(0, 0), (10, 10), (2, 9), (0, 8), (20, 20)] {
+      set_away_days(setting)
+      if index > 1 { expect status_of("ann") == away_for([9, 8, 7][index - 2]) }
+      write_file("inbox/{index}", away_note("ann@a.example", "Message-ID: <{index}@a>\n"))
+      expect status_of("ann")
+        == if days == 0 { "nudge is due {date_in(3)} 00:00" } else { away_for(days) }
+      move_clock(day)
+    }
+  })
+}
+
+test "a time away too long for the calendar never ends" with scenarios {
+  days = each(4_000_000, Int.max_value())
+  with_campaign(() => {
+    set_away_days(days)
+    _ = run_command("run")
+    write_file("inbox/note", away_note("ann@a.example"))
+    expect play_out("ann") == "hello" and status_of("ann").starts_with("away")
+  })
+}
+
+test "away replaces the notes that have come, seen or not, but not a later one" with scenarios {
+  is_seen = each(true, false)
+  with_campaign(() => {
+    send_at_midnight()
+    write_file("inbox/1", away_note("ann@a.example", "Message-ID: <1@a>\n"))
+    if is_seen { expect status_of("ann") == away_for(7) }
+    expect run_command("away ann@a.example {date_in(5)}").exit_code == 0
+    expect status_of("ann") == away_for(5)
+
+    write_file("inbox/2", away_note("ann@a.example", "Message-ID: <2@a>\n"))
+    expect status_of("ann") == away_for(7)
+  })
+}
+
+test "an away note hides no reply, even one with the same Message-ID" with scenarios {
+  name = each("0-before", "2-after")
+  is_seen = each(true, false)
+  with_campaign(() => {
+    send_at_midnight()
+    write_file("inbox/1-note", away_note("ann@a.example", "Message-ID: <reply@a>\n"))
+    if is_seen { expect status_of("ann") == away_for(7) }
+    write_file("inbox/{name}", anns_reply)
+    expect status_of("ann") == "replied" and play_out("ann") == "hello"
+  })
+}
+
+test "automatic mail is only an away note for a person in its From" with scenarios {
+  from = each("helpdesk@a.example", "\"ann@a.example\" <desk@z>", "bob@b.example")
+  field = each("Sender", "Reply-To", "In-Reply-To")
+  with_campaign(() => {
+    send_at_midnight()
+    value = if field == "In-Reply-To" { Post.delivered[0].message_id } else { "ann@a.example" }
+    write_file("inbox/note", away_note(from, "{field}: <{value}>\n"))
+    expect status_of("ann") == "replied"
+    expect (status_of("bob") == away_for(7)) == (from == "bob@b.example")
+  })
+}
+
+test "an automatic reply from before the first note is no away note" with scenarios {
+  with_campaign(() => {
+    write_file("inbox/note", away_note("ann@a.example"))
+    send_at_midnight()
+    expect status_of("ann") == "nudge is due {date_in(3)} 00:00"
+  })
+}
+
+test "a clock that's behind doesn't shorten a note's time away" with scenarios {
+  with_campaign(() => {
+    write_ledger("2099", "2099", "accepted")
+    remove_file("inbox/question")  // This ledger doesn't list it as earlier mail.
+    write_file("inbox/note", away_note("ann@a.example"))
+    expect status_of("ann") == "away, and nudge is due 2099-01-13 09:00"
+  })
+}
+
+test "an away note or a bounce that comes during a run is honored by that run" with scenarios {
+  is_bounce = each(true, false)
+  with_campaign(() => {
+    _ = run_command("run")
+    move_clock(4 * day)
+    Post.next_conduct = :slow
+    process = start_command("run")
+    expect process.wait_for_exit(10s) is none
+
+    bounce = delivery_report("failed", Post.delivered[1].message_id)
+    write_file("inbox/1", if is_bounce { bounce } else { away_note("bob@b.example") })
+    expect process.wait_for_exit(5m) == 0
+    expect delivered() == "ann:hello bob:hello ann:nudge cat:hello"
   })
 }
 

@@ -1,9 +1,13 @@
 // Decides which mail is a reply, and which is only automatic. No date is trusted, since a sender's
 // clock may be wrong and a file's time changes when it's copied.
-import ./ledger { Handoff, Ledger }
+import ./ledger { AwayNote, Handoff, Ledger }
 import ./mail { Mail }
 
-pub data Findings { repliers: List<Text> = [], bounced: List<Text> = [] }
+pub data Findings {
+  repliers: List<Text> = [],
+  bounced: List<Text> = [],
+  away_notes: List<AwayNote> = [],
+}
 
 // Says what these messages mean for the campaign. `user` is the person in her `from` setting.
 pub fn sort_out(book: Ledger, arrived: [Mail], user: Str) -> Findings {
@@ -42,20 +46,34 @@ pub fn sort_out(book: Ledger, arrived: [Mail], user: Str) -> Findings {
       if not people.is_empty() { continue }
     }
 
-    found.repliers.append(index.answerers(message, user))
+    answerers = index.answerers(message, user)
+    if message.kind is :auto_reply(note) {
+      away = answerers.filter(person => note.from.has(person))
+      found.away_notes.append(away.map(person => AwayNote { person, mark: note.mark }))
+      found.repliers.append(answerers.filter(person => not note.from.has(person)))
+    } else {
+      found.repliers.append(answerers)
+    }
   }
 
   found
 }
 
 spec fn are_findings(found: Findings, handoffs: [Handoff], arrived: [Mail], user: Str) -> Bool {
-  every person: Text {
+  has_repliers = every person: Text {
     found.repliers.has(person)
       == any message in arrived { is_reply(handoffs, message, person, user) }
   }
-    and every person: Text {
-      found.bounced.has(person) == any message in arrived { is_bounce(handoffs, message, person) }
-    }
+
+  has_bounced = every person: Text {
+    found.bounced.has(person) == any message in arrived { is_bounce(handoffs, message, person) }
+  }
+
+  has_notes = every note: AwayNote {
+    found.away_notes.has(note) == any message in arrived { is_note(handoffs, message, note, user) }
+  }
+
+  has_repliers and has_bounced and has_notes
 }
 
 // Finds the handoffs that a message bears on, without a search of them all.
@@ -196,7 +214,15 @@ spec fn lists_earlier_mail(earlier: Map<Str, [Text]>, handoffs: [Handoff]) -> Bo
 
 pub spec fn is_reply(handoffs: [Handoff], message: Mail, person: Str, user: Str) -> Bool {
   is_answer(handoffs, message, person, user)
+    and not (message.kind is :auto_reply(automatic) and automatic.from.has(person))
     and not any past in handoffs { is_report_on(past, message) }
+}
+
+pub spec fn is_note(handoffs: [Handoff], message: Mail, note: AwayNote, user: Str) -> Bool {
+  is_answer(handoffs, message, note.person, user)
+    and message.kind is :auto_reply(automatic)
+    and automatic.from.has(note.person)
+    and automatic.mark == note.mark
 }
 
 pub spec fn is_bounce(handoffs: [Handoff], message: Mail, person: Str) -> Bool {

@@ -62,8 +62,14 @@ pub fn create<E>(choose_campaign: fn() -> Text fails E) {
 }
 
 // Every save writes these keys. A Ledger would read one that's missing as empty, and a saved type's
-// defaults can't be removed.
-data RequiredKeys { handoffs: json.RawJson, stops: json.RawJson }
+// defaults can't be removed. An older ledger has neither of the last two.
+data RequiredKeys {
+  handoffs: json.RawJson,
+  stops: json.RawJson,
+  returns: json.RawJson?,
+  away_notes: json.RawJson?,
+} where (returns is none) == (away_notes is none), "needs both returns and away_notes, or neither"
+
 RequiredKeys is Json
 
 pub fn Turn.load(self) -> Ledger {

@@ -10,7 +10,7 @@ test "any ledger is read back as it was saved" (book: Ledger) {
 }
 
 // A person's key in `stops` or `returns` is data. Losing `earlier_mail` only makes more mail count
-// as a reply. An older ledger has no `returns`.
+// as a reply.
 test "no ledger opens once it has lost a key" (book: Ledger) {
   set_time_limit(120s)
   create(() => "c")
@@ -18,7 +18,7 @@ test "no ledger opens once it has lost a key" (book: Ledger) {
   turn.save(book)
   saved = json.decode<json.Tree>(io.read(ledger_file))
   for key in keys_in(saved, "") {
-    if key.starts_with("stops/") or key.starts_with("returns") or key.ends_with("/earlier_mail") {
+    if key.starts_with("stops/") or key.starts_with("returns/") or key.ends_with("/earlier_mail") {
       continue
     }
 
