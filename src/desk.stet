@@ -184,11 +184,24 @@ fn Desk.note_replies(edit self) {
   claim Mailbox.read_new.calls.size <= 1
   claim if succeeds { has_replies(@book, @work.config) }
 
+  // What's settled is just what the automatic mail shows to have gone out.
+  claim if succeeds { Ledger.confirm called }
+  claim before Ledger.confirm(book, ids) {
+    last Mailbox.read_new returned news and every id: Text {
+      ids.has(id) == any message in news.mail {
+        replies.shows_sent(book.handoffs, message, id, (old @work).config.user())
+      }
+    }
+  }
+
   news = @inbox.read_new(@work.config.replies)
   found = replies.sort_out(@book, news.mail, @work.config.user())
   @stop_all(found.repliers, :replied)
   @stop_all(found.bounced, :bounced)
   @count_notes(found.away_notes)
+
+  // This comes last, so that no crash can free a person whom the same mail holds back.
+  @confirm(found.sent_ids)
   for message in news.mail {
     for author in message.authors {
       @mail_from.get_or_insert(author, Set()).add(message.fingerprint)
@@ -221,6 +234,12 @@ spec fn has_replies(book: Ledger, settings: Config) -> Bool {
         }
       }
     }
+}
+
+fn Desk.confirm(edit self, sent_ids: Set<Text>) {
+  claim if succeeds { is_saved(old @book, @book) }
+
+  if @book.confirm(sent_ids) { @turn.save(@book) }
 }
 
 fn Desk.count_notes(edit self, notes: [ledger.AwayNote]) {

@@ -8,7 +8,7 @@ pub table Outcome | description: Str {
   not_started     | "the sending command couldn't be started"
   accepted        | "the sending command succeeded"
   uncertain       | "the sending command failed or was interrupted"
-  found           | "the sent folder had a copy"
+  found           | "the sent folder had a copy, or automatic mail showed that it went out"
   vouched         | "you said to count it as sent"
   resend_approved | "you approved one more try"
 }
@@ -254,7 +254,7 @@ pub fn Ledger.finish(edit self, ending: Ending, now: Moment) {
   }
 }
 
-// Settles each message in doubt that has a copy in the sent folder, and returns whether there was
+// Settles each message in doubt that mail shows to have gone out, and returns whether there was
 // one. That also withdraws an approval to resend it, if the resend hasn't happened yet.
 pub fn Ledger.confirm(edit self, sent_ids: Set<Text>) -> Bool {
   claim result or identical(self, old self)

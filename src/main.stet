@@ -53,10 +53,10 @@ claim never uses questions.resolve except [resolve, questions.ask]
 claim never uses ledger.Ledger.set_return except [desk.Desk.set_return]
 claim never uses desk.Desk.set_return except [away]
 
-// Each other change to the ledger has one way in, whose claims say what it's given.
+// Each other change to the ledger has only these ways in, whose claims say what it's given.
 claim never uses ledger.Ledger.begin except [desk.Desk.send]
 claim never uses ledger.Ledger.finish except [desk.open, desk.Desk.send]
-claim never uses ledger.Ledger.confirm except [desk.Desk.note_evidence]
+claim never uses ledger.Ledger.confirm except [desk.Desk.note_evidence, desk.Desk.note_replies]
 claim never uses ledger.Ledger.adopt except [desk.Desk.note_evidence]
 claim never uses ledger.Ledger.stop except [desk.Desk.stop_all]
 claim never uses ledger.Ledger.count_note except [desk.Desk.count_notes]

@@ -1437,6 +1437,56 @@ test "an away note or a bounce that comes during a run is honored by that run" w
   })
 }
 
+test "automatic mail about a message settles it, and withdraws an approval" with scenarios {
+  is_approved = each(true, false)
+  (kind, expected) =
+    each(("failed", "hello"), ("delayed", "hello nudge last"), ("note", "hello nudge last"))
+  with_campaign(() => {
+    kill_during_send(:hangs_after)
+    if is_approved { expect run_command("resolve 1 resend").exit_code == 0 }
+    id = Post.delivered[0].message_id
+    note = away_note("ann@a.example", "In-Reply-To: <{id}>\n")
+    write_file("inbox/1", if kind == "note" { note } else { delivery_report(kind, id) })
+    expect not run_command("status").stdout.contains("may have gone out")
+
+    remove_file("inbox/1")
+    power_loss()
+    expect_refusal("resolve 1 resend", "automatic mail showed that it went out")
+    expect play_out("ann") == expected
+  })
+}
+
+test "other automatic mail settles nothing" with scenarios {
+  way = each(0..6)
+  with_campaign(() => {
+    _ = run_command("run")
+    move_clock(4 * day)
+    kill_during_send(:hangs_after)
+    (earlier, id) = (Post.delivered[0].message_id, Post.delivered[2].message_id)
+    write_file("inbox/1", match way {
+      0 => away_note("ann@a.example")
+      1 => away_note("ann@a.example", "Message-ID: <{id}>\n")
+      2 => away_note("ann@a.example", "In-Reply-To: <{earlier}>\n")
+      3 => away_note("helpdesk@a.example", "In-Reply-To: <{id}>\n")
+      4 => delivery_report("delayed", earlier)
+      else => delivery_report("lost", id, "References: <{id}>\n")
+    })
+
+    expect run_command("run").exit_code == 3 and play_out("ann") == "hello nudge"
+  })
+}
+
+test "whatever fails as a bounce is read, it never just settles the message" with scenarios {
+  set_time_limit(120s)
+  with_campaign(() => {
+    kill_during_send(:hangs_after)
+    write_file("inbox/1", delivery_report("failed", Post.delivered[0].message_id))
+    _ = simulate(() => run_command("status"))
+    remove_file("inbox/1")
+    expect status_of("ann") is "bounced" | "held, since a message may have gone out"
+  })
+}
+
 // A model of the whole program, written from the rules in NOTES.md. It counts in whole days.
 type Name = ann | bob | cat
 

@@ -7,6 +7,7 @@ pub data Findings {
   repliers: List<Text> = [],
   bounced: List<Text> = [],
   away_notes: List<AwayNote> = [],
+  sent_ids: Set<Text> = Set(),  // the messages that automatic mail shows to have gone out
 }
 
 // Says what these messages mean for the campaign. `user` is the person in her `from` setting.
@@ -41,7 +42,9 @@ pub fn sort_out(book: Ledger, arrived: [Mail], user: Str) -> Findings {
     invariant are_findings(found, book.handoffs, arrived[..at], user)
 
     if message.kind is :report(report) {
-      people = index.recipients(message.references) + index.recipients(report.returned_ids)
+      ids = message.references + report.returned_ids
+      found.sent_ids.extend(ids)
+      people = index.recipients(ids)
       if report.has_failed { found.bounced.extend(people) }
       if not people.is_empty() { continue }
     }
@@ -49,6 +52,7 @@ pub fn sort_out(book: Ledger, arrived: [Mail], user: Str) -> Findings {
     answerers = index.answerers(message, user)
     if message.kind is :auto_reply(note) {
       away = answerers.filter(person => note.from.has(person))
+      if not away.is_empty() { found.sent_ids.extend(message.references) }
       found.away_notes.append(away.map(person => AwayNote { person, mark: note.mark }))
       found.repliers.append(answerers.filter(person => not note.from.has(person)))
     } else {
@@ -73,7 +77,11 @@ spec fn are_findings(found: Findings, handoffs: [Handoff], arrived: [Mail], user
     found.away_notes.has(note) == any message in arrived { is_note(handoffs, message, note, user) }
   }
 
-  has_repliers and has_bounced and has_notes
+  has_ids = every id: Text {
+    found.sent_ids.has(id) == any message in arrived { shows_sent(handoffs, message, id, user) }
+  }
+
+  has_repliers and has_bounced and has_notes and has_ids
 }
 
 // Finds the handoffs that a message bears on, without a search of them all.
@@ -229,6 +237,15 @@ pub spec fn is_bounce(handoffs: [Handoff], message: Mail, person: Str) -> Bool {
   message.kind is :report(report)
     and report.has_failed
     and any past in handoffs { past.intent.person == person and is_report_on(past, message) }
+}
+
+pub spec fn shows_sent(handoffs: [Handoff], message: Mail, id: Str, user: Str) -> Bool {
+  match message.kind {
+    :ordinary => false
+    :report(report) => message.references.has(id) or report.returned_ids.has(id)
+    :auto_reply(automatic) => message.references.has(id)
+      and any person in automatic.from { is_answer(handoffs, message, person, user) }
+  }
 }
 
 // It's a bounce or a harmless report, and it's about this message.
