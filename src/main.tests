@@ -1500,7 +1500,11 @@ type Event =
   | opt_out(Name)
   | file_copies
   | answer(Name, ledger.Answer)
+  | away_note(Name, refers: Bool)
+  | report(Name, has_failed: Bool)
+  | set_return(Name, days: Offset)
 
+type Offset = Int where -3 <= it <= 9
 type Nights = Int where 1 <= it <= 6
 type Events = List<Event> where it.size <= 16
 
@@ -1509,23 +1513,26 @@ data Person {
   is_stopped: Bool = false,
   doubts: List<Int> = [],  // the numbers of the uncertain tries at the current step
   is_approved: Bool = false,
-  last_try: (Int, Int)? = none,  // its day and its number
+  last_try: (Int, Int)? = none,  // its day and its tick
+  last_gone: Int? = none,        // the number of their last try that was delivered
   due: (Int, Int) = (0, 0),
+  back: (Int, Int) = (0, 0),
 }
 
 data Model {
   people: List<Person> = [Person {}, Person {}, Person {}],
   today: Int = 0,
+  tick: Int = 0,  // stands for the time of day, which only goes forward
   try_days: List<Int> = [],
   gone: List<Int> = [],  // the numbers of the tries that were delivered
   mail: List<Text> = [],
 }
 
 fn Person.move_on(edit self) {
-  (day_sent, number) = @last_try else panic("there was a try")
+  (day_sent, tick) = @last_try else panic("there was a try")
   @steps_sent += 1
   (@doubts, @is_approved, @due) =
-    ([], false, (day_sent + if @steps_sent == 1 { 3 } else { 5 }, number))
+    ([], false, (day_sent + if @steps_sent == 1 { 3 } else { 5 }, tick))
 }
 
 // Returns who is written to next, if anyone.
@@ -1536,23 +1543,31 @@ fn Model.next(self) -> Int? {
     not person.is_stopped
       and person.steps_sent < 3
       and person.due.0 <= @today
+      and person.back.0 <= @today
       and (person.doubts.is_empty() or person.is_approved)
   })
 
-  ready.min_by(i => (not @people[i].is_approved, @people[i].steps_sent == 0, @people[i].due))
+  ready.min_by(i => {
+    person = @people[i]
+    is_first = person.steps_sent == 0
+    since = if is_first or person.due > person.back { person.due } else { person.back }
+    (not person.is_approved, is_first, since)
+  })
 }
 
 fn Model.try_next(edit self, has_gone: Bool, is_certain: Bool) {
   index = @next() else return
   @try_days.push(@today)
+  @tick += 1
   number = @try_days.size
   edit person = @people[index]
   if has_gone {
     @gone.push(number)
+    person.last_gone = number
     @mail.push("{Name.all[index].name}:{["hello", "nudge", "last"][person.steps_sent]}")
   }
 
-  (person.last_try, person.is_approved) = ((@today, number), false)
+  (person.last_try, person.is_approved) = ((@today, @tick), false)
   if is_certain { person.move_on() } else { person.doubts.push(number) }
 }
 
@@ -1604,7 +1619,37 @@ fn Model.play(edit self, event: Event) {
       _ = run_command("resolve {number} {answer.name}")
       if answer is :sent { person.move_on() } else { person.is_approved = true }
     }
+    :away_note(name, refers) => if @people[Int(name)].last_try is not none {
+      @tick += 1
+      id = if refers { @settle_last(name) else "other@f" } else { "other@f" }
+      fields = "Message-ID: <{@tick}@away>\nIn-Reply-To: <{id}>\n"
+      write_file("inbox/{@tick}", away_note(address_of(name), fields))
+      edit person = @people[Int(name)]
+      if person.back < (@today + 7, @tick) { person.back = (@today + 7, @tick) }
+    }
+    :report(name, has_failed) => if @settle_last(name) is some(id) {
+      @tick += 1
+      write_file(
+        "inbox/{@tick}",
+        delivery_report(if has_failed { "failed" } else { "relayed" }, id),
+      )
+      if has_failed { @people[Int(name)].is_stopped = true }
+    }
+    :set_return(name, days) => {
+      expect run_command("away {address_of(name)} {date_in(days)}").exit_code == 0
+      @people[Int(name)].back = (@today + days, 0)
+    }
   }
+}
+
+// Returns the id of the last message that reached someone, for automatic mail to be about. As with
+// a copy, that's only if their step has had no other uncertain try.
+fn Model.settle_last(edit self, name: Name) -> Text? {
+  edit person = @people[Int(name)]
+  number = try person.last_gone
+  if person.doubts.size > 1 { return none }
+  if person.doubts == [number] { person.move_on() }
+  Post.delivered[try @gone.find(number)].message_id
 }
 
 fn address_of(name: Name) -> Text { "{name.name}@{name.name[..1]}.example" }
@@ -1617,9 +1662,120 @@ test "the program sends just what the model does" (events: Events) with scenario
       model.play(event)
       status = run_command("status").stdout
       expect delivered() == model.mail.join(" ")
+      expect status.count(": away, and") == model.people.count(person => {
+        is_held = not person.doubts.is_empty() and not person.is_approved
+        person.back.0 > model.today and person.steps_sent < 3 and not (person.is_stopped or is_held)
+      })
+
       expect status.count("may have gone out, and")
         == model.people.count(person => not person.doubts.is_empty() and not person.is_approved)
     }
+  })
+}
+
+// The id of the first note to the person in this row of contacts.csv, in `write_history`'s ledger.
+fn old_id(row: Int) -> Text { "{SentId.current.prefix}{row.zero_pad(24)}@f.example" }
+
+// Writes a campaign of two steps, and a ledger from before away notes with everyone's first note.
+fn write_history(outcomes: [Text], stops: Str = "") {
+  names = ["ann", "bob", "cleo", "dan", "eve", "fay"]
+  var contacts = "email,name\n", handoffs = List<Text>()
+  for index, outcome in outcomes {
+    person = "{names[index]}@{names[index][..1]}.example"
+    at = "2020-01-06T09:0{index}:00Z"
+    contacts.add("{person},Name\n")
+    handoffs.push("""
+      \{"intent": \{"message_id": "{old_id(index + 1)}", "person": "{person}", "step": 1,
+      "template": "hello", "subject": "Hello", "earlier_mail": []},
+      "began": "{at}", "ended": "{at}", "outcome": "{outcome}"}
+      """)
+  }
+
+  write_file("contacts.csv", contacts)
+  write_file(
+    "state/ledger.json",
+    "\{\"campaign\": \"0123456789abcdef\", \"handoffs\": [{handoffs.join(",")}], \"stops\": \{{stops}}}",
+  )
+  change_file("followup.json", ": 2,", ": 20,")
+  change_file("followup.json", ",\n    \{ \"template\": \"last\", \"wait_days\": 5 }", "")
+  remove_file("inbox/question")
+}
+
+fn answering(row: Int) -> Text { "In-Reply-To: <{old_id(row)}>\n" }
+
+test "of five people with automatic mail, only the one who also wrote has replied" with scenarios {
+  with_campaign(() => {
+    write_history(List.filled(6, Text("accepted")))
+    for index, text in [
+      away_note("ann@a.example", answering(1)),
+      delivery_report("failed", old_id(2)),
+      delivery_report("delayed", old_id(3), "From: daemon@mx\nReferences: <{old_id(3)}>\n"),
+      "From: dan@d.example\nSubject: Automatic reply: Hello\nAuto-Submitted: auto-generated\n\nAway",
+      away_note("eve@e.example", answering(5)),
+      "From: eve@e.example\n{answering(5)}\nYes, let's talk.\n",
+    ] {
+      write_file("inbox/{index}.eml", text)
+    }
+
+    expect run_command("run") == CommandResult {
+      stdout: "sent nudge to cleo@c.example\nsent nudge to fay@f.example\nUsed today: 2 of 20.\n",
+    }
+
+    expect run_command("away DAN@d.example 2999-03-01")
+      == CommandResult { stdout: "dan@d.example: away, and nudge is due 2999-03-01 00:00\n" }
+    expect run_command("away ann@a.example 2020-01-01")
+      == CommandResult { stdout: "ann@a.example: nudge is due\n" }
+    expect run_command("run")
+      == CommandResult { stdout: "sent nudge to ann@a.example\nUsed today: 3 of 20.\n" }
+    expect run_command("status").stdout == """
+      ann@a.example: finished
+      bob@b.example: bounced
+      cleo@c.example: finished
+      dan@d.example: away, and nudge is due 2999-03-01 00:00
+      eve@e.example: replied
+      fay@f.example: finished
+      Used today: 3 of 20.
+
+      """
+    expect_refusal("away zed@z.example 2999-03-01", "zed@z.example")
+  })
+}
+
+test "an mbox's automatic mail settles messages, and 0 days away costs no place" with scenarios {
+  with_campaign(() => {
+    set_away_days(0)
+    write_history(["uncertain", "resend_approved", "uncertain"])
+    change_file("followup.json", `["inbox"]`, `["box"]`)
+    messages = [
+      away_note("ann@a.example", answering(1)).replace("auto-replied", "Auto-Replied; owner=\"a\""),
+      delivery_report("delayed", old_id(2)).replace("message/rfc822", "text/rfc822-headers"),
+      delivery_report("failed", old_id(3)).replace("message/rfc822", "text/rfc822-headers"),
+    ]
+    write_file("box", messages.map(text => "From MAILER-DAEMON Mon\n{text}\n").join(""))
+    expect run_command("run") == CommandResult {
+      stdout: "sent nudge to ann@a.example\nsent nudge to bob@b.example\nUsed today: 2 of 20.\n",
+    }
+  })
+}
+
+test "mail that only looks automatic is a reply, and an old ledger's replies stay" with scenarios {
+  with_campaign(() => {
+    write_history(List.filled(6, Text("accepted")), `"eve@e.example": "replied"`)
+    for index, text in [
+      delivery_report("failed", old_id(1)),
+      "From: ann@a.example\n\nYes, let's talk.\n",
+      "From: bob@b.example\nSubject: Re: Hello\nAuto-Submitted: auto-generated\n{answering(2)}\nYes",
+      away_note("helpdesk@c.example", answering(3)),
+      "From: dan@d.example\nSubject: Automatic reply: Hello\nAuto-Submitted: no\n{answering(4)}\nHi",
+      away_note("eve@e.example", answering(5)),
+      delivery_report("failed", "by-hand@f").replace("old.box@elsewhere", "fay@f"),
+    ] {
+      write_file("inbox/{index}.eml", text)
+    }
+
+    status = run_command("status").stdout
+    expect status.count(": replied\n") == 5
+    expect status.ends_with("fay@f.example: nudge is due\nUsed today: 0 of 20.\n")
   })
 }
 
