@@ -47,3 +47,26 @@ grep -q "$campaign wrote to $count of your contacts" out
 "$PROGRAM" status > out
 [ "$(grep -c ': replied$' out)" = $((count - 10)) ]
 [ "$(grep -c ': last.txt is due' out)" = 10 ]
+
+# The replies were really automatic: a third each are away notes, bounces and harmless reports.
+rm -r state mail/inbox
+awk -v count="$count" -v campaign="$campaign" 'BEGIN {
+  for (i = 1; i <= count; i++) {
+    id = "<followup." campaign ".1." i "@example.com>"
+    print "From MAILER-DAEMON Mon\nAuto-Submitted: auto-replied"
+    if (i % 3 == 0) {
+      print "From: p" i "@example.org\nIn-Reply-To: " id "\n\nAway\n"
+      continue
+    }
+    print "Content-Type: multipart/report; report-type=delivery-status; boundary=B\n\n--B"
+    print "Content-Type: message/delivery-status\n\nAction: " (i % 3 == 1 ? "failed" : "delayed")
+    print "\n--B\nContent-Type: message/rfc822\n\nMessage-ID: " id "\n\nHi\n--B--\n"
+  }
+}' > mail/inbox
+"$PROGRAM" init --recover "$campaign" > /dev/null
+"$PROGRAM" away p2@example.org 2999-03-01 > out
+grep -q '^p2@example.org: away, and nudge.txt is due 2999-03-01 00:00$' out
+"$PROGRAM" status > out
+[ "$(grep -c ': away, and' out)" = $((count / 3 + 1)) ]
+[ "$(grep -c ': bounced$' out)" = $(((count + 2) / 3)) ]
+[ "$(grep -c ': replied$' out)" = 0 ]
