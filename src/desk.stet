@@ -29,6 +29,7 @@ pub type Desk {
   claim every method { identical(@work, old @work) }
   // The ledger is never swapped for one that has less in it.
   claim every method { ledger.has_all_of(@book, old @book) }
+  claim every method except [set_return] { ledger.has_returns_of(@book, old @book) }
 
 // Waits for the campaign's lock, and brings the ledger up to date.
 pub fn open() -> Desk {
@@ -51,7 +52,9 @@ pub fn open() -> Desk {
   }
 
   claim if succeeds {
-    last store.Turn.load returned loaded and ledger.has_all_of(result.book, loaded)
+    last store.Turn.load returned loaded
+      and ledger.has_all_of(result.book, loaded)
+      and ledger.has_returns_of(result.book, loaded)
   }
 
   work = campaign.load()
@@ -72,6 +75,7 @@ pub fn open() -> Desk {
 // Takes in what has happened in the sent folder, the inbox and the opt-outs since the last look.
 pub fn Desk.catch_up(edit self) {
   claim never uses Ledger.finish
+  claim is_idle(@book) or not is_idle(old @book)
   claim if succeeds { has_opt_outs(@book) and has_replies(@book, @work.config) }
 
   @note_evidence()
@@ -79,8 +83,13 @@ pub fn Desk.catch_up(edit self) {
   @note_replies()
 }
 
+spec fn is_idle(book: Ledger) -> Bool {
+  every handoff in book.handoffs { handoff.outcome is not :in_flight }
+}
+
 // A file there that isn't mail, as a crash may leave, is simply no evidence.
 fn Desk.note_evidence(edit self) {
+  claim is_idle(@book) or not is_idle(old @book)
   claim Mailbox.read_new.calls.size <= 1
   claim if succeeds { is_saved(old @book, @book) }
   claim before Mailbox.read_new(_, places) { places == [(old @work).config.sent] }
@@ -165,6 +174,7 @@ fn Desk.forgotten_intents(self, copies: [Mail]) -> List<ledger.Intent> {
 }
 
 fn Desk.note_opt_outs(edit self) {
+  claim is_idle(@book) or not is_idle(old @book)
   claim if succeeds { has_opt_outs(@book) }
 
   @stop_all(contacts.parse_opt_outs(io.read_text(opt_outs_file)), :opted_out)
@@ -180,6 +190,8 @@ spec fn has_opt_outs(book: Ledger) -> Bool {
 }
 
 fn Desk.note_replies(edit self) {
+  claim is_idle(@book) or not is_idle(old @book)
+
   // Mail is only news once, so another look could use up a reply.
   claim Mailbox.read_new.calls.size <= 1
   claim if succeeds { has_replies(@book, @work.config) }
@@ -201,7 +213,9 @@ fn Desk.note_replies(edit self) {
   @count_notes(found.away_notes)
 
   // This comes last, so that no crash can free a person whom the same mail holds back.
+  spec unsettled = @book.handoffs
   @confirm(found.sent_ids)
+  proof replies.settling_changes_nothing(unsettled, @book.handoffs, @work.config.user())
   for message in news.mail {
     for author in message.authors {
       @mail_from.get_or_insert(author, Set()).add(message.fingerprint)

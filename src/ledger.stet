@@ -59,9 +59,7 @@ pub type Ledger {
     every note in old @away_notes { @away_notes.has(note) }
   }
   // Only the user cuts someone's time away short.
-  claim every method except [set_return] {
-    every person, back in old @returns { @returns.get(person) is some(later) and later >= back }
-  }
+  claim every method except [set_return] { has_returns_of(self, old self) }
   // Once a message may have gone out, only the user's answer frees it for another try.
   claim every method except [answer] {
     every i in 0..(old @handoffs).size { not is_freed((old @handoffs)[i], @handoffs[i]) }
@@ -82,6 +80,10 @@ pub spec fn has_all_of(now: Ledger, was: Ledger) -> Bool {
     and every i in 0..was.handoffs.size { continues(was.handoffs[i], now.handoffs[i]) }
     and every person, _ in was.stops { now.stops.has(person) }
     and every note in was.away_notes { now.away_notes.has(note) }
+}
+
+pub spec fn has_returns_of(now: Ledger, was: Ledger) -> Bool {
+  every person, back in was.returns { now.returns.get(person) is some(later) and later >= back }
 }
 
 spec fn is_freed(was: Handoff, now: Handoff) -> Bool {

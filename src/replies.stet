@@ -41,26 +41,53 @@ pub fn sort_out(book: Ledger, arrived: [Mail], user: Str) -> Findings {
   for at, message in arrived {
     invariant are_findings(found, book.handoffs, arrived[..at], user)
 
-    if message.kind is :report(report) {
-      ids = message.references + report.returned_ids
-      found.sent_ids.extend(ids)
-      people = index.recipients(ids)
-      if report.has_failed { found.bounced.extend(people) }
-      if not people.is_empty() { continue }
-    }
-
-    answerers = index.answerers(message, user)
-    if message.kind is :auto_reply(note) {
-      away = answerers.filter(person => note.from.has(person))
-      if not away.is_empty() { found.sent_ids.extend(message.references) }
-      found.away_notes.append(away.map(person => AwayNote { person, mark: note.mark }))
-      found.repliers.append(answerers.filter(person => not note.from.has(person)))
-    } else {
-      found.repliers.append(answerers)
-    }
+    found.add(index, message, user)
   }
 
   found
+}
+
+fn Findings.add(edit self, index: Index, message: Mail, user: Str) {
+  claim every person: Text {
+    @repliers.has(person)
+      == ((old @repliers).has(person) or is_reply(index.handoffs, message, person, user))
+  }
+
+  claim every person: Text {
+    @bounced.has(person)
+      == ((old @bounced).has(person) or is_bounce(index.handoffs, message, person))
+  }
+
+  claim every note: AwayNote {
+    @away_notes.has(note)
+      == ((old @away_notes).has(note) or is_note(index.handoffs, message, note, user))
+  }
+
+  claim every id: Text {
+    @sent_ids.has(id) == ((old @sent_ids).has(id) or shows_sent(index.handoffs, message, id, user))
+  }
+
+  match message.kind {
+    :ordinary => @repliers.append(index.answerers(message, user))
+    :report(report) => {
+      ids = message.references + report.returned_ids
+      people = index.recipients(ids)
+      prove every past in index.handoffs {
+        not is_report_on(past, message) or people.has(past.intent.person)
+      }
+
+      @sent_ids.extend(ids)
+      if report.has_failed { @bounced.extend(people) }
+      if people.is_empty() { @repliers.append(index.answerers(message, user)) }
+    }
+    :auto_reply(note) => {
+      answerers = index.answerers(message, user)
+      away = answerers.filter(person => note.from.has(person))
+      if not away.is_empty() { @sent_ids.extend(message.references) }
+      @away_notes.append(away.map(person => AwayNote { person, mark: note.mark }))
+      @repliers.append(answerers.filter(person => not note.from.has(person)))
+    }
+  }
 }
 
 spec fn are_findings(found: Findings, handoffs: [Handoff], arrived: [Mail], user: Str) -> Bool {
@@ -113,6 +140,12 @@ fn Index.answerers(self, message: Mail, user: Str) -> List<Text> {
     and @recipients_of.get(id) is some(recipients)
     and recipients.any(person => message.recipients.has(person))
     and authors_among(message, recipients, user).is_empty()
+  prove every past in @handoffs {
+    past.outcome is :not_started
+      or (@recipients_of.get(past.intent.message_id) is some(people)
+        and people.has(past.intent.person))
+  }
+
   prove is_copy == is_our_own(@handoffs, message, user)
 
   authors = message.authors.filter(
@@ -301,4 +334,26 @@ spec fn is_new_from(handoffs: [Handoff], message: Mail, person: Str) -> Bool {
 spec fn was_there(past: Handoff, message: Mail) -> Bool {
   past.intent.earlier_mail.has(message.fingerprint)
     or (message.message_id is some(id) and past.intent.earlier_mail.has(id))
+}
+
+// Settling a message doesn't change what any mail is.
+pub proof fn settling_changes_nothing(was: [Handoff], now: [Handoff], user: Str) {
+  require now.size == was.size
+  require every i in 0..was.size {
+    now[i].intent == was[i].intent
+      and (now[i].outcome is :not_started) == (was[i].outcome is :not_started)
+  }
+
+  claim every message: Mail {
+    every person: Text {
+      is_reply(now, message, person, user) == is_reply(was, message, person, user)
+        and is_bounce(now, message, person) == is_bounce(was, message, person)
+    }
+  }
+
+  claim every message: Mail {
+    every note: AwayNote {
+      is_note(now, message, note, user) == is_note(was, message, note, user)
+    }
+  }
 }
