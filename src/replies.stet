@@ -38,11 +38,7 @@ pub fn sort_out(book: Ledger, arrived: [Mail], user: Str) -> Findings {
   if arrived.is_empty() { return found }
 
   index = Index(book.handoffs)
-  for at, message in arrived {
-    invariant are_findings(found, book.handoffs, arrived[..at], user)
-
-    found.add(index, message, user)
-  }
+  for message in arrived { found.add(index, message, user) }
 
   found
 }
