@@ -45,7 +45,8 @@ None.
 - Mail that would be a person's reply is their away note if their own address is in its From, it
   isn't a delivery report, and it has `Auto-Submitted: auto-replied`, or `auto-generated` and a
   Subject that begins `Automatic reply:`. Case, parameters and comments don't matter. An address
-  that's only a display name isn't enough. For anyone else, the same mail may still be a reply.
+  that's only a display name isn't enough, nor is a field that a malformed header hides. For anyone
+  else, the same mail may still be a reply.
 - A note makes them away for `away_days` days of 24 hours from when it's first seen, or from the
   ledger's latest time if the clock is behind. It never shortens their time away. With 0 days they
   aren't away at all, and keep their place in the order.
