@@ -1,7 +1,12 @@
 # Notes
 
 ## Open questions
-None.
+- Should a colleague be copied when rule 4, 6 or 10 says that they get nothing? The ticket on `cc`
+  copies them on each message, but doesn't name those rules, so the rules win. The contact's message
+  goes out on time without the copy.
+- Should a colleague's answer stop their copies on other rows too? The ticket makes it the contact's
+  reply, and a failure at their address the contact's bounce. So it doesn't, unless they've had a
+  first note of their own and wrote the answer. Opting them out does.
 
 ## Rules that must always hold
 1. No message is handed to my sending command until its intent is safely on disk.
@@ -21,10 +26,22 @@ None.
 11. Automatic mail never hides a reply. Any other mail from that person still stops everything, even
     while they're away.
 12. Being away only delays. It never shortens a wait or reopens a stopped sequence.
+13. A message goes to nobody but its contact and the address in that contact's own `cc` cell.
+14. A contact with no `cc` gets a message with no `Cc:` header.
 
 ## Other rules
 - Addresses that differ only in case, a +tag or a domain's Unicode spelling are one person. Their
   first row in contacts.csv is the one that's used. ann.lee@ and annlee@ are two people.
+- A `cc` cell is blank or has one address, and anything else is a bad address. One that's the row's
+  own person copies nobody. A repeated row's isn't read. `{{cc}}` in a template is always the cell as
+  it's written, whoever is copied.
+- A colleague is left off a message if the ledger has their own reply, opt-out or bounce, if they're
+  away, or if a message of their own is uncertain. That's judged for each message, and a copy that
+  they missed isn't sent later.
+- A copy is no step of the colleague's, even for `init` or a restored ledger. It starts no wait, and
+  doesn't count against the limit. An uncertain message doesn't hold back whoever was copied on it.
+- Only the `would send` and `sent` lines name who's copied. A line on a skipped or failed message
+  doesn't, and nor does a question.
 - Mail is a reply if the person's address is anywhere in its From, Sender or Reply-To, or if it
   refers to a message that they were sent, whoever wrote it. The exceptions are their away note, a
   bounce, a harmless report and a copy of our own message. A copy is mail with both our message's
