@@ -8,10 +8,20 @@ import ./mistake { Mistake }
 pub type Contact {
   pub readonly person: Text,
   pub readonly address: smtp.Address,
+  pub readonly colleague: smtp.Address?,  // whom she wants copied
   pub readonly line: Int,
   pub readonly cells: Map<Text, Text>,  // by the column's name in lower case
 }
   claim @person == address.person(@address.as_str())
+  // The colleague is the row's own cc cell as it's spelled, unless that's blank or the same person.
+  claim {
+    cell = @cells.get("cc") else ""
+    if cell.is_empty() or address.person(cell) == @person {
+      @colleague is none
+    } else {
+      @colleague is some(other) and other.as_str() == cell
+    }
+  }
 
 // Returns each person's first row, in the file's order.
 pub fn parse(text: Str) -> List<Contact> {
@@ -36,10 +46,17 @@ fn parse_rows(text: Str) -> List<Contact> {
 
     var cells = Map<Text, Text>()
     for column, name in rows.names { cells[name] = rows.row[column].trim() }
-    contacts.push(Contact { person, address: parsed, line: rows.line, cells })
+    colleague = parse_colleague(cells.get("cc") else "", person, rows.line)
+    contacts.push(Contact { person, address: parsed, colleague, line: rows.line, cells })
   }
 
   contacts
+}
+
+fn parse_colleague(cell: Str, person: Str, line: Int) -> smtp.Address? {
+  if cell.is_empty() { return none }
+  parsed = parse_address(cell, "contacts.csv", line)
+  if address.person(cell) == person { none } else { parsed }
 }
 
 // Returns the people in a list of addresses, one on each line. A # at the start of a word begins a

@@ -22,6 +22,24 @@ test "a bad row is reported with its line" {
   expect parse(each("", "email,name\na@a.example\n", "email,Email\n")) fails Mistake { .. }
 }
 
+fn colleagues_in(text: Str) -> List<Text> {
+  parse(text).map(contact => contact.colleague?.as_str() else "nobody")
+}
+
+test "a cc cell names a colleague, unless it's blank or the contact" {
+  rows = "ann@a, Raj+x@A \nbob@b, \ncleo@c,CLEO+work@c\ndan@d,Raj+x@A\n"
+  expect colleagues_in("email,{each("cc", " CC ")}\n{rows}")
+    == ["Raj+x@A", "nobody", "nobody", "Raj+x@A"]
+  expect colleagues_in("email,bcc\nann@a,raj@a\n") == ["nobody"]
+}
+
+test "a bad cc is reported with its line, unless its row is a repeat" {
+  cell = each("raj", "raj@a, sue@a", "Raj <raj@a>", "raj@a\nBcc: sue@a", "bob+<x>@b")
+  problem = (colleagues_in("email,cc\nann@a,\nbob@b,\"{cell}\"\n").join(" ")) catch e { e.message }
+  expect problem == "contacts.csv, line 3: \"{cell}\" isn't an address"
+  expect colleagues_in("email,cc\nann@a,\nANN@a,\"{cell}\"\n") == ["nobody"]
+}
+
 test "opt-outs may have comments, and any spelling of an address" {
   text = "\u{feff}# by phone\r\n\r\n Ann+x@A.example\t# in May\nb#b@b.example"
   expect parse_opt_outs(text) == ["ann@a.example", "b#b@b.example"]
@@ -59,5 +77,6 @@ test "an opt-out that can't be understood isn't skipped" {
 
 test "no text makes either reader panic" (text: Text) {
   _ = parse("email,name\n{text}") catch _ { [] }
+  _ = parse("email,cc\nann@a,{text}") catch _ { [] }
   _ = parse_opt_outs(text) catch _ { [] }
 }
