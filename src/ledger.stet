@@ -234,6 +234,30 @@ pub fn Ledger.begin(edit self, intent: Intent, terms: Terms) {
   @handoffs.push(Handoff { intent, began: terms.now, ended: terms.now, outcome: :in_flight })
 }
 
+// Returns everyone who gets nothing at `now`, not even a copy of someone else's message.
+pub fn Ledger.off_limits(self, now: Moment) -> Set<Text> {
+  claim every person: Text { result.has(person) == not may_be_copied(self, person, now) }
+
+  var people = Set.of(@stops.keys())
+  for person, back in @returns {
+    if now < back { people.add(person) }
+  }
+
+  for past in @handoffs {
+    if past.outcome is :uncertain { people.add(past.intent.person) }
+  }
+
+  people
+}
+
+pub spec fn may_be_copied(book: Ledger, person: Str, now: Moment) -> Bool {
+  not book.stops.has(person)
+    and (book.returns.get(person) else now) <= now
+    and every past in book.handoffs {
+      past.intent.person != person or past.outcome is not :uncertain
+    }
+}
+
 // How a handoff can end, before any evidence or answer.
 pub type Ending = Outcome where it is :not_started | :accepted | :uncertain
 

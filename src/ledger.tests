@@ -110,3 +110,14 @@ test "one approval is good for one more try, which counts and restarts the wait"
   expect book.refusal(note("ann", 1), on_day(9)) == :repeat
   expect book.refusal(note("ann", 2), on_day(3)) == :too_soon
 }
+
+test "someone who's stopped, away or held is off limits, and only for as long as that lasts" {
+  var book = after_first_note(:uncertain)
+  expect book.stop("bob", each(Stop.all))
+  book.set_return("cat", noon + 1h)
+  expect book.off_limits(noon + 1h - 1us) == Set.of(["ann", "bob", "cat"])
+  expect book.off_limits(noon + 1h) == Set.of(["ann", "bob"])
+
+  expect book.answer(0, each(Answer.all))
+  expect book.off_limits(noon + 1h) == Set.of(["bob"])
+}
