@@ -8,9 +8,15 @@ import ./message_id
 import ./schedule
 import ./template { Template }
 
-pub data Draft { intent: Intent, recipient: Text, text: Text }
+pub data Draft { intent: Intent, recipient: Text, cc: smtp.Address?, text: Text }
 
-pub fn draft(work: Campaign, book: Ledger, pick: schedule.Pick, earlier_mail: [Text]) -> Draft {
+pub fn draft(
+  work: Campaign,
+  book: Ledger,
+  pick: schedule.Pick,
+  earlier_mail: [Text],
+  now: Moment,
+) -> Draft {
   // The ledger will judge the person whom the mail is for, and the template that it's made from.
   claim if succeeds {
     result.intent.person == address.person(result.recipient)
@@ -23,11 +29,24 @@ pub fn draft(work: Campaign, book: Ledger, pick: schedule.Pick, earlier_mail: [T
   claim if succeeds {
     last smtp.Mail.write(mail, _, _, written) returned _
       and result.text == written.replace("\r\n", "\n")
-      and is_only_for(mail, result.recipient)
+      and is_only_for(mail, result.recipient, result.cc)
       and mail.message_id == result.intent.message_id
   }
 
+  // It's for the contact, and copies their own colleague just if the ledger allows that.
+  claim if succeeds {
+    row = work.contacts[pick.contact]
+    result.recipient == row.address.as_str()
+      and if row.colleague is some(other)
+          and ledger.may_be_copied(book, address.person(other.as_str()), now) {
+            result.cc == other
+          } else {
+            result.cc is none
+          }
+  }
+
   contact = work.contacts[pick.contact]
+  cc = contact.cc(book.off_limits(now))
   template = work.templates[pick.next.step - 1]
   letter = template.fill(contact)
   sender = work.config.sender()
@@ -39,6 +58,7 @@ pub fn draft(work: Campaign, book: Ledger, pick: schedule.Pick, earlier_mail: [T
   mail = smtp.Mail {
     sender,
     to: [smtp.Mailbox { name: "", address: contact.address }],
+    cc: if cc is some(colleague) { [smtp.Mailbox { name: "", address: colleague }] } else { [] },
     subject: letter.subject,
     text: letter.body,
     headers: thread_headers(book, contact.person),
@@ -46,7 +66,7 @@ pub fn draft(work: Campaign, book: Ledger, pick: schedule.Pick, earlier_mail: [T
   }
 
   var text = ""
-  mail.write(Clock.now(), unique_id, edit text)
+  mail.write(now, unique_id, edit text)
   Draft {
     intent: Intent {
       message_id: id,
@@ -57,14 +77,19 @@ pub fn draft(work: Campaign, book: Ledger, pick: schedule.Pick, earlier_mail: [T
       earlier_mail,
     },
     recipient: contact.address.as_str(),
+    cc,
     text: text.replace("\r\n", "\n"),  // Local mail programs take Unix line endings.
   }
 }
 
-spec fn is_only_for(mail: smtp.Mail, recipient: Str) -> Bool {
+spec fn is_only_for(mail: smtp.Mail, recipient: Str, cc: smtp.Address?) -> Bool {
   mail.to is [only]
     and only.address.as_str() == recipient
-    and mail.cc.is_empty()
+    and (if cc is some(other) {
+      mail.cc is [copied] and copied.address == other
+    } else {
+      mail.cc.is_empty()
+    })
     and mail.bcc.is_empty()
     and every header in mail.headers { header.name is "In-Reply-To" | "References" }
 }

@@ -23,6 +23,12 @@ pub type Contact {
     }
   }
 
+// Returns the address to copy on this contact's message, if there is one.
+pub fn Contact.cc(self, off_limits: Set<Text>) -> smtp.Address? {
+  colleague = try @colleague
+  if off_limits.has(address.person(colleague.as_str())) { none } else { colleague }
+}
+
 // Returns each person's first row, in the file's order.
 pub fn parse(text: Str) -> List<Contact> {
   parse_rows(text) catch csv.ParseError(e) {

@@ -1,5 +1,6 @@
 // A campaign with its ledger, open for one command. Every change to the ledger is saved here.
 import io
+import smtp
 import time { Date }
 import ./address
 import ./campaign { Campaign }
@@ -328,7 +329,7 @@ pub fn Desk.set_return(edit self, person: Str, date: Date) {
   @turn.save(@book)
 }
 
-pub type Attempt = refused(ledger.Refusal) | made(sender.Result)
+pub type Attempt = refused(ledger.Refusal) | made(sender.Result, cc: smtp.Address?)
 
 // Hands one message over, if the ledger allows it.
 pub fn Desk.send(edit self, pick: schedule.Pick) -> Attempt {
@@ -343,8 +344,19 @@ pub fn Desk.send(edit self, pick: schedule.Pick) -> Attempt {
 
   // The mail is addressed to the person whom the ledger judged.
   claim before sender.hand_over(_, _, draft) {
-    (last compose.draft(_, _, _, _) returned composed and composed == draft)
+    (last compose.draft(_, _, _, _, _) returned composed and composed == draft)
       and address.person(draft.recipient) == draft.intent.person
+  }
+
+  // The harms: a copy to someone else's colleague, or to someone who should get nothing.
+  claim before sender.hand_over(_, _, draft) {
+    row = (old @work).contacts[pick.contact]
+    draft.recipient == row.address.as_str()
+      and if draft.cc is some(copied) {
+        row.cells.get("cc") == copied.as_str()
+          and last Ledger.begin(book, _, terms) returned _
+          and ledger.may_be_copied(book, address.person(copied.as_str()), terms.now)
+      }
   }
 
   // It's judged by her settings for its own step, at the time on the clock.
@@ -365,15 +377,16 @@ pub fn Desk.send(edit self, pick: schedule.Pick) -> Attempt {
       }
   }
 
-  claim if succeeds and result is :made(_) {
+  claim if succeeds and result is :made(_, _) {
     last store.Turn.save(_, saved) returned _ and identical(saved, @book)
   }
 
   // A reply may have come while the last message was being sent.
   @catch_up()
   earlier_mail = @mail_from.get(@work.contacts[pick.contact].person)?.keys() else []
-  draft = compose.draft(@work, @book, pick, earlier_mail)
-  @book.begin(draft.intent, @work.terms(pick.next.step, Clock.now())) catch reason {
+  now = Clock.now()
+  draft = compose.draft(@work, @book, pick, earlier_mail, now)
+  @book.begin(draft.intent, @work.terms(pick.next.step, now)) catch reason {
     return :refused(reason)
   }
 
@@ -382,7 +395,7 @@ pub fn Desk.send(edit self, pick: schedule.Pick) -> Attempt {
   result = sender.hand_over(@turn, @work.config, draft)
   @book.finish(result.ending, Clock.now())
   @turn.save(@book)
-  :made(result)
+  :made(result, draft.cc)
 }
 
 spec fn is_intended(book: Ledger, intent: ledger.Intent) -> Bool {

@@ -14,7 +14,7 @@ import server/scenarios {
 // How the sending command behaves.
 type Conduct = works | fails_before | fails_after | hangs_before | hangs_after | slow
 
-data Delivery { to: Text, subject: Text, message_id: Text, text: Text }
+data Delivery { to: Text, cc: Text?, subject: Text, message_id: Text, text: Text }
 
 // The world outside the machine, which no crash undoes.
 port Post {
@@ -38,22 +38,29 @@ fn mailer() -> u8 {
   headers = mime.Headers.parse(text)
   message_id = mime.parse_message_ids(headers.get("message-id") else [])[0]
   to = headers.get_text("to") else ""
+  cc = headers.get_text("cc")
 
   // A header puts an unusual name in quotes.
   expect Env.get("FOLLOWUP_TO") == to.replace("\"", "")
+    and Env.get("FOLLOWUP_CC") == (cc else "").replace("\"", "")
     and Env.get("FOLLOWUP_MESSAGE_ID") == message_id
 
   if conduct is :hangs_before { _ = tasks.sleep(24h) }
   if conduct is :slow { _ = tasks.sleep(1m) }
   if conduct is :fails_before | :hangs_before { return 75 }
-  Post.deliver(Delivery { to, subject: headers.get_text("subject") else "", message_id, text })
+  Post.deliver(Delivery { to, cc, subject: headers.get_text("subject") else "", message_id, text })
   if conduct is :hangs_after { _ = tasks.sleep(24h) }
   if conduct is :works | :slow { 0 } else { 1 }
 }
 
-// Returns what has been delivered, as in "ann:hello bob:hello".
+// Returns what has been delivered, as in "ann:hello bob&raj:hello" if Raj was copied on Bob's.
 fn delivered() -> Text {
-  Post.delivered.map(delivery => "{delivery.to.cut('@').0}:{delivery.subject}").join(" ")
+  Post.delivered
+    .map(delivery => {
+      copied = if delivery.cc is some(cc) { "&{cc.cut('@').0}" } else { "" }
+      "{delivery.to.cut('@').0}{copied}:{delivery.subject}"
+    })
+    .join(" ")
 }
 
 // Kills a run while its first sending command hangs.
@@ -1776,6 +1783,134 @@ test "mail that only looks automatic is a reply, and an old ledger's replies sta
     status = run_command("status").stdout
     expect status.count(": replied\n") == 5
     expect status.ends_with("fay@f.example: nudge is due\nUsed today: 0 of 20.\n")
+  })
+}
+
+// Replaces the contacts with these rows of an address and a cc, and lifts the limit.
+fn write_colleagues(rows: Str) {
+  write_file("contacts.csv", "email,cc\n{rows}")
+  write_file("templates/hello", "Subject: hello\n\nHi\n")
+  write_file("followup.json", (read_file("followup.json") else "").replace(": 2,", ": 20,"))
+}
+
+// Expects a plan and then a run to list just these messages, as in "hello to ann@a.example".
+fn expect_sent(messages: [Str]) {
+  for (command, verb) in [("plan", "would send"), ("run", "sent")] {
+    lines = run_command(command).stdout.lines().map(line => Text(line))
+    expect lines.filter(line => line.starts_with(verb)) == messages.map(what => "{verb} {what}")
+  }
+}
+
+test "a colleague is copied as she spelled them, and the message counts once" with scenarios {
+  with_campaign(() => {
+    write_colleagues("")
+    change_file("followup.json", ": 20,", ": 3,")
+    write_file(
+      "contacts.csv",
+      """
+        email,CC
+        ann@a.example, Raj+x@A.example\u{20}
+        bob@b.example,
+        cleo@c.example,CLEO+work@c.example
+        dan@d.example,sue@d.example
+        """,
+    )
+    expect run_command("plan").stdout == """
+      would send hello to ann@a.example, cc Raj+x@A.example
+      would send hello to bob@b.example
+      would send hello to cleo@c.example
+      1 more would wait for another day.
+      Used today: 0 of 3.
+
+      """
+    expect run_command("FOLLOWUP_CC=zed@z.example run").stdout == """
+      sent hello to ann@a.example, cc Raj+x@A.example
+      sent hello to bob@b.example
+      sent hello to cleo@c.example
+      Used today: 3 of 3.
+
+      """
+    expect Post.delivered.map(mail => mail.cc) == ["Raj+x@A.example", none, none]
+  })
+}
+
+test "a follow-up and a resend copy whoever the cell has at the time" with scenarios {
+  with_campaign(() => {
+    write_history(["accepted", "resend_approved"])
+    write_colleagues("")
+    write_file(
+      "contacts.csv",
+      """
+        cc,email
+        raj@a.example,ann@a.example
+        raj@a.example,bob@b.example
+        not an address,ANN@a.example
+        """,
+    )
+    expect run_command("plan").stdout == """
+      would send hello (approved resend) to bob@b.example, cc raj@a.example
+      would send nudge to ann@a.example, cc raj@a.example
+      Used today: 0 of 20.
+
+      """
+    expect run_command("run").stdout == """
+      sent hello to bob@b.example, cc raj@a.example
+      sent nudge to ann@a.example, cc raj@a.example
+      Used today: 2 of 20.
+
+      """
+
+    write_colleagues("bob@b.example,a..b@b.example\n")
+    move_clock(4 * day)
+    expect_sent(["nudge to bob@b.example, cc a..b@b.example"])
+    expect delivered() == `bob&raj:hello ann&raj:nudge bob&"a..b":nudge`
+  })
+}
+
+test "nothing is sent while any cc is a bad address" with scenarios {
+  with_campaign(() => {
+    write_colleagues("ann@a.example,\nbob@b.example,\"raj@b.example, sue@b.example\"\n")
+    expect_refusal(each("plan", "run"), "contacts.csv, line 3")
+    expect delivered() == ""
+  })
+}
+
+test "a colleague who's stopped, away or held is left off, and the contact isn't" with scenarios {
+  reason = each("opted out", "replied", "bounced", "away", "held")
+  with_campaign(() => {
+    write_history([if reason == "held" { "uncertain" } else { "accepted" }])
+    write_colleagues("bob@b.example,ANN+x@a.example\ncat@c.example,raj@a.example\n")
+    match reason {
+      "opted out" => write_file("opt-outs.txt", "ann@a.example\n")
+      "replied" => write_file("inbox/1", anns_reply)
+      "bounced" => write_file("inbox/1", delivery_report("failed", old_id(1)))
+      "away" => write_file("inbox/1", away_note("ann@a.example"))
+      else => {}
+    }
+
+    expect_sent(["hello to bob@b.example", "hello to cat@c.example, cc raj@a.example"])
+
+    // Only a stop is for good.
+    _ = run_command("resolve 1 sent")
+    move_clock(8 * day)
+    _ = run_command("run")
+    again = if reason is "away" | "held" { "&ANN+x" } else { "" }
+    expect delivered() == "bob:hello cat&raj:hello bob{again}:nudge cat&raj:nudge"
+  })
+}
+
+test "a colleague with no row who opts out during a run isn't copied again" with scenarios {
+  with_campaign(() => {
+    write_colleagues("ann@a.example,raj@a.example\nbob@b.example,raj@a.example\n")
+    Post.next_conduct = :slow
+    process = start_command("run")
+    expect process.wait_for_exit(10s) is none
+    write_file("opt-outs.txt", "Raj@a.example\n")
+    expect process.wait_for_exit(5m) == 0 and delivered() == "ann&raj:hello bob:hello"
+
+    write_file("opt-outs.txt", "")
+    move_clock(4 * day)
+    expect_sent(["nudge to ann@a.example", "nudge to bob@b.example"])
   })
 }
 

@@ -1,5 +1,6 @@
 // The text that `status` and `plan` print.
 import printf
+import smtp
 import ./campaign { Campaign }
 import ./contacts { Contact }
 import ./ledger { Ledger }
@@ -59,11 +60,13 @@ pub fn plan(work: Campaign, book: Ledger, now: Moment, is_full: Bool) -> Text {
 
   due = schedule.due_now(work.standings(book), now)
   room = max(work.config.daily_limit - book.used_since(work.day_start(now)), 0)
+  off_limits = book.off_limits(now)
 
   var text = ""
   for pick in due.first_items(room) {
     contact = work.contacts[pick.contact]
-    text.add("would send {step_name(work, pick.next)} to {contact.address.as_str()}\n")
+    recipients = "{contact.address.as_str()}{copying(contact.cc(off_limits))}"
+    text.add("would send {step_name(work, pick.next)} to {recipients}\n")
     if is_full {
       letter = work.templates[pick.next.step - 1].fill(contact)
 
@@ -79,6 +82,11 @@ pub fn plan(work: Campaign, book: Ledger, now: Moment, is_full: Bool) -> Text {
   }
 
   text + usage(work, book, now)
+}
+
+// What follows the recipient in a line about a message.
+pub fn copying(cc: smtp.Address?) -> Text {
+  if cc is some(colleague) { ", cc {colleague.as_str()}" } else { "" }
 }
 
 pub fn usage(work: Campaign, book: Ledger, now: Moment) -> Text {

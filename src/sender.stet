@@ -32,12 +32,13 @@ pub fn hand_over(turn: store.Turn, settings: Config, draft: compose.Draft) -> Re
       and path == store.staged_message
   }
 
-  // It's her command, and it's told the draft's own recipient and id.
+  // It's her command, and it's told the draft's own recipient, id and copy.
   claim before exec.run(command, options, _, _, _, _) {
     command == exec.any_program(settings.send[0], settings.send[1..])
-      and options.settings is [to, id]
+      and options.settings is [to, id, cc]
       and (to.name == "FOLLOWUP_TO" and to.value == draft.recipient)
       and (id.name == "FOLLOWUP_MESSAGE_ID" and id.value == draft.intent.message_id)
+      and (cc.name == "FOLLOWUP_CC" and cc.value == (draft.cc?.as_str() else ""))
   }
 
   :ok(lock) = Exec.from_file(turn.lock.handle, 0)
@@ -56,6 +57,7 @@ pub fn hand_over(turn: store.Turn, settings: Config, draft: compose.Draft) -> Re
     settings: [
       exec.any_env("FOLLOWUP_TO", draft.recipient),
       exec.any_env("FOLLOWUP_MESSAGE_ID", draft.intent.message_id),
+      exec.any_env("FOLLOWUP_CC", draft.cc?.as_str() else ""),
     ],
   }
 

@@ -3,6 +3,7 @@ import io
 import sockets
 import unix
 import ./desk { Desk }
+import ./report
 import ./schedule
 
 pub type End = done | command_failed | clock_behind(until: Moment) | interrupted(unix.SignalKind)
@@ -31,8 +32,9 @@ fn send_one(edit open: Desk, pick: schedule.Pick) -> End? {
     :refused(:clock_behind(until)) => return :clock_behind(until)
     :refused(:limit_reached) => return :done
     :refused(_) => io.write_stdout("skipped {what}, which is no longer due\n")
-    :made(result) if result.ending is :accepted => io.write_stdout("sent {what}\n")
-    :made(result) => {
+    :made(result, cc) if result.ending is :accepted =>
+      io.write_stdout("sent {what}{report.copying(cc)}\n")
+    :made(result, _) => {
       verdict = if result.ending is :not_started { "didn't send" } else { "may have sent" }
       io.print_error("followup: {verdict} {what}. The sending command failed: {result.detail}")
       return :command_failed
