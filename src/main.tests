@@ -1510,6 +1510,7 @@ type Event =
   | away_note(Name, refers: Bool)
   | report(Name, has_failed: Bool)
   | set_return(Name, days: Offset)
+  | set_cc(Name, colleague: Name)
 
 type Offset = Int where -3 <= it <= 9
 type Nights = Int where 1 <= it <= 6
@@ -1524,10 +1525,15 @@ data Person {
   last_gone: Int? = none,        // the number of their last try that was delivered
   due: (Int, Int) = (0, 0),
   back: (Int, Int) = (0, 0),
+  colleague: Name,  // their own name if their cell is as good as blank
 }
 
 data Model {
-  people: List<Person> = [Person {}, Person {}, Person {}],
+  people: List<Person> = [
+    Person { colleague: :cat },
+    Person { colleague: :ann },
+    Person { colleague: :cat },
+  ],
   today: Int = 0,
   tick: Int = 0,  // stands for the time of day, which only goes forward
   try_days: List<Int> = [],
@@ -1562,16 +1568,32 @@ fn Model.next(self) -> Int? {
   })
 }
 
+// Returns who is copied on a message to this person now, as `delivered` shows it.
+fn Model.copied(self, index: Int) -> Text {
+  name = @people[index].colleague
+  other = @people[Int(name)]
+  is_held = not other.doubts.is_empty() and not other.is_approved
+  if Int(name) == index or other.is_stopped or other.back.0 > @today or is_held { return "" }
+  "&{name.name}"
+}
+
+fn Model.write_contacts(self) {
+  rows =
+    Name.all.map(name => "{address_of(name)},Name,{address_of(@people[Int(name)].colleague)}\n")
+  write_file("contacts.csv", "email,name,cc\n{rows.join("")}")
+}
+
 fn Model.try_next(edit self, has_gone: Bool, is_certain: Bool) {
   index = @next() else return
   @try_days.push(@today)
   @tick += 1
   number = @try_days.size
+  recipients = "{Name.all[index].name}{@copied(index)}"
   edit person = @people[index]
   if has_gone {
     @gone.push(number)
     person.last_gone = number
-    @mail.push("{Name.all[index].name}:{["hello", "nudge", "last"][person.steps_sent]}")
+    @mail.push("{recipients}:{["hello", "nudge", "last"][person.steps_sent]}")
   }
 
   (person.last_try, person.is_approved) = ((@today, @tick), false)
@@ -1646,6 +1668,10 @@ fn Model.play(edit self, event: Event) {
       expect run_command("away {address_of(name)} {date_in(days)}").exit_code == 0
       @people[Int(name)].back = (@today + days, 0)
     }
+    :set_cc(name, colleague) => {
+      @people[Int(name)].colleague = colleague
+      @write_contacts()
+    }
   }
 }
 
@@ -1665,6 +1691,7 @@ test "the program sends just what the model does" (events: Events) with scenario
   set_time_limit(120s)
   with_campaign(() => {
     var model = Model {}
+    model.write_contacts()
     for event in events {
       model.play(event)
       status = run_command("status").stdout
@@ -1911,6 +1938,52 @@ test "a colleague with no row who opts out during a run isn't copied again" with
     write_file("opt-outs.txt", "")
     move_clock(4 * day)
     expect_sent(["nudge to ann@a.example", "nudge to bob@b.example"])
+  })
+}
+
+test "a colleague with a row still gets their own first note, even after a restore" with scenarios {
+  is_restored = each(false, true)
+  with_campaign(() => {
+    write_colleagues("ann@a.example,raj@a.example\nraj@a.example,\n")
+    if not is_restored {
+      expect_sent(["hello to ann@a.example, cc raj@a.example", "hello to raj@a.example"])
+      return
+    }
+
+    backup = read_file("state/ledger.json") else panic("init made it")
+    kill_during_send(:hangs_after)
+    file_copy(0)
+    write_file("state/ledger.json", backup)
+    expect run_command("run").stdout == "sent hello to raj@a.example\nUsed today: 2 of 20.\n"
+  })
+}
+
+test "a failed message's lines don't name the colleague, who isn't held by it" with scenarios {
+  with_campaign(() => {
+    write_colleagues("ann@a.example,raj@a.example\nbob@b.example,raj@a.example\nraj@a.example,\n")
+    Post.next_conduct = :fails_after
+    failed = run_command("run")
+    expect failed.stderr.contains("may have sent hello to ann@a.example. The")
+    expect failed.stdout.contains("Message 1 may have") and not failed.stdout.contains("raj")
+    expect_sent(["hello to bob@b.example, cc raj@a.example", "hello to raj@a.example"])
+  })
+}
+
+test "a colleague's answer or failure is the contact's reply or bounce" with scenarios {
+  (text, verdict) = each(
+    ("From: raj@a.example\nTo: ada@f.example\nCc: ann@a.example\n{answering(1)}\nYes", "replied"),
+    (away_note("raj@a.example", answering(1)), "replied"),
+    (delivery_report("failed", old_id(1)).replace("old.box@elsewhere", "raj@a"), "bounced"),
+  )
+  with_campaign(() => {
+    write_history(["accepted", "accepted"])
+    write_colleagues("ann@a.example,raj@a.example\nbob@b.example,sue@b.example\n")
+    write_file("inbox/1.eml", text)
+    expect run_command("status").stdout
+      == "ann@a.example: {verdict}\nbob@b.example: nudge is due\nUsed today: 0 of 20.\n"
+
+    change_file("contacts.csv", "sue@b", "raj@a")
+    expect_sent(["nudge to bob@b.example, cc raj@a.example"])
   })
 }
 
