@@ -7,16 +7,16 @@ cp -R "$(dirname "$0")/../example/." .
 sed -i 's/"daily_limit": 2/"daily_limit": 10/' followup.json
 "$PROGRAM" init > /dev/null
 
-# Everyone has replied but the last ten.
+# Everyone has replied but the last ten. Each person's colleague is the one before them.
 campaign=0123456789abcdef
 awk -v count="$count" -v campaign="$campaign" 'BEGIN {
   ledger = "state/ledger.json"
-  print "email,name,topic" > "contacts.csv"
+  print "email,name,topic,cc" > "contacts.csv"
   printf "{\"campaign\":\"%s\",\"handoffs\":[", campaign > ledger
   for (i = 1; i <= count; i++) {
     person = "p" i "@example.org"
     id = "followup." campaign ".1." i "@example.com"
-    print person ",Name,topic" > "contacts.csv"
+    print person ",Name,topic,p" (i - 1) "@example.org" > "contacts.csv"
     printf "%s{\"intent\":{\"message_id\":\"%s\",\"person\":\"%s\",\"step\":1,", \
       (i > 1 ? "," : ""), id, person > ledger
     printf "\"template\":\"hello.txt\",\"subject\":\"Hi\"},\"outcome\":\"accepted\"," > ledger
@@ -34,6 +34,7 @@ awk -v count="$count" -v campaign="$campaign" 'BEGIN {
 
 "$PROGRAM" run > out
 [ "$(grep -c '^sent nudge.txt' out)" = 10 ]
+[ "$(grep -c ', cc p' out)" = 9 ]
 "$PROGRAM" status > out
 [ "$(grep -c ': replied$' out)" = $((count - 10)) ]
 

@@ -51,6 +51,12 @@ expect_text out 'dev@example.net: opted out'
 begin intent 'grep -qF "$FOLLOWUP_MESSAGE_ID" state/ledger.json && grep -q in_flight state/ledger.json'
 expect_exit 0 run
 
+# FOLLOWUP_CC is set even if it's empty, and never inherited.
+begin copied 'echo "[${FOLLOWUP_CC-unset}]" $(sed -n "/^\$/q; /^Cc:/p") >> log'
+sed -i '1s/$/,cc/; 2s/$/,Raj+x@Example.org/; 3,$s/$/,/' contacts.csv
+(export FOLLOWUP_CC=zed@example.net; expect_exit 0 run)
+expect_log '[Raj+x@Example.org] Cc: Raj+x@Example.org []'
+
 # A kill takes the whole tree with it, even a process that has left its session.
 begin killed 'echo "$FOLLOWUP_TO" >> log
 [ -e pid ] || { setsid sh -c "echo \$\$ > pid; exec sleep 60" & wait; }'
