@@ -36,13 +36,10 @@ pub fn draft(
   // It's for the contact, and copies their own colleague just if the ledger allows that.
   claim if succeeds {
     row = work.contacts[pick.contact]
+    is_copied = row.colleague is some(other)
+      and ledger.may_be_copied(book, address.person(other.as_str()), now)
     result.recipient == row.address.as_str()
-      and if row.colleague is some(other)
-          and ledger.may_be_copied(book, address.person(other.as_str()), now) {
-            result.cc == other
-          } else {
-            result.cc is none
-          }
+      and if is_copied { result.cc == row.colleague } else { result.cc is none }
   }
 
   contact = work.contacts[pick.contact]
