@@ -43,7 +43,7 @@ pub fn draft(
   }
 
   contact = work.contacts[pick.contact]
-  cc = contact.cc(book.off_limits(now))
+  cc = if contact.colleague is none { none } else { contact.cc(book.off_limits(now)) }
   template = work.templates[pick.next.step - 1]
   letter = template.fill(contact)
   sender = work.config.sender()
