@@ -348,6 +348,15 @@ pub fn Desk.send(edit self, pick: schedule.Pick) -> Attempt {
       and address.person(draft.recipient) == draft.intent.person
   }
 
+  // The copy is judged by the same ledger as the message, at the same time.
+  claim before Ledger.begin(book, _, terms) {
+    last compose.draft(work, judged, picked, _, drafted_at) returned _
+      and identical(work, old @work)
+      and identical(judged, book)
+      and picked == pick
+      and drafted_at == terms.now
+  }
+
   // The harms: a copy to someone else's colleague, or to someone who should get nothing.
   claim before sender.hand_over(_, _, draft) {
     row = (old @work).contacts[pick.contact]
