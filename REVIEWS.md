@@ -81,3 +81,79 @@ I saw each of these. They follow the tickets or the notes, or aren't covered by 
   folder, and a template that's a link to somewhere outside templates/.
 - **Two things are slow.** Earlier mail from one contact, such as her own address, makes `status` take
   6 seconds at 50,000 messages and 29 at 100,000. A 1 GB sent mbox adds a second to each message.
+
+## 2027-01-07, at cd948ec (a second review of the same code)
+I looked where the review above didn't. I ran the built program with one folder inside another, restores
+that lack a copy, edited ledgers, a sent copy cut at every byte, odd file names and links, 20 odd reply
+headers, extreme settings, closed and full outputs, a real terminal, a million opt-outs, and mass
+opt-outs during a run. I also read about 1,000 generated messages back with Python's mail parser. To let
+days pass, I moved the ledger's dates back. I found three more bugs, and didn't retry the two above.
+
+### Bug 3: after a restore, someone whose reply is still in the inbox gets the whole sequence
+**Input.** The example's steps, and a sending command that files no copy, as README.md's
+`sendmail -t -i` doesn't. Bob has had his first note. Back up state/. Add Ann, and `run`. She answers,
+where ID is her first note's Message-ID, and `status` says `replied`:
+
+    From: ann@a.example
+    Message-ID: <r@a.example>
+    In-Reply-To: <ID>
+    Subject: Re: Your question
+
+    Never write to me again.
+
+Leave that in the inbox, and restore the backup. Run at once, 4 days on, and 8 days after that.
+
+**Right answer.** Ann has replied, and gets nothing more (SPEC.md and rule 4). Her mail answers a message
+of this very campaign, so it can't be her first question. The notes let a restore repeat a message that
+has no copy, which at most covers the first note. Her follow-ups had never been sent. And README.md says
+that a restore forgets a reply "that has since been deleted", which this one hasn't.
+
+**What it did.** It sent Ann hello.txt again, then nudge.txt and last.txt, each with exit code 0 and no
+warning. `status` ended at `finished`. `init --recover` does the same if the sent folder has Bob's copy
+and has lost Ann's.
+
+### Bug 4: if the sent folder holds the campaign's folder, every uncertain message counts as sent
+**Input.** Set `"sent": "."`, with a command that sends and then files `$FOLLOWUP_MESSAGE_ID.eml` there.
+Kill `run` with SIGKILL before the command has sent or filed anything, or have the command exit with 1.
+A failed command does the same with the campaign in Sent/outreach and `"sent": ".."`. Both settings are
+accepted, and README.md warns of neither.
+
+**Right answer.** No copy was filed, so Ann is held, the question is printed, and the next `run` exits
+with 3 (SPEC.md and rule 6). That's what a failed command gives with `"sent": "mail/sent"`. Refusing the
+setting would do too.
+
+**What it did.** After the kill, the next `run` asked nothing and exited with 0, and the ledger said
+`found`. The only file with that Message-ID as a header was the program's own state/outgoing.eml. With a
+command that's just `exit 1`, each step printed `may have sent` but asked nothing, and `resolve 1 resend`
+was refused "since the sent folder had a copy". Ann ended as `finished` with none of her three messages.
+
+### Bug 5: opting many people out during a run makes it take minutes
+**Input.** 1,001 contacts are due their first note, `daily_limit` is 2, and the inbox has 30,000 small
+messages from strangers. While the first message is being sent, put all the contacts in opt-outs.txt,
+as she might to call off a mailing or to load a suppression list.
+
+**Right answer.** The run ends in a second or so. The next `run`, on the same files, took 0.4 seconds.
+
+**What it did.** It rightly sent nothing more, but took 160 seconds to print 1,000 `skipped` lines. It
+has the lock all that time, and another command only waits 15 seconds. With an empty inbox, 5,000
+contacts took 5 seconds, 10,000 took 22, and 20,000 took 94.
+
+### For the owner to decide
+I saw each of these too. None gives a warning, apart from the last.
+- **A mail service that replaces the Message-ID removes two safeguards.** With the new id on the sent
+  copy, Ann's answer from a second address was missed and her follow-up went. After a lost ledger, plain
+  `init` succeeded, and her first note was due again. README.md doesn't say that the id has to survive.
+- **Replies in three places are missed, and the follow-up goes.** One is a hidden link such as `.Archive`
+  in a folder with no `cur` or `new` of its own. One is a folder of hers named `tmp`, beside one named
+  `new`. One is an mbox whose first message has no `From ` line, where all the later ones are missed.
+- **A stray `"` in contacts.csv can drop people.** With `"big` in one row's last cell and `27"` two rows
+  down, those two later rows became part of the cell, and `plan` left both out.
+- **`-ann@a.example`, `'ann@a.example` and `ann@a` are accepted as opt-outs,** and leave Ann due. In
+  contacts.csv, an address that's cut short to `bob@b` is accepted too.
+- **A question in an mbox becomes a reply if it gains an `X-Keywords:` that's folded** onto a second
+  line, just after Subject. Ann showed as `replied` for good. On one line, it does no harm.
+- **A delivery can outlive the lock.** I killed both `followup` and its `stet-exec` helper, while a Python
+  command's child was sending. `resolve 1 resend` was accepted at once, and both tries went out. Killing
+  `followup` alone ends the child, as it should.
+- **One more setup stops the program with an error:** a Maildir with a link to one of its own folders,
+  such as `.Sent Items` to `.Sent`.
