@@ -1987,6 +1987,66 @@ test "a colleague's answer or failure is the contact's reply or bounce" with sce
   })
 }
 
+test "a colleague who answers gets nothing more, as a copy or on their own row" with scenarios {
+  with_campaign(() => {
+    write_history(["accepted", "accepted"])
+    write_colleagues("ann@a.example,raj@a.example\nbob@b.example,raj@a.example\nraj@a.example,\n")
+    write_file(
+      "inbox/1.eml",
+      "From: Raj <Raj+x@A.example>\n{answering(1)}\nNever write to me again.",
+    )
+    expect_sent(["nudge to bob@b.example"])
+
+    remove_file("inbox/1.eml")
+    expect run_command("status").stdout == """
+      ann@a.example: replied
+      bob@b.example: finished
+      raj@a.example: replied
+      Used today: 1 of 20.
+
+      """
+  })
+}
+
+test "a colleague's fresh mail stops their copies, and their question doesn't" with scenarios {
+  with_campaign(() => {
+    write_colleagues("""
+      ann@a.example,raj@a.example
+      bob@b.example,raj@a.example
+      cleo@c.example,sue@c.example
+      dan@d.example,sue@c.example
+      """)
+    write_file("inbox/1.eml", "From: raj@a.example\nMessage-ID: <m1@a>\n\nWhat does it cost?")
+    write_file("inbox/2.eml", "From: sue@c.example\nMessage-ID: <m2@c>\n\nIs there a trial?")
+    Post.next_conduct = :slow
+    process = start_command("run")
+    expect process.wait_for_exit(10s) is none
+
+    write_file("inbox/3.eml", "From: raj@a.example\nMessage-ID: <m3@a>\n\nNever write to me again.")
+    expect process.wait_for_exit(5m) == 0
+    expect delivered() == "ann&raj:hello bob:hello cleo&sue:hello dan&sue:hello"
+    expect status_of("ann").starts_with("nudge is due")
+  })
+}
+
+test "neither an automatic answer nor her own forward takes a colleague off" with scenarios {
+  with_campaign(() => {
+    write_history(List.filled(4, Text("accepted")))
+    write_colleagues("""
+      ann@a.example,raj@a.example
+      bob@b.example,raj@a.example
+      cleo@c.example,ada@founder.example
+      dan@d.example,ada@founder.example
+      """)
+    write_file("inbox/1.eml", away_note("raj@a.example", answering(1)))
+    write_file("inbox/2.eml", "From: Ada <ada@founder.example>\n{answering(3)}\nA note to myself.")
+    expect_sent([
+      "nudge to bob@b.example, cc raj@a.example",
+      "nudge to dan@d.example, cc ada@founder.example",
+    ])
+  })
+}
+
 test "a cell can't control the terminal through plan" with scenarios {
   with_campaign(() => {
     change_file("contacts.csv", "Bob", "B\u{1b}[2J")
