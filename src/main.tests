@@ -766,7 +766,7 @@ test "after a restore, a reply with our id still shows that its author had it" w
 
 test "a reply is never her copy, whatever its id and its fields" with scenarios {
   set_time_limit(120s)
-  field = each("From:", "From: desk@z.example\nSender:", "From: desk@z.example\nReply-To:")
+  field = each(author_fields)
   to = each("ada@founder.example", "ada@founder.example, ann@a.example", "ann@a.example")
   name = each("0-before", "2-after")
   (is_restored, has_copy) = each((false, false), (false, true), (true, true))
@@ -1504,6 +1504,7 @@ type Event =
   | fail_run(has_gone: Bool)
   | kill_run(has_gone: Bool)
   | reply(Name)
+  | reply_to(Name, author: Name)  // it refers to the last message that reached the first
   | opt_out(Name)
   | file_copies
   | answer(Name, ledger.Answer)
@@ -1525,7 +1526,8 @@ data Person {
   last_gone: Int? = none,        // the number of their last try that was delivered
   due: (Int, Int) = (0, 0),
   back: (Int, Int) = (0, 0),
-  colleague: Name,  // their own name if their cell is as good as blank
+  colleague: Name,           // their own name if their cell is as good as blank
+  was_copied: Bool = false,  // on a message that may have gone out
 }
 
 data Model {
@@ -1589,6 +1591,7 @@ fn Model.try_next(edit self, has_gone: Bool, is_certain: Bool) {
   @tick += 1
   number = @try_days.size
   recipients = "{Name.all[index].name}{@copied(index)}"
+  if @copied(index) != "" { @people[Int(@people[index].colleague)].was_copied = true }
   edit person = @people[index]
   if has_gone {
     @gone.push(number)
@@ -1628,9 +1631,17 @@ fn Model.play(edit self, event: Event) {
       kill_during_send(if has_gone { :hangs_after } else { :hangs_before })
       @try_next(has_gone, false)
     }
-    :reply(name) => if @people[Int(name)].last_try is not none {
-      write_file("inbox/{name.name}", "From: {address_of(name)}\n")
-      @people[Int(name)].is_stopped = true
+    :reply(name) => {
+      @tick += 1
+      write_file("inbox/{@tick}", "From: {address_of(name)}\nSubject: {@tick}\n")
+      edit person = @people[Int(name)]
+      if person.last_try is not none or person.was_copied { person.is_stopped = true }
+    }
+    :reply_to(name, author) => if @people[Int(name)].last_gone is some(number) {
+      @tick += 1
+      id = Post.delivered[@gone.find(number) else panic("it has gone")].message_id
+      write_file("inbox/{@tick}", "From: {address_of(author)}\nReferences: <{id}>\n")
+      for stopped in [name, author] { @people[Int(stopped)].is_stopped = true }
     }
     :opt_out(name) => {
       write_file("opt-outs.txt", address_of(name))
@@ -1648,13 +1659,15 @@ fn Model.play(edit self, event: Event) {
       _ = run_command("resolve {number} {answer.name}")
       if answer is :sent { person.move_on() } else { person.is_approved = true }
     }
-    :away_note(name, refers) => if @people[Int(name)].last_try is not none {
+    :away_note(name, refers) => {
       @tick += 1
       id = if refers { @settle_last(name) else "other@f" } else { "other@f" }
       fields = "Message-ID: <{@tick}@away>\nIn-Reply-To: <{id}>\n"
       write_file("inbox/{@tick}", away_note(address_of(name), fields))
       edit person = @people[Int(name)]
-      if person.back < (@today + 7, @tick) { person.back = (@today + 7, @tick) }
+      if person.last_try is not none and person.back < (@today + 7, @tick) {
+        person.back = (@today + 7, @tick)
+      }
     }
     :report(name, has_failed) => if @settle_last(name) is some(id) {
       @tick += 1
@@ -2044,6 +2057,51 @@ test "neither an automatic answer nor her own forward takes a colleague off" wit
       "nudge to bob@b.example, cc raj@a.example",
       "nudge to dan@d.example, cc ada@founder.example",
     ])
+  })
+}
+
+type Form = by_hand | replied | generated | report | unclear_report
+
+// Mail in this form, with these fields on who wrote it and what it answers.
+fn Form.written(self, fields: Str) -> Text {
+  match self {
+    :by_hand => "{fields}\nNever write to me again.\n"
+    :replied => "{fields}Auto-Submitted: auto-replied\n\nAway\n"
+    :generated => "{fields}Auto-Submitted: auto-generated\nSubject: Automatic reply: Hi\n\nAway\n"
+    :report => delivery_report("delayed", "by-hand@f", fields)
+    :unclear_report => delivery_report("lost", "by-hand@f", fields)
+  }
+}
+
+const author_fields: List<Text> = [
+  "From:",
+  "From: desk@z.example\nSender:",
+  "From: desk@z.example\nReply-To:",
+]
+
+test "a colleague is stopped by just the mail that they write in answer, or once copied"
+    with scenarios {
+  set_time_limit(120s)
+  form = each(Form.all)
+  field = each(author_fields)
+  colleague = each("raj@a.example", "ada@founder.example")
+  (refers, is_copied_first) = each((false, false), (false, true), (true, false), (true, true))
+  with_campaign(() => {
+    write_history(["accepted"])
+    text = form.written("{field} {colleague}\n{if refers { answering(1) } else { "" }}")
+    write_colleagues("bob@b.example,{colleague}\n")
+    if not is_copied_first { write_file("inbox/1", text) }
+    _ = run_command("run")
+    write_file("inbox/1", text)
+
+    write_colleagues("bob@b.example,{colleague}\n{colleague},\n")
+    move_clock(4 * day)
+    if form is :by_hand and colleague == "raj@a.example" and (refers or is_copied_first) {
+      expect_sent(["nudge to bob@b.example"])
+      expect status_of("raj") == "replied"
+    } else {
+      expect_sent(["nudge to bob@b.example, cc {colleague}", "hello to {colleague}"])
+    }
   })
 }
 

@@ -33,6 +33,17 @@ pub fn sort_out(book: Ledger, arrived: [Mail], user: Str) -> Findings {
     }
   }
 
+  // Nor is anyone else written to again who answers one of our messages, whoever it was for.
+  claim every message in arrived {
+    every past in book.handoffs {
+      if past.outcome is not :not_started
+          and message.kind is :ordinary
+          and message.references.has(past.intent.message_id) {
+        every author in message.authors { author == user or result.repliers.has(author) }
+      }
+    }
+  }
+
   // This runs before each message, when there's seldom new mail to index the ledger for.
   var found = Findings {}
   if arrived.is_empty() { return found }
