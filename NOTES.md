@@ -1,19 +1,16 @@
 # Notes
 
 ## Open questions
-- Should a colleague be copied when rule 4, 6 or 10 says that they get nothing? The ticket on `cc`
-  copies them on each message, but doesn't name those rules, so the rules win. The contact's message
-  goes out on time without the copy.
-- Should a colleague's answer stop their copies on other rows too? The ticket makes it the contact's
-  reply, and a failure at their address the contact's bounce. So it doesn't, unless they've had a
-  first note of their own and wrote the answer. Opting them out does.
+- Can a colleague be stopped by a delivery report that says neither `failed` nor anything harmless?
+  For a contact it's judged as ordinary mail, but the ticket on colleagues' replies leaves out all
+  delivery reports. So they can't.
 
 ## Rules that must always hold
 1. No message is handed to my sending command until its intent is safely on disk.
 2. A message that may have gone out is never sent again unless I approve, and one approval is good
    for one more try.
 3. No more messages go out in a day than my limit, counting those that only may have gone out.
-4. Once someone has replied or opted out, they get nothing more.
+4. Once anyone has replied or opted out, contact or colleague, they get nothing more, not even a copy.
 5. A follow-up never comes sooner after the message before it than I set, however long the program
    was down.
 6. I'm asked about every message that can't be accounted for, and that person gets nothing more
@@ -46,6 +43,12 @@
   refers to a message that they were sent, whoever wrote it. The exceptions are their away note, a
   bounce, a harmless report and a copy of our own message. A copy is mail with both our message's
   Message-ID and its recipient in To.
+- Anyone in a mail's From, Sender or Reply-To has replied too if it refers to a message in the
+  ledger, even with no row or no first note. So has a colleague, if it wasn't there when the first
+  message that copied them, and may have gone out, was handed over. Neither holds for my own `from`
+  address, for any delivery report, or for mail with an away note's header, whoever is in its From.
+- A colleague's earlier mail is known as a contact's is. If the ledger lacks their first copy, as an
+  older or a restored one may, the next copy counts as their first.
 - Mail with the person's address in From, Sender or Reply-To is never our copy, unless that person
   is my own `from` address. So it's a reply whatever its Message-ID, and in the sent folder it
   settles nothing. A restored ledger still learns from it that they had that message, if they're in
@@ -75,7 +78,8 @@
   It's about each message in the ledger that may have gone out and whose Message-ID it refers to or
   returns. If any Action is `failed`, whoever that message went to has bounced, for good. If there
   are Actions and each is `delayed`, `delivered`, `relayed` or `expanded`, it's harmless. Either way
-  it's nobody's reply, whoever wrote it. Any other report is judged as ordinary mail.
+  it's nobody's reply, whoever wrote it. For a contact, any other report is judged as
+  ordinary mail.
 - A bounce or a harmless report settles the message that it's about, as a copy in the sent folder
   does. So does an away note, for a message that it refers to.
 - `status` shows the first of these that applies: replied or opted out, bounced, held, finished, away.

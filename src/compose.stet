@@ -3,25 +3,26 @@ import codec
 import smtp
 import ./address
 import ./campaign { Campaign }
-import ./ledger { Intent, Ledger }
+import ./ledger { Colleague, Intent, Ledger }
 import ./message_id
 import ./schedule
 import ./template { Template }
 
 pub data Draft { intent: Intent, recipient: Text, cc: smtp.Address?, text: Text }
 
+// `mail_from` has the fingerprints of each person's mail so far.
 pub fn draft(
   work: Campaign,
   book: Ledger,
   pick: schedule.Pick,
-  earlier_mail: [Text],
+  mail_from: Map<Text, Set<Text>>,
   now: Moment,
 ) -> Draft {
   // The ledger will judge the person whom the mail is for, and the template that it's made from.
   claim if succeeds {
     result.intent.person == address.person(result.recipient)
       and result.intent.step == pick.next.step
-      and result.intent.earlier_mail == earlier_mail
+      and result.intent.earlier_mail == (mail_from.get(result.intent.person)?.keys() else [])
       and last Template.fill(used, _) returned _
       and used.name == result.intent.template
   }
@@ -40,6 +41,17 @@ pub fn draft(
       and ledger.may_be_copied(book, address.person(other.as_str()), now)
     result.recipient == row.address.as_str()
       and if is_copied { result.cc == row.colleague } else { result.cc is none }
+  }
+
+  // The intent names the colleague just if it's the first to copy them, with their mail so far.
+  claim if succeeds {
+    if result.cc is some(copied) and not book.has_copied(address.person(copied.as_str())) {
+      result.intent.first_copy is some(colleague)
+        and colleague.person == address.person(copied.as_str())
+        and colleague.earlier_mail == (mail_from.get(colleague.person) else Set())
+    } else {
+      result.intent.first_copy is none
+    }
   }
 
   contact = work.contacts[pick.contact]
@@ -71,12 +83,19 @@ pub fn draft(
       step: pick.next.step,
       template: template.name,
       subject: letter.subject,
-      earlier_mail,
+      earlier_mail: mail_from.get(contact.person)?.keys() else [],
+      first_copy: first_copy(book, cc, mail_from),
     },
     recipient: contact.address.as_str(),
     cc,
     text: text.replace("\r\n", "\n"),  // Local mail programs take Unix line endings.
   }
+}
+
+fn first_copy(book: Ledger, cc: smtp.Address?, mail_from: Map<Text, Set<Text>>) -> Colleague? {
+  person = address.person((try cc).as_str())
+  if book.has_copied(person) { return none }
+  Colleague { person, earlier_mail: mail_from.get(person) else Set() }
 }
 
 spec fn is_only_for(mail: smtp.Mail, recipient: Str, cc: smtp.Address?) -> Bool {

@@ -392,9 +392,8 @@ pub fn Desk.send(edit self, pick: schedule.Pick) -> Attempt {
 
   // A reply may have come while the last message was being sent.
   @catch_up()
-  earlier_mail = @mail_from.get(@work.contacts[pick.contact].person)?.keys() else []
   now = Clock.now()
-  draft = compose.draft(@work, @book, pick, earlier_mail, now)
+  draft = compose.draft(@work, @book, pick, @mail_from, now)
   @book.begin(draft.intent, @work.terms(pick.next.step, now)) catch reason {
     return :refused(reason)
   }

@@ -28,7 +28,11 @@ pub data Intent {
   subject: Text,
   // The fingerprints of the mail that this person had sent by then, which can't be replies to it.
   earlier_mail: List<Text> = [],
+  first_copy: Colleague? = none,  // whom it copies, unless an earlier message did
 }
+
+// `earlier_mail` is as for a contact.
+pub data Colleague { person: Text, earlier_mail: Set<Text> }
 
 // If the message left, it was between `began` and `ended`. They're equal while it's in flight.
 pub data Handoff { intent: Intent, began: Moment, ended: Moment, outcome: Outcome }
@@ -256,6 +260,18 @@ pub spec fn may_be_copied(book: Ledger, person: Str, now: Moment) -> Bool {
     and every past in book.handoffs {
       past.intent.person != person or past.outcome is not :uncertain
     }
+}
+
+pub fn Ledger.has_copied(self, person: Str) -> Bool {
+  claim result == any past in @handoffs { is_first_copy(past, person) }
+
+  @handoffs.any(past => past.outcome.may_have_gone() and past.intent.first_copy?.person == person)
+}
+
+pub spec fn is_first_copy(past: Handoff, person: Str) -> Bool {
+  past.outcome is not :not_started
+    and past.intent.first_copy is some(colleague)
+    and colleague.person == person
 }
 
 // How a handoff can end, before any evidence or answer.

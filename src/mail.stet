@@ -15,8 +15,8 @@ pub data Mail {
   kind: Kind = :ordinary,
 }
 
-// A report that isn't understood is ordinary mail.
-pub type Kind = ordinary | report(Report) | auto_reply(AutoReply)
+// An unclear report says neither that a delivery failed, nor that none did.
+pub type Kind = ordinary | report(Report) | unclear_report | auto_reply(AutoReply)
 
 pub data AutoReply {
   from: List<Text>,
@@ -61,8 +61,9 @@ pub fn parse(header: [u8], body_mark: Int, body: [u8] = []) -> Mail? {
 
   var kind = Kind.ordinary
   if delivery_report.is_report(headers) {
-    if delivery_report.parse(concat([headers.raw, "\n", body])) is some(report) {
-      kind = :report(report)
+    kind = match delivery_report.parse(concat([headers.raw, "\n", body])) {
+      some(report) => :report(report)
+      none => :unclear_report
     }
   } else if is_auto_reply(headers) {
     kind = :auto_reply(AutoReply {

@@ -288,7 +288,7 @@ test "a report's actions decide what it is, and its other parts don't" (actions:
   if has_failed or (meanings.has("harmless") and not meanings.has("unknown")) {
     expect kind == :report(Report { has_failed, returned_ids: ["1@f"] })
   } else {
-    expect kind is :ordinary
+    expect kind is :unclear_report
   }
 }
 
@@ -354,7 +354,7 @@ test "only the two kinds of header make an automatic reply" {
   if heading.is_auto_reply {
     expect kind is :auto_reply(note) and note.from == ["ann@a"]
   } else {
-    expect kind is :ordinary
+    expect kind == if heading is :report { :unclear_report } else { :ordinary }
   }
 }
 

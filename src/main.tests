@@ -1996,7 +1996,8 @@ test "a colleague's answer or failure is the contact's reply or bounce" with sce
       == "ann@a.example: {verdict}\nbob@b.example: nudge is due\nUsed today: 0 of 20.\n"
 
     change_file("contacts.csv", "sue@b", "raj@a")
-    expect_sent(["nudge to bob@b.example, cc raj@a.example"])
+    is_by_hand = text.ends_with("Yes")
+    expect_sent(["nudge to bob@b.example{if is_by_hand { "" } else { ", cc raj@a.example" }}"])
   })
 }
 
@@ -2039,6 +2040,20 @@ test "a colleague's fresh mail stops their copies, and their question doesn't" w
     expect process.wait_for_exit(5m) == 0
     expect delivered() == "ann&raj:hello bob:hello cleo&sue:hello dan&sue:hello"
     expect status_of("ann").starts_with("nudge is due")
+  })
+}
+
+test "a colleague's first copy is the first that may have gone out" with scenarios {
+  has_started = each(true, false)
+  with_campaign(() => {
+    write_colleagues("ann@a.example,raj@a.example\nbob@b.example,raj@a.example\n")
+    (Exec.only_scripts, Post.next_conduct) = (not has_started, :fails_before)
+    expect run_command("run").exit_code == 1
+
+    (Exec.only_scripts, Post.next_conduct) = (false, :works)
+    write_file("inbox/1", "From: raj@a.example\n\nWhat does it cost?")
+    _ = run_command("run")
+    expect delivered() == if has_started { "bob:hello" } else { "ann&raj:hello bob&raj:hello" }
   })
 }
 

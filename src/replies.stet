@@ -24,7 +24,7 @@ pub fn sort_out(book: Ledger, arrived: [Mail], user: Str) -> Findings {
 
       is_to_a_contact = any other in book.handoffs { message.recipients.has(other.intent.person) }
       if past.outcome is not :not_started
-          and message.kind is :ordinary
+          and message.kind is :ordinary | :unclear_report
           and message.authors.has(person)
           and is_new
           and (person != user or not is_to_a_contact) {
@@ -40,6 +40,23 @@ pub fn sort_out(book: Ledger, arrived: [Mail], user: Str) -> Findings {
           and message.kind is :ordinary
           and message.references.has(past.intent.message_id) {
         every author in message.authors { author == user or result.repliers.has(author) }
+      }
+    }
+  }
+
+  // Nor a colleague who writes to her once they've been copied.
+  claim every message in arrived {
+    every past in book.handoffs {
+      is_new = every any_past in book.handoffs {
+        any_past.intent.first_copy?.earlier_mail.has(message.fingerprint) != true
+      }
+
+      if past.outcome is not :not_started
+          and past.intent.first_copy is some(colleague)
+          and message.kind is :ordinary
+          and message.authors.has(colleague.person)
+          and is_new {
+        colleague.person == user or result.repliers.has(colleague.person)
       }
     }
   }
@@ -75,7 +92,11 @@ fn Findings.add(edit self, index: Index, message: Mail, user: Str) {
   }
 
   match message.kind {
-    :ordinary => @repliers.append(index.answerers(message, user))
+    :ordinary => {
+      @repliers.append(index.answerers(message, user))
+      @repliers.append(index.replying_authors(message, user))
+    }
+    :unclear_report => @repliers.append(index.answerers(message, user))
     :report(report) => {
       ids = message.references + report.returned_ids
       people = index.recipients(ids)
@@ -123,15 +144,18 @@ type Index {
   handoffs: [Handoff],
   recipients_of: Map<Str, List<Text>>,
   earlier_mail: Map<Str, [Text]>,
+  colleagues_mail: Map<Str, Set<Text>>,
 }
   claim lists_recipients(@recipients_of, @handoffs)
   claim lists_earlier_mail(@earlier_mail, @handoffs)
+  claim lists_colleagues_mail(@colleagues_mail, @handoffs)
 
 fn Index.new(handoffs: [Handoff]) -> Index {
   Index {
     handoffs,
     recipients_of: recipients_by_id(handoffs),
     earlier_mail: mail_before_first_note(handoffs),
+    colleagues_mail: mail_before_first_copy(handoffs),
   }
 }
 
@@ -165,6 +189,32 @@ fn Index.answerers(self, message: Mail, user: Str) -> List<Text> {
   // Even what looks like our message to one person is an answer from another who wrote it.
   if is_copy { return authors.filter(author => author != user) }
   @recipients(message.references) + authors
+}
+
+// Returns those who have replied by writing this, whether or not they've had a first note.
+fn Index.replying_authors(self, message: Mail, user: Str) -> List<Text> {
+  claim every person: Text {
+    result.has(person) == is_replying_author(@handoffs, message, person, user)
+  }
+
+  refers = not @recipients(message.references).is_empty()
+  prove every past in @handoffs {
+    if past.outcome is not :not_started and message.references.has(past.intent.message_id) {
+      has_theirs(@handoffs, message.references, past.intent.person) and refers
+    }
+  }
+
+  others = message.authors.filter(author => author != user)
+  if refers { return others }
+
+  prove every person: Text {
+    is_new_since_copy(@handoffs, message, person)
+      == (@colleagues_mail.get(person) is some(earlier) and not earlier.has(message.fingerprint))
+  }
+
+  others.filter(
+    author => @colleagues_mail.get(author) is some(earlier) and not earlier.has(message.fingerprint)
+  )
 }
 
 // Returns the people whom these messages went to.
@@ -260,10 +310,33 @@ spec fn lists_earlier_mail(earlier: Map<Str, [Text]>, handoffs: [Handoff]) -> Bo
   }
 }
 
+fn mail_before_first_copy(handoffs: [Handoff]) -> Map<Str, Set<Text>> {
+  claim lists_colleagues_mail(result, handoffs)
+
+  var earlier = Map<Str, Set<Text>>()
+  for handoff in handoffs {
+    if handoff.outcome.may_have_gone() and handoff.intent.first_copy is some(colleague) {
+      _ = earlier.get_or_insert(colleague.person, colleague.earlier_mail)
+    }
+  }
+
+  earlier
+}
+
+spec fn lists_colleagues_mail(earlier: Map<Str, Set<Text>>, handoffs: [Handoff]) -> Bool {
+  every person: Text {
+    match handoffs.find_where(past => ledger.is_first_copy(past, person)) {
+      some(first) => earlier.get(person) == handoffs[first].intent.first_copy?.earlier_mail
+      none => not earlier.has(person)
+    }
+  }
+}
+
 pub spec fn is_reply(handoffs: [Handoff], message: Mail, person: Str, user: Str) -> Bool {
-  is_answer(handoffs, message, person, user)
-    and not (message.kind is :auto_reply(automatic) and automatic.from.has(person))
-    and not any past in handoffs { is_report_on(past, message) }
+  (message.kind is :ordinary and is_replying_author(handoffs, message, person, user))
+    or (is_answer(handoffs, message, person, user)
+      and not (message.kind is :auto_reply(automatic) and automatic.from.has(person))
+      and not any past in handoffs { is_report_on(past, message) })
 }
 
 pub spec fn is_note(handoffs: [Handoff], message: Mail, note: AwayNote, user: Str) -> Bool {
@@ -281,7 +354,7 @@ pub spec fn is_bounce(handoffs: [Handoff], message: Mail, person: Str) -> Bool {
 
 pub spec fn shows_sent(handoffs: [Handoff], message: Mail, id: Str, user: Str) -> Bool {
   match message.kind {
-    :ordinary => false
+    :ordinary | :unclear_report => false
     :report(report) => message.references.has(id) or report.returned_ids.has(id)
     :auto_reply(automatic) => message.references.has(id)
       and any person in automatic.from { is_answer(handoffs, message, person, user) }
@@ -296,7 +369,24 @@ spec fn is_report_on(past: Handoff, message: Mail) -> Bool {
     and (message.references.has(id) or report.returned_ids.has(id))
 }
 
-// It would be the person's reply, if no mail were automatic.
+// The person wrote it, in answer to one of our messages or since they were first copied.
+spec fn is_replying_author(handoffs: [Handoff], message: Mail, person: Str, user: Str) -> Bool {
+  refers = any past in handoffs {
+    past.outcome is not :not_started and message.references.has(past.intent.message_id)
+  }
+
+  message.authors.has(person)
+    and person != user
+    and (refers or is_new_since_copy(handoffs, message, person))
+}
+
+spec fn is_new_since_copy(handoffs: [Handoff], message: Mail, person: Str) -> Bool {
+  handoffs.find_where(past => ledger.is_first_copy(past, person)) is some(first)
+    and handoffs[first].intent.first_copy is some(colleague)
+    and not colleague.earlier_mail.has(message.fingerprint)
+}
+
+// It would be a reply to the person's own messages, if no mail were automatic.
 spec fn is_answer(handoffs: [Handoff], message: Mail, person: Str, user: Str) -> Bool {
   if is_our_own(handoffs, message, user) {
     person != user and is_new_from(handoffs, message, person)

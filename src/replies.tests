@@ -12,9 +12,9 @@ fn repliers_after_note(people: [Text], header: Str) -> List<Text> {
 }
 
 // A restored ledger has a handoff for each recipient of a copy in the sent folder.
-test "an answer to a message with two recipients stops both" {
+test "an answer to a message with two recipients stops both, and its author" {
   expect repliers_after_note(["ann@a", "bob@b"], "From: boss@z\nIn-Reply-To: <note@f>\n")
-    == ["ann@a", "bob@b"]
+    == ["ann@a", "bob@b", "boss@z"]
 }
 
 test "a reply that reuses our Message-ID isn't taken for a copy of our message" {
@@ -41,8 +41,8 @@ test "a copy that names another contact as an author only stops that contact" {
   }
 
   header = "From: ada@f\nReply-To: ann@a\nTo: bob@b\nMessage-ID: <2@f>\nReferences: <2@f>\n"
-  expect sort_out(book, [mail.parse(header, 9) else panic("it's mail")], "ada@f").repliers
-    == ["ann@a"]
+  found = sort_out(book, [mail.parse(header, 9) else panic("it's mail")], "ada@f")
+  expect Set.of(found.repliers) == Set.of(["ann@a"])
 }
 
 test "a reply counts even if its field is malformed" {
@@ -55,8 +55,8 @@ test "a reply counts even if its field is malformed" {
     "From: <ann@a.>\n",
     "From: =?utf-8?Q?Ann_=3Cann@a=3E?=\n",
     "Subject: yes\rFrom: ann@a\r\rYes\r",
-    "From: boss@z\nIn-Reply-To: note@f\n",
-    "From: boss@z\nReferences: <old@z>\n<note@f>\n",
+    "From: ada@f\nIn-Reply-To: note@f\n",
+    "From: ada@f\nReferences: <old@z>\n<note@f>\n",
   )
   expect repliers_after_note(["ann@a"], header) == ["ann@a"]
 }

@@ -9,8 +9,8 @@ test "any ledger is read back as it was saved" (book: Ledger) {
   expect turn.load() == book
 }
 
-// A person's key in `stops` or `returns` is data. Losing `earlier_mail` only makes more mail count
-// as a reply.
+// A person's key in `stops` or `returns` is data. Losing an intent's `earlier_mail` only makes more
+// mail count as a reply. An older ledger has no `first_copy`.
 test "no ledger opens once it has lost a key" (book: Ledger) {
   set_time_limit(120s)
   create(() => "c")
@@ -18,9 +18,8 @@ test "no ledger opens once it has lost a key" (book: Ledger) {
   turn.save(book)
   saved = json.decode<json.Tree>(io.read(ledger_file))
   for key in keys_in(saved, "") {
-    if key.starts_with("stops/") or key.starts_with("returns/") or key.ends_with("/earlier_mail") {
-      continue
-    }
+    if key.starts_with("stops/") or key.starts_with("returns/") { continue }
+    if key.ends_with("/intent/earlier_mail") or key.ends_with("/intent/first_copy") { continue }
 
     var damaged = copy saved
     expect damaged.remove_at(key.split('/').list()) is not none
