@@ -1826,6 +1826,27 @@ test "mail that only looks automatic is a reply, and an old ledger's replies sta
   })
 }
 
+test "an answer to a note that the ledger has lost is a reply, but not another campaign's"
+    with scenarios {
+  with_campaign(() => {
+    write_history(["accepted"])
+    write_file("contacts.csv", "email,name\nann@a.example,A\nbob@b.example,B\ncleo@c.example,C\n")
+    write_file("inbox/1.eml", "From: bob@b.example\n{answering(2)}\nNever write to me again.\n")
+    write_file(
+      "inbox/2.eml",
+      "From: cleo@c.example\nIn-Reply-To: <followup.fedcba9876543210.1.f415d634.3@f.example>\n",
+    )
+    expect run_command("status").stdout == """
+      ann@a.example: nudge is due
+      bob@b.example: replied
+      cleo@c.example: hello is due
+      Used today: 0 of 20.
+
+      """
+    expect_sent(["nudge to ann@a.example", "hello to cleo@c.example"])
+  })
+}
+
 // Replaces the contacts with these rows of an address and a cc, and lifts the limit.
 fn write_colleagues(rows: Str) {
   write_file("contacts.csv", "email,cc\n{rows}")
