@@ -1847,6 +1847,40 @@ test "an answer to a note that the ledger has lost is a reply, but not another c
   })
 }
 
+test "whatever the ledger has lost, someone who has answered gets nothing more" with scenarios {
+  set_time_limit(120s)
+  answered = each(1, 3)  // Bob's first note, or his follow-up
+  field = each("In-Reply-To", "References")
+  has_copy = each(false, true)
+  way = each("restore", "recover", "restore and repeat")
+  with_campaign(() => {
+    backup = read_file("state/ledger.json") else panic("init made it")
+    _ = run_command("run")
+    move_clock(4 * day)
+    _ = run_command("run")
+    file_copy(0)
+    if has_copy { file_copy(answered) }
+
+    write_file("state/ledger.json", backup)
+    if way == "recover" {
+      remove_file("state/ledger.json")
+      id = Post.delivered[0].message_id.split('.').get(1) else panic("it names its campaign")
+      expect run_command("init --recover {id}").exit_code == 0
+    }
+
+    // The ledger lists it as earlier mail, as if it had been there before the repeated note.
+    answer = "From: bob@b.example\nMessage-ID: <answer@b>\n"
+    if way == "restore and repeat" {
+      write_file("inbox/answer", answer)
+      _ = run_command("run")
+    }
+
+    write_file("inbox/answer", "{answer}{field}: <{Post.delivered[answered].message_id}>\n\nStop")
+    so_far = Post.delivered.filter(mail => mail.to == "bob@b.example").map(mail => mail.subject)
+    expect status_of("bob") == "replied" and play_out("bob") == so_far.join(" ")
+  })
+}
+
 // Replaces the contacts with these rows of an address and a cc, and lifts the limit.
 fn write_colleagues(rows: Str) {
   write_file("contacts.csv", "email,cc\n{rows}")

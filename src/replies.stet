@@ -2,6 +2,7 @@
 // clock may be wrong and a file's time changes when it's copied.
 import ./ledger { AwayNote, Handoff, Ledger }
 import ./mail { Mail }
+import ./message_id
 
 pub data Findings {
   repliers: List<Text> = [],
@@ -33,12 +34,15 @@ pub fn sort_out(book: Ledger, arrived: [Mail], user: Str) -> Findings {
     }
   }
 
-  // Nor is anyone else written to again who answers one of our messages, whoever it was for.
+  // Nor is anyone else written to again who answers one of our messages, whoever it was for, and
+  // whatever the ledger has lost.
   claim every message in arrived {
-    every past in book.handoffs {
-      if past.outcome is not :not_started
-          and message.kind is :ordinary
-          and message.references.has(past.intent.message_id) {
+    every id in message.references {
+      is_ours = message_id.step_of(id, book.campaign) is not none or any past in book.handoffs {
+        past.outcome is not :not_started and past.intent.message_id == id
+      }
+
+      if is_ours and message.kind is :ordinary {
         every author in message.authors { author == user or result.repliers.has(author) }
       }
     }
