@@ -43,10 +43,13 @@
   refers to a message that they were sent, whoever wrote it. The exceptions are their away note, a
   bounce, a harmless report and a copy of our own message. A copy is mail with both our message's
   Message-ID and its recipient in To.
-- Anyone in a mail's From, Sender or Reply-To has replied too if it refers to a message in the
-  ledger, even with no row or no first note. So has a colleague, if it wasn't there when the first
-  message that copied them, and may have gone out, was handed over. Neither holds for my own `from`
-  address, for any delivery report, or for mail with an away note's header, whoever is in its From.
+- Anyone in a mail's From, Sender or Reply-To has replied too if it refers to a message of this
+  campaign, even one that the ledger has lost, and even with no row or no first note. So has a
+  colleague, if it wasn't there when the first message that copied them, and may have gone out, was
+  handed over. Neither holds for my own `from` address, for any delivery report, or for mail with an
+  away note's header, whoever is in its From.
+- An answer to a message that the ledger has lost stops only its authors, since nothing says whom
+  that message was for.
 - A colleague's earlier mail is known as a contact's is. If the ledger lacks their first copy, as an
   older or a restored one may, the next copy counts as their first.
 - Mail with the person's address in From, Sender or Reply-To is never our copy, unless that person
@@ -56,9 +59,10 @@
 - Mail with no address in From, Sender or Reply-To and no reference to a message of ours is nobody's
   reply, even if its Return-Path is a contact, and it doesn't stop a run. The same goes for a message
   that damage to an mbox has turned into body text.
-- Mail that came before a person's first note isn't a reply, since it may be their question. Any mail
-  from them that wasn't there when the first note was handed over is a reply, whatever its date. To
-  keep the first note from someone, opt them out.
+- Mail that came before a person's first note or first copy isn't a reply, since it may be their
+  question, unless it refers to a message of this campaign. Any mail from them that wasn't there when
+  the first note was handed over is a reply, whatever its date. To keep the first note from someone,
+  opt them out.
 - Earlier mail is known by its Message-ID, Date and Subject. With no Message-ID, it's known by its
   header and its file's size, or in an mbox by its text apart from a mail program's flags. So such a
   question counts as a reply if it's edited, or moved into or out of an mbox.

@@ -216,7 +216,12 @@ fn Desk.note_replies(edit self) {
   // This comes last, so that no crash can free a person whom the same mail holds back.
   spec unsettled = @book.handoffs
   @confirm(found.sent_ids)
-  proof replies.settling_changes_nothing(unsettled, @book.handoffs, @work.config.user())
+  proof replies.settling_changes_nothing(
+    @book.campaign,
+    unsettled,
+    @book.handoffs,
+    @work.config.user(),
+  )
   for message in news.mail {
     for author in message.authors {
       @mail_from.get_or_insert(author, Set()).add(message.fingerprint)
@@ -236,7 +241,7 @@ spec fn has_replies(book: Ledger, settings: Config) -> Bool {
     and news.not_mail.is_empty()
     and every message in news.mail {
       every person: Text {
-        if replies.is_reply(book.handoffs, message, person, settings.user())
+        if replies.is_reply(book.campaign, book.handoffs, message, person, settings.user())
             or replies.is_bounce(book.handoffs, message, person) {
           book.stops.has(person)
         }

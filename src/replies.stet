@@ -13,7 +13,7 @@ pub data Findings {
 
 // Says what these messages mean for the campaign. `user` is the person in her `from` setting.
 pub fn sort_out(book: Ledger, arrived: [Mail], user: Str) -> Findings {
-  claim are_findings(result, book.handoffs, arrived, user)
+  claim are_findings(result, book, arrived, user)
 
   // The harm: someone whom we've written to sends her new mail, and is written to again, whatever
   // automatic mail came with it. She may be a contact herself, and then what she sends to a contact
@@ -69,7 +69,7 @@ pub fn sort_out(book: Ledger, arrived: [Mail], user: Str) -> Findings {
   var found = Findings {}
   if arrived.is_empty() { return found }
 
-  index = Index(book.handoffs)
+  index = Index(book.campaign, book.handoffs)
   for message in arrived { found.add(index, message, user) }
 
   found
@@ -78,7 +78,8 @@ pub fn sort_out(book: Ledger, arrived: [Mail], user: Str) -> Findings {
 fn Findings.add(edit self, index: Index, message: Mail, user: Str) {
   claim every person: Text {
     @repliers.has(person)
-      == ((old @repliers).has(person) or is_reply(index.handoffs, message, person, user))
+      == ((old @repliers).has(person)
+        or is_reply(index.campaign, index.handoffs, message, person, user))
   }
 
   claim every person: Text {
@@ -122,10 +123,11 @@ fn Findings.add(edit self, index: Index, message: Mail, user: Str) {
   }
 }
 
-spec fn are_findings(found: Findings, handoffs: [Handoff], arrived: [Mail], user: Str) -> Bool {
+spec fn are_findings(found: Findings, book: Ledger, arrived: [Mail], user: Str) -> Bool {
+  handoffs = book.handoffs
   has_repliers = every person: Text {
     found.repliers.has(person)
-      == any message in arrived { is_reply(handoffs, message, person, user) }
+      == any message in arrived { is_reply(book.campaign, handoffs, message, person, user) }
   }
 
   has_bounced = every person: Text {
@@ -145,6 +147,7 @@ spec fn are_findings(found: Findings, handoffs: [Handoff], arrived: [Mail], user
 
 // Finds the handoffs that a message bears on, without a search of them all.
 type Index {
+  campaign: Str,
   handoffs: [Handoff],
   recipients_of: Map<Str, List<Text>>,
   earlier_mail: Map<Str, [Text]>,
@@ -154,8 +157,9 @@ type Index {
   claim lists_earlier_mail(@earlier_mail, @handoffs)
   claim lists_colleagues_mail(@colleagues_mail, @handoffs)
 
-fn Index.new(handoffs: [Handoff]) -> Index {
+fn Index.new(campaign: Str, handoffs: [Handoff]) -> Index {
   Index {
+    campaign,
     handoffs,
     recipients_of: recipients_by_id(handoffs),
     earlier_mail: mail_before_first_note(handoffs),
@@ -198,10 +202,12 @@ fn Index.answerers(self, message: Mail, user: Str) -> List<Text> {
 // Returns those who have replied by writing this, whether or not they've had a first note.
 fn Index.replying_authors(self, message: Mail, user: Str) -> List<Text> {
   claim every person: Text {
-    result.has(person) == is_replying_author(@handoffs, message, person, user)
+    result.has(person) == is_replying_author(@campaign, @handoffs, message, person, user)
   }
 
-  refers = not @recipients(message.references).is_empty()
+  // The id itself says whose message it is, even if a restored ledger has lost that.
+  refers = message.references.any(id => message_id.step_of(id, @campaign) is not none)
+    or not @recipients(message.references).is_empty()
   prove every past in @handoffs {
     if past.outcome is not :not_started and message.references.has(past.intent.message_id) {
       has_theirs(@handoffs, message.references, past.intent.person) and refers
@@ -336,8 +342,14 @@ spec fn lists_colleagues_mail(earlier: Map<Str, Set<Text>>, handoffs: [Handoff])
   }
 }
 
-pub spec fn is_reply(handoffs: [Handoff], message: Mail, person: Str, user: Str) -> Bool {
-  (message.kind is :ordinary and is_replying_author(handoffs, message, person, user))
+pub spec fn is_reply(
+  campaign: Str,
+  handoffs: [Handoff],
+  message: Mail,
+  person: Str,
+  user: Str,
+) -> Bool {
+  (message.kind is :ordinary and is_replying_author(campaign, handoffs, message, person, user))
     or (is_answer(handoffs, message, person, user)
       and not (message.kind is :auto_reply(automatic) and automatic.from.has(person))
       and not any past in handoffs { is_report_on(past, message) })
@@ -374,10 +386,18 @@ spec fn is_report_on(past: Handoff, message: Mail) -> Bool {
 }
 
 // The person wrote it, in answer to one of our messages or since they were first copied.
-spec fn is_replying_author(handoffs: [Handoff], message: Mail, person: Str, user: Str) -> Bool {
-  refers = any past in handoffs {
-    past.outcome is not :not_started and message.references.has(past.intent.message_id)
-  }
+spec fn is_replying_author(
+  campaign: Str,
+  handoffs: [Handoff],
+  message: Mail,
+  person: Str,
+  user: Str,
+) -> Bool {
+  opaque
+  refers = (any id in message.references { message_id.step_of(id, campaign) is not none })
+    or any past in handoffs {
+      past.outcome is not :not_started and message.references.has(past.intent.message_id)
+    }
 
   message.authors.has(person)
     and person != user
@@ -438,7 +458,7 @@ spec fn was_there(past: Handoff, message: Mail) -> Bool {
 }
 
 // Settling a message doesn't change what any mail is.
-pub proof fn settling_changes_nothing(was: [Handoff], now: [Handoff], user: Str) {
+pub proof fn settling_changes_nothing(campaign: Str, was: [Handoff], now: [Handoff], user: Str) {
   require now.size == was.size
   require every i in 0..was.size {
     now[i].intent == was[i].intent
@@ -447,7 +467,8 @@ pub proof fn settling_changes_nothing(was: [Handoff], now: [Handoff], user: Str)
 
   claim every message: Mail {
     every person: Text {
-      is_reply(now, message, person, user) == is_reply(was, message, person, user)
+      is_reply(campaign, now, message, person, user)
+          == is_reply(campaign, was, message, person, user)
         and is_bounce(now, message, person) == is_bounce(was, message, person)
     }
   }
