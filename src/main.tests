@@ -1101,6 +1101,31 @@ test "three runs at once send what one would" with scenarios {
   })
 }
 
+// Puts these files in place of state/, as a restore does.
+fn swap_state(files: [(Text, Text)]) {
+  io.rename("state", "old") catch e { panic("{e}") }
+  for (name, text) in files { write_file("state/{name}", text) }
+}
+
+fn copy_of_state() -> List<(Text, Text)> {
+  names: List<Text> = ["ledger.json", "lock", "outgoing.eml"]
+  names.filter_map(name => (name, try read_file("state/{name}")))
+}
+
+test "a slow run keeps others out even if its lock or its state is replaced" with scenarios {
+  is_swapped = each(false, true)
+  second = each("run", "away bob@b.example 2999-03-01")
+  with_campaign(() => {
+    Post.next_conduct = :slow
+    process = start_command("run")
+    expect process.wait_for_exit(10s) is none
+    if is_swapped { swap_state(copy_of_state()) } else { remove_file("state/lock") }
+
+    expect_refusal(second, "another followup is at work")
+    expect process.wait_for_exit(5m) == 0 and delivered() == "ann:hello bob:hello"
+  })
+}
+
 // A report on the message with this id, which it returns. It gives an address that's nobody's.
 fn delivery_report(action: Str, id: Str, fields: Str = "From: MAILER-DAEMON@mx.example\n") -> Text {
   """

@@ -127,6 +127,15 @@ rm send.sh
 expect_exit 1 run
 expect_text out "didn't send hello.txt to ann@example.org"
 
+begin lock_removed 'echo "$FOLLOWUP_TO" >> log
+[ -e pid ] || { echo $$ > pid; sleep 1; }'
+"$PROGRAM" run > /dev/null &
+wait_for_file pid
+rm state/lock
+expect_exit 0 run
+wait
+expect_log 'ann@example.org bob@example.net'
+
 begin together 'sleep 0.1; echo "$FOLLOWUP_TO" >> log'
 for _ in 1 2 3 4 5 6; do "$PROGRAM" run > /dev/null & done
 wait
