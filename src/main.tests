@@ -1126,6 +1126,54 @@ test "a slow run keeps others out even if its lock or its state is replaced" wit
   })
 }
 
+// More file operations than a run makes.
+const many_operations = 160
+
+test "whenever its lock or its state is replaced, a run and another command don't both act"
+    with scenarios {
+  set_time_limit(240s)
+  is_swapped = each(false, true)
+  second = each("run", "away bob@b.example 2999-03-01")
+  operation = each(1..=many_operations)
+  with_campaign(() => {
+    (_, meanwhile) = sim.pause_at_file_operation(
+      operation,
+      1m,
+      () => run_command("run"),
+      _ => {
+        if is_swapped { swap_state(copy_of_state()) } else { remove_file("state/lock") }
+        (run_command(second).exit_code, delivered())
+      },
+    )
+
+    if operation == many_operations { expect meanwhile is none }  // So none was left out.
+    people = Post.delivered.map(mail => mail.to)
+    expect people.size <= 2 and Set.of(people).size == people.size
+    (exit_code, sent_by_then) = meanwhile else return
+    expect exit_code is 0 | 1
+    if second != "run" and exit_code == 0 {
+      expect status_of("bob").ends_with("2999-03-01 00:00")
+      expect delivered().contains("bob") == sent_by_then.contains("bob")
+    }
+  })
+}
+
+test "whenever its state is swapped for a backup, a run sends only its own message" with scenarios {
+  set_time_limit(120s)
+  operation = each(1..=many_operations)
+  with_campaign(() => {
+    _ = run_command("run")
+    backup = copy_of_state()
+    move_clock(day)
+    (run, swapped) =
+      sim.pause_at_file_operation(operation, 1m, () => run_command("run"), _ => swap_state(backup))
+
+    if operation == many_operations { expect swapped is none }
+    expect delivered() == "ann:hello bob:hello cat:hello"
+      or (delivered() == "ann:hello bob:hello" and run.exit_code == 1)
+  })
+}
+
 // A report on the message with this id, which it returns. It gives an address that's nobody's.
 fn delivery_report(action: Str, id: Str, fields: Str = "From: MAILER-DAEMON@mx.example\n") -> Text {
   """
