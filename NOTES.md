@@ -25,6 +25,7 @@
 12. Being away only delays. It never shortens a wait or reopens a stopped sequence.
 13. A message goes to nobody but its contact and the address in that contact's own `cc` cell.
 14. A contact with no `cc` gets a message with no `Cc:` header.
+15. Two commands never both act on one campaign at once.
 
 ## Other rules
 - Addresses that differ only in case, a +tag or a domain's Unicode spelling are one person. Their
@@ -129,4 +130,7 @@
   due or a question is waiting. It still records replies and opt-outs, and prints its closing lines
   and questions. `plan` lists no messages, and `status`, `resolve` and `away` work as usual. A copy
   that's taken in meanwhile is dated at the ledger's latest time.
-- One command works on a campaign at a time. Another waits 15 seconds, and then fails.
+- While one command works on a campaign, another waits 15 seconds, and then fails. That's so even if
+  state/lock is removed or state/ is replaced. A copy of the campaign's whole folder is another campaign.
+- A command that's at work when state/ is replaced either fails, or goes on with the ledger that it
+  had and saves that over the new one.

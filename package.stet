@@ -2,7 +2,8 @@ stet 55 sha384:26ddffcae810c9e652173bd82c143449b901fbec22662ef3d37be99e9c436ea6b
 
 // All that this program may access. If its code needs more, stet check says what to add.
 limits src/main.stet
-  may read followup.json, contacts.csv, opt-outs.txt, templates, config, /etc/localtime, /usr/share/zoneinfo
+  // The campaign's folder is opened to lock it. Its files are listed too, so that they may be links.
+  may read ., followup.json, contacts.csv, opt-outs.txt, templates, config, /etc/localtime, /usr/share/zoneinfo
   may edit state
   // The user names the sending command in followup.json.
   may run anything

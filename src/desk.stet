@@ -341,14 +341,14 @@ pub fn Desk.send(edit self, pick: schedule.Pick) -> Attempt {
   claim sender.hand_over.calls.size <= 1
 
   // The ledger has allowed this very message, and its intent is on disk.
-  claim before sender.hand_over(_, _, draft) {
+  claim before sender.hand_over(_, _, draft, input) {
     (last Ledger.begin(_, allowed, _) returned _ and allowed == draft.intent)
       and (last store.Turn.save(_, saved) returned _ and is_intended(saved, draft.intent))
-      and (last store.Turn.stage(_, staged) returned _ and staged == draft.text)
+      and (last store.Turn.stage(_, text) returned path and text == draft.text and path == input)
   }
 
   // The mail is addressed to the person whom the ledger judged.
-  claim before sender.hand_over(_, _, draft) {
+  claim before sender.hand_over(_, _, draft, _) {
     (last compose.draft(_, _, _, _, _) returned composed and composed == draft)
       and address.person(draft.recipient) == draft.intent.person
   }
@@ -363,7 +363,7 @@ pub fn Desk.send(edit self, pick: schedule.Pick) -> Attempt {
   }
 
   // The harms: a copy to someone else's colleague, or to someone who should get nothing.
-  claim before sender.hand_over(_, _, draft) {
+  claim before sender.hand_over(_, _, draft, _) {
     row = (old @work).contacts[pick.contact]
     draft.recipient == row.address.as_str()
       and if draft.cc is some(copied) {
@@ -385,8 +385,8 @@ pub fn Desk.send(edit self, pick: schedule.Pick) -> Attempt {
 
   // The next wait begins once the command has ended, however long that took.
   claim before Ledger.finish(_, ending, now) {
-    (last sender.hand_over(_, _, _) returned seen and ending == seen.ending)
-      and after sender.hand_over(_, _, _) returned _ {
+    (last sender.hand_over(_, _, _, _) returned seen and ending == seen.ending)
+      and after sender.hand_over(_, _, _, _) returned _ {
         any Clock.now() returned time { time == now }
       }
   }
@@ -403,9 +403,9 @@ pub fn Desk.send(edit self, pick: schedule.Pick) -> Attempt {
     return :refused(reason)
   }
 
-  @turn.stage(draft.text)
+  staged = @turn.stage(draft.text)
   @turn.save(@book)
-  result = sender.hand_over(@turn, @work.config, draft)
+  result = sender.hand_over(@turn, @work.config, draft, staged)
   @book.finish(result.ending, Clock.now())
   @turn.save(@book)
   :made(result, draft.cc)

@@ -74,8 +74,9 @@ claim never uses files except [
   store.Turn.stage,
 ]
 
-// The lock is only released by closing it.
+// The locks are only released by closing them.
 claim never uses io.File.unlock
+claim never uses Disk.lock except [store.try_to_lock_folder]
 
 const needs_answer: u8 = 3
 

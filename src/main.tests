@@ -1108,7 +1108,7 @@ fn swap_state(files: [(Text, Text)]) {
 }
 
 fn copy_of_state() -> List<(Text, Text)> {
-  names: List<Text> = ["ledger.json", "lock", "outgoing.eml"]
+  names = io.list_names("state") catch e { panic("{e}") }
   names.filter_map(name => (name, try read_file("state/{name}")))
 }
 

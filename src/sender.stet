@@ -10,7 +10,7 @@ pub data Result { ending: ledger.Ending, detail: Text = "" }
 
 // Gives the command the staged message as its standard input, and waits until it and every process
 // that it started have ended.
-pub fn hand_over(turn: store.Turn, settings: Config, draft: compose.Draft) -> Result {
+pub fn hand_over(turn: store.Turn, settings: Config, draft: compose.Draft, staged: Path) -> Result {
   claim never uses programs except [Exec.from_file, exec.run]
   claim exec.run.calls.size <= 1
   claim if exec.run returned _ { result.ending is not :not_started }
@@ -22,14 +22,17 @@ pub fn hand_over(turn: store.Turn, settings: Config, draft: compose.Draft) -> Re
     any exec.run(_, _, _, _, _, _) returned ran { ran.status is :exited(0) }
   }
 
-  // The command's whole tree holds the campaign's lock, and what it reads is the staged message.
+  // The command's whole tree holds the campaign's locks, and what it reads is the staged message.
   claim before exec.run(_, options, _, _, _, _) {
-    (last Exec.from_file(file, _) returned :ok(shared)
-        and file == turn.lock.handle
-        and options.extra_fds.has(shared.id()))
+    (any Exec.from_file(file, _) returned :ok(shared) {
+      file == turn.lock.handle and options.extra_fds.has(shared.id())
+    })
+      and (any Exec.from_file(file, _) returned :ok(shared) {
+        file == turn.folder.handle and options.extra_fds.has(shared.id())
+      })
       and options.group is :tree(_)
       and options.input is :file(path, :read)
-      and path == store.staged_message
+      and path == staged
   }
 
   // It's her command, and it's told the draft's own recipient, id and copy.
@@ -41,19 +44,20 @@ pub fn hand_over(turn: store.Turn, settings: Config, draft: compose.Draft) -> Re
       and (cc.name == "FOLLOWUP_CC" and cc.value == (draft.cc?.as_str() else ""))
   }
 
-  :ok(lock) = Exec.from_file(turn.lock.handle, 0)
-    else return Result { ending: :not_started, detail: "the lock can't be shared with it" }
+  unshared = Result { ending: :not_started, detail: "the lock can't be shared with it" }
+  :ok(lock) = Exec.from_file(turn.lock.handle, 0) else return unshared
+  :ok(folder) = Exec.from_file(turn.folder.handle, 0) else return unshared
 
   options = exec.Start {
     // If we were killed while writing to a pipe, the command could send half a message as if it
     // were whole. A file can't be cut short.
-    input: :file(store.staged_message, :read),
+    input: :file(staged, :read),
     output: :discard,
     error: :inherit,
-    // If we're killed, so is the whole tree, and it holds the lock until the last process is gone.
+    // If we're killed, so is the whole tree, and it holds the locks until the last process is gone.
     // So the next run can't look for evidence, or resend, while this delivery is still under way.
     group: :tree(settings.send_timeout()),
-    extra_fds: [lock.id()],
+    extra_fds: [lock.id(), folder.id()],
     settings: [
       exec.any_env("FOLLOWUP_TO", draft.recipient),
       exec.any_env("FOLLOWUP_MESSAGE_ID", draft.intent.message_id),

@@ -1,23 +1,28 @@
 // Keeps the ledger in state/. Each save replaces the whole file, so a crash leaves the old ledger
 // or the new one, and there's never a torn record to guess about.
+import codec
 import io
 import json { Json }
 import system
+import tasks
 import ./ledger { Ledger }
 import ./mistake { Mistake }
 
 const ledger_file: Path = "state/ledger.json"
-pub const staged_message: Path = "state/outgoing.eml"
+const staged_prefix = "outgoing-"
 
 // Long enough for a killed run's sending command to be cleared away.
 const lock_wait = 15s
 
-// Holding this keeps every other run out of the campaign.
-pub type Turn { pub readonly lock: io.File }
+// Holding this keeps every other run out of the campaign. The lock on its folder lasts whatever is
+// done to state/. The one in state/ also works between machines, and between folders that share it.
+pub type Turn { pub readonly lock: io.File, pub readonly folder: io.File }
 
 pub fn take_turn() -> Turn {
   claim if succeeds {
-    any wait_for_turn() returned turn { turn.lock.handle == result.lock.handle }
+    any wait_for_turn() returned turn {
+      turn.lock.handle == result.lock.handle and turn.folder.handle == result.folder.handle
+    }
   }
 
   if not io.exists(ledger_file) {
@@ -36,12 +41,41 @@ fn wait_for_turn() -> Turn {
       and not is_shared
   }
 
-  lock = io.open_to_write("state/lock")
-  lock.lock(lock_wait) catch io.Error { reason: :busy, .. } {
-    fail Mistake { message: "another followup is at work on this campaign" }
+  claim if succeeds {
+    any try_to_lock_folder() returned some(locked) { locked.handle == result.folder.handle }
   }
 
-  Turn { lock }
+  deadline = Clock.monotonic() + lock_wait
+  lock = io.open_to_write("state/lock")
+  lock.lock(lock_wait) catch io.Error { reason: :busy, .. } { fail busy() }
+  loop {
+    if take try_to_lock_folder() is some(folder) { return Turn { lock, folder } }
+    if Clock.monotonic() >= deadline or tasks.sleep(50ms) is not :woke { fail busy() }
+  }
+}
+
+fn busy() -> Mistake {
+  Mistake { message: "another followup is at work on this campaign" }
+}
+
+// An exclusive lock would need the right to edit the whole folder, and then none of its files could
+// be a link. So each command takes a shared one, and keeps it only if it then finds no other.
+fn try_to_lock_folder() -> io.File? {
+  claim if succeeds and result is some(folder) {
+    last Disk.lock(locked, 0, 1, :shared) returned :done
+      and locked == folder.handle
+      and after Disk.lock(_, _, _, _) returned _ {
+        Disk.is_locked(folder.handle, 0, 1) returned :unlocked
+      }
+  }
+
+  folder = io.open(".")
+  if Disk.lock(folder.handle, 0, 1, :shared) is :failed(reason) { fail folder.error(reason) }
+  match Disk.is_locked(folder.handle, 0, 1) {
+    :unlocked => folder
+    :locked => none
+    :failed(reason) => fail folder.error(reason)
+  }
 }
 
 // Nothing else makes a ledger, since taking a lost one for an empty one would resend everything.
@@ -101,13 +135,20 @@ pub fn Turn.save(self, book: Ledger) {
   io.save(ledger_file, json.pretty(json.encode(book)))
 }
 
-// Puts a message where the sending command will read it. A crash has no use for it afterward.
-pub fn Turn.stage(self, message: Str) {
+// Returns a file with the message, for the sending command to read. Each has a name of its own,
+// which can't lead to an earlier message if state/ is replaced. A crash has no use for it
+// afterward.
+pub fn Turn.stage(self, message: Str) -> Path {
   claim if succeeds {
-    last io.save(path, contents, _) returned _
-      and path == staged_message
-      and contents == message.bytes
+    last io.save(path, contents, _) returned _ and path == result and contents == message.bytes
   }
 
-  io.save(staged_message, message, durable: false)
+  for name in io.list_names("state") {
+    if name.starts_with(staged_prefix) { io.remove("state/{name}", durable: false) }
+  }
+
+  name = staged_prefix + codec.hex(Random.bytes(12))
+  staged: Path = "state/{name}"
+  io.save(staged, message, durable: false)
+  staged
 }

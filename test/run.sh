@@ -78,23 +78,26 @@ expect_exit 0 run
 expect_log 'ann@example.org bob@example.net'
 
 # If the process that would clear the tree away is killed too, a delivery can outlive the run. It
-# still holds the lock, so the next run waits, and then finds its copy.
-begin survivor 'echo "$FOLLOWUP_TO" >> log
-[ -e tracker ] || {
-  (
-    echo $PPID > tracker
-    for _ in $(seq 600); do [ -e go ] || sleep 0.05; done
-    echo "Message-ID: <$FOLLOWUP_MESSAGE_ID>" > mail/sent/late
-  ) &
-  wait
-}'
-"$PROGRAM" run > /dev/null &
-wait_for_file tracker
-kill -STOP $!  # so that it dies with the message in flight
-kill -KILL "$(cat tracker)" $!
-(sleep 1; touch go) &
-expect_exit 0 run
-expect_log 'ann@example.org bob@example.net'
+# still holds the locks, so the next run waits even with state/lock gone, and then finds its copy.
+for lock in kept removed; do
+  begin "survivor_$lock" 'echo "$FOLLOWUP_TO" >> log
+  [ -e tracker ] || {
+    (
+      echo $PPID > tracker
+      for _ in $(seq 600); do [ -e go ] || sleep 0.05; done
+      echo "Message-ID: <$FOLLOWUP_MESSAGE_ID>" > mail/sent/late
+    ) &
+    wait
+  }'
+  "$PROGRAM" run > /dev/null &
+  wait_for_file tracker
+  kill -STOP $!  # so that it dies with the message in flight
+  kill -KILL "$(cat tracker)" $!
+  if [ $lock = removed ]; then rm state/lock; fi
+  (sleep 1; touch go) &
+  expect_exit 0 run
+  expect_log 'ann@example.org bob@example.net'
+done
 
 begin terminated 'echo $$ > pid
 for _ in $(seq 600); do [ -e go ] || sleep 0.05; done
@@ -135,6 +138,16 @@ rm state/lock
 expect_exit 0 run
 wait
 expect_log 'ann@example.org bob@example.net'
+
+# Locking the campaign's folder doesn't keep what's in it from being links.
+begin linked
+mkdir ../elsewhere
+for name in contacts.csv followup.json mail opt-outs.txt state templates; do
+  mv "$name" ../elsewhere
+  ln -s "../elsewhere/$name" .
+done
+expect_exit 0 run
+expect_text out 'Used today: 2 of 2.'
 
 begin together 'sleep 0.1; echo "$FOLLOWUP_TO" >> log'
 for _ in 1 2 3 4 5 6; do "$PROGRAM" run > /dev/null & done
