@@ -562,6 +562,34 @@ test "a reply in the sent folder is no evidence, even with our Message-ID" with 
   })
 }
 
+fn set_sent(place: Str) {
+  change_file("followup.json", `"sent": "sent"`, "\"sent\": \"{place}\"")
+}
+
+test "a message that failed is asked about even if the sent folder holds state/" with scenarios {
+  with_campaign(() => {
+    set_sent(".")
+    Post.next_conduct = :fails_before
+    expect run_command("run").stdout.contains("followup resolve 1 resend\n")
+    expect run_command("resolve 1 resend").exit_code == 0
+  })
+}
+
+// Leaves Ann's first note where versions with one name for every message staged it.
+fn stage_as_older_versions_did() {
+  write_file("state/outgoing.eml", "To: ann@a.example\nMessage-ID: <{old_id(1)}>\n\nHi\n")
+}
+
+test "a message that an older version staged is no evidence" with scenarios {
+  with_campaign(() => {
+    write_history(["uncertain"])
+    set_sent(".")
+    stage_as_older_versions_did()
+    expect run_command("resolve 1 resend")
+      == CommandResult { stdout: "ann@a.example: hello (approved resend) is due\n" }
+  })
+}
+
 test "a note to her own address is settled by its copy, which isn't a reply" with scenarios {
   with_campaign(() => {
     change_file("followup.json", `"sent": "sent"`, `"sent": "inbox"`)
