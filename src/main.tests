@@ -590,6 +590,65 @@ test "a message that an older version staged is no evidence" with scenarios {
   })
 }
 
+test "wherever a run stops, nothing that it leaves is evidence, even in a backup" with scenarios {
+  set_time_limit(120s)
+  place = each(".", "state")
+  operation = each(1..=many_operations)
+  with_campaign(() => {
+    set_sent(place)
+    Post.next_conduct = :fails_before
+    (_, killed) = sim.pause_at_file_operation(
+      operation,
+      1m,
+      () => run_command("run"),
+      caller => {
+        for (name, text) in copy_of_state() { write_file("backup/{name}", text) }
+        sim.kill(caller)
+      },
+    )
+
+    if operation == many_operations { expect killed is none }  // So no operation was left out.
+    expect status_of("ann") is "hello is due" | "held, since a message may have gone out"
+    remove_file("state/ledger.json")
+    expect run_command("init").exit_code == 0
+  })
+}
+
+test "whatever the sent folder holds, just a copy that her command files counts" with scenarios {
+  (place, filed) = each(
+    (".", "outgoing.eml"),
+    (".", "sent/state/outgoing.eml"),
+    ("../here", "copy.eml"),
+    ("state", "state/outgoing-1.eml"),
+  )
+  with_campaign(() => {
+    set_sent(place)
+    kill_during_send(:hangs_after)
+    expect run_command("run").exit_code == 3
+    write_file(filed, Post.delivered[0].text)
+    expect run_command("run").exit_code == 0 and play_out("ann") == "hello nudge last"
+    expect read_file(filed) is not none
+  })
+}
+
+test "what an older version staged neither stops init nor fills a restored ledger" with scenarios {
+  place = each(".", "state", "state/outgoing.eml")
+  is_lost = each(false, true)
+  with_campaign(() => {
+    write_history([])
+    write_file("contacts.csv", "email,name\nann@a.example,Ann\n")
+    set_sent(place)
+    stage_as_older_versions_did()
+    if is_lost {
+      remove_file("state/ledger.json")
+      expect_refusal("init --recover 0123456789abcdef", "no message of campaign")
+      expect run_command("init").exit_code == 0
+    }
+
+    expect status_of("ann") == "hello is due"
+  })
+}
+
 test "a note to her own address is settled by its copy, which isn't a reply" with scenarios {
   with_campaign(() => {
     change_file("followup.json", `"sent": "sent"`, `"sent": "inbox"`)
