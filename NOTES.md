@@ -26,6 +26,7 @@
 13. A message goes to nobody but its contact and the address in that contact's own `cc` cell.
 14. A contact with no `cc` gets a message with no `Cc:` header.
 15. Two commands never both act on one campaign at once.
+16. Nothing that the program keeps for itself is evidence that a message went out.
 
 ## Other rules
 - Addresses that differ only in case, a +tag or a domain's Unicode spelling are one person. Their
@@ -107,6 +108,9 @@
   cell that a template needs, or a file among the replies that isn't mail. Hidden files and a
   Maildir's own indexes are passed over. An index is a file at its top whose name begins with
   courier, dovecot, maildirfolder, maildirsize or subscriptions.
+- The sent folder may hold the campaign's folder, and a copy that my command files there counts. Any
+  command empties state/outgoing.eml, where older versions staged a message. One in an old backup is
+  read as any other file is.
 - A Maildir is a folder that has a `cur` or a `new`. A hidden subfolder with neither isn't read.
 - A link inside a mail folder can't lead out of it. List its target under `replies` instead.
 - Editing `steps` never repeats anything: nobody gets the same position or the same template name

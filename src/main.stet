@@ -76,7 +76,7 @@ claim never uses files except [
 
 // The locks are only released by closing them.
 claim never uses io.File.unlock
-claim never uses Disk.lock except [store.try_to_lock_folder]
+claim never uses Disk.lock except [store.lock_folder]
 
 const needs_answer: u8 = 3
 

@@ -9,7 +9,11 @@ import ./ledger { Ledger }
 import ./mistake { Mistake }
 
 const ledger_file: Path = "state/ledger.json"
-const staged_prefix = "outgoing-"
+
+// Her sent folder may hold state/, or a backup of it. A hidden file is never read as mail, so a
+// staged message can't pass for a copy. Older versions staged each one in plain sight.
+const staged_prefix = ".outgoing-"
+const old_staged_message: Path = "state/outgoing.eml"
 
 // Long enough for a killed run's sending command to be cleared away.
 const lock_wait = 15s
@@ -42,16 +46,17 @@ fn wait_for_turn() -> Turn {
   }
 
   claim if succeeds {
-    any try_to_lock_folder() returned some(locked) { locked.handle == result.folder.handle }
+    any lock_folder(_) returned locked { locked.handle == result.folder.handle }
   }
 
   deadline = Clock.monotonic() + lock_wait
   lock = io.open_to_write("state/lock")
   lock.lock(lock_wait) catch io.Error { reason: :busy, .. } { fail busy() }
-  loop {
-    if take try_to_lock_folder() is some(folder) { return Turn { lock, folder } }
-    if Clock.monotonic() >= deadline or tasks.sleep(50ms) is not :woke { fail busy() }
-  }
+  folder = lock_folder(deadline)
+
+  // It's emptied and not removed, since her settings or a link may name it.
+  if (io.stat(old_staged_message)?.size else 0) > 0 { io.save(old_staged_message, "") }
+  Turn { lock, folder }
 }
 
 fn busy() -> Mistake {
@@ -60,21 +65,25 @@ fn busy() -> Mistake {
 
 // An exclusive lock would need the right to edit the whole folder, and then none of its files could
 // be a link. So each command takes a shared one, and keeps it only if it then finds no other.
-fn try_to_lock_folder() -> io.File? {
-  claim if succeeds and result is some(folder) {
+fn lock_folder(deadline: MonotonicTime) -> io.File {
+  claim if succeeds {
     last Disk.lock(locked, 0, 1, :shared) returned :done
-      and locked == folder.handle
+      and locked == result.handle
       and after Disk.lock(_, _, _, _) returned _ {
-        Disk.is_locked(folder.handle, 0, 1) returned :unlocked
+        Disk.is_locked(result.handle, 0, 1) returned :unlocked
       }
   }
 
-  folder = io.open(".")
-  if Disk.lock(folder.handle, 0, 1, :shared) is :failed(reason) { fail folder.error(reason) }
-  match Disk.is_locked(folder.handle, 0, 1) {
-    :unlocked => folder
-    :locked => none
-    :failed(reason) => fail folder.error(reason)
+  loop {
+    folder = io.open(".")
+    if Disk.lock(folder.handle, 0, 1, :shared) is :failed(reason) { fail folder.error(reason) }
+    match Disk.is_locked(folder.handle, 0, 1) {
+      :unlocked => return folder
+      :locked => folder.close()
+      :failed(reason) => fail folder.error(reason)
+    }
+
+    if Clock.monotonic() >= deadline or tasks.sleep(50ms) is not :woke { fail busy() }
   }
 }
 
