@@ -1965,6 +1965,33 @@ test "an mbox's automatic mail settles messages, and 0 days away costs no place"
   })
 }
 
+test "a Maildir's message isn't cut at a From line, though an mbox is" with scenarios {
+  envelope = "From MAILER-DAEMON Mon Jan  6 10:00:00 2020\n"
+  with_campaign(() => {
+    write_history(List.filled(3, Text("accepted")))
+    change_file("followup.json", `["inbox"]`, `["inbox", "box"]`)
+    bounce = delivery_report("failed", old_id(1))
+      .replace("This is the mail system", "From the mail system: it failed")
+      .replace("From: Ada", "From ada@f.example Mon Jan  6 09:01:00 2020\nFrom: Ada")
+    write_file("inbox/new/1", envelope + bounce)
+    write_file(
+      "inbox/cur/2",
+      "{envelope}From: forms@x.example\n\nFrom our signup form:\nReply-To: bob@b.example\n",
+    )
+    write_file(
+      "box",
+      "{envelope}From: news@x.example\n\nHi\n\n{envelope}From: cleo@c.example\n\nNo\n",
+    )
+    expect run_command("status").stdout == """
+      ann@a.example: bounced
+      bob@b.example: nudge is due
+      cleo@c.example: replied
+      Used today: 0 of 20.
+
+      """
+  })
+}
+
 test "mail that only looks automatic is a reply, and an old ledger's replies stay" with scenarios {
   with_campaign(() => {
     write_history(List.filled(6, Text("accepted")), `"eve@e.example": "replied"`)
