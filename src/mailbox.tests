@@ -274,6 +274,63 @@ table Action | field: Str                              | meaning: Str {
 
 type Actions = List<Action> where it.size <= 4
 
+table Line  | text: Str {
+  separator | "From b Tue"
+  sentence  | "From the mail system: it failed."
+  quoted    | ">From c Wed"
+  author    | "Reply-To: bob@b"
+  id        | "Message-ID: <2@f>"
+  blank     | ""
+}
+
+type Lines = List<Line> where it.size <= 6
+
+// A place that she may list, and a file there that's in a Maildir's cur or new.
+const maildir_files: List<(Path, Text)> = [
+  ("box", "box/new/1"),
+  ("box", "box/cur/1:2,S"),
+  ("box", "box/.Archive/cur/1"),
+  ("box/new", "box/new/1"),
+  ("box/cur/", "box/cur/1"),
+]
+
+test "a Maildir's file is one message whatever its lines, with an envelope or without" (
+  in_header: Lines,
+  in_body: Lines,
+) {
+  (place, path) = each(maildir_files)
+  fields = in_header.filter(line => line is not :blank).map(line => "{line.text}\n").join("")
+  body = in_body.map(line => "{line.text}\n").join("")
+  report = multipart(["\n{body}", failed_part, "Content-Type: message/rfc822\n\n{body}"])
+  message = each("From: ann@a\n{fields}\n{body}", report)
+
+  var readings = List<Mail>()
+  for envelope in ["", "From a Mon\n", "From a Mon\nFrom a Mon\n"] {
+    Fs.files[path] = "{envelope}{message}".bytes
+    var mailbox = Mailbox()
+    [found] = mailbox.read_new([place]).mail else panic("there's one message")
+    readings.push(Mail { ..found, fingerprint: "" })
+  }
+
+  expect readings.all(found => found == readings[0])
+}
+
+test "only a file right in a cur or a new is one message" {
+  path = each("box/mbox", "box/cur/old/mbox", "box/newer/mbox", "box/saved/new")
+  Fs.files["box/cur/.keep"] = []
+  Fs.files[path] = "From a Mon\nFrom: ann\n\nFrom b Tue\nFrom: bob\n\nHi".bytes
+  var mailbox = Mailbox()
+  expect mailbox.authors("box") == "ann bob"
+}
+
+// A ledger may know it by the fingerprint that it has in an mbox.
+test "a Maildir's message with an envelope has its mbox's fingerprint" (letter: Letter) {
+  Fs.files["box/cur/1"] = letter.written("Status: RO\n").bytes
+  var mailbox = Mailbox()
+  expect mailbox.read_new(["box"]).mail.map(found => found.fingerprint)
+    == fingerprints_in(letter.written(""))
+}
+
 test "a report's actions decide what it is, and its other parts don't" (actions: Actions) {
   blocks = actions.map(action => "\nFinal-Recipient: rfc822; a@a\n{action.field}\nStatus: 5.1.1\n")
   kind = kind_read(multipart([
