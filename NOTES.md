@@ -112,6 +112,10 @@
   command empties state/outgoing.eml, where older versions staged a message. One in an old backup is
   read as any other file is.
 - A Maildir is a folder that has a `cur` or a `new`. A hidden subfolder with neither isn't read.
+- Each file in a `cur` or a `new` is one message, whatever its lines, even if I list that folder by
+  itself. Any other file that begins with a `From ` line is an mbox, and so is one that I list by name.
+- A Maildir's question with an envelope line, no Message-ID and a later line that begins `From ` counts
+  as a reply if an older version recorded it, since that only knew its first part.
 - A link inside a mail folder can't lead out of it. List its target under `replies` instead.
 - Editing `steps` never repeats anything: nobody gets the same position or the same template name
   twice, so some people may miss a step that was inserted or moved.

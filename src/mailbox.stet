@@ -15,7 +15,7 @@ pub fn Mailbox.new() -> Mailbox { Mailbox {} }
 pub data News { mail: List<Mail> = [], not_mail: List<Text> = [] }
 
 // `name` is below `places[place]`, and is empty if that place is itself the file.
-data File { place: Size, name: Text, stat: io.Stat }
+data File { place: Size, name: Text, stat: io.Stat, may_be_mbox: Bool }
 
 const max_listings = 20
 
@@ -27,7 +27,7 @@ pub fn Mailbox.read_new(edit self, places: [Path]) -> News {
     var has_read_all = true
     for file in files {
       path = places[file.place].inside(file.name) else places[file.place]
-      @read_if_changed(path, file.stat, edit news) catch io.Error { reason: :missing, .. } {
+      @read_if_changed(path, file, edit news) catch io.Error { reason: :missing, .. } {
         has_read_all = false
       }
     }
@@ -40,10 +40,10 @@ pub fn Mailbox.read_new(edit self, places: [Path]) -> News {
   fail Mistake { message: "a mail folder keeps changing, or has a broken link" }
 }
 
-fn Mailbox.read_if_changed(edit self, path: Path, stat: io.Stat, edit news: News) {
+fn Mailbox.read_if_changed(edit self, path: Path, file: File, edit news: News) {
   name = path.display()
-  if @seen.get(name) == stat { return }
-  for index, message in take read_messages(path, stat.size) {
+  if @seen.get(name) == file.stat { return }
+  for index, message in take read_messages(path, file) {
     if take message is some(parsed) {
       news.mail.push(parsed)
     } else if index == 0 {
@@ -51,14 +51,15 @@ fn Mailbox.read_if_changed(edit self, path: Path, stat: io.Stat, edit news: News
     }
   }
 
-  @seen[name] = stat
+  @seen[name] = file.stat
 }
 
-// Gives none for what isn't mail. Only an mbox, or mail whose body matters, is read to its end.
-fn read_messages(path: Path, file_size: Int) -> List<Mail?> {
+// Gives none for what isn't mail. A file is only read to its end if it begins as an mbox does, or
+// if its body matters.
+fn read_messages(path: Path, file: File) -> List<Mail?> {
   var reader = io.reader(path)
   first = reader.read_line() else return []
-  if is_separator(first) { return read_mbox(edit reader, first) }
+  if is_separator(first) { return read_mbox(edit reader, first, file.may_be_mbox) }
 
   var header = concat([first, "\n"])
   while reader.read_line() is some(line) and not line.is_empty() {
@@ -66,15 +67,16 @@ fn read_messages(path: Path, file_size: Int) -> List<Mail?> {
   }
 
   body = if mail.needs_body(header) { reader.read_all() } else { [] }
-  [mail.parse(header, file_size, body)]
+  [mail.parse(header, file.stat.size, body)]
 }
 
 // A message's mark is a checksum of its separator and its body, so its neighbors don't change it.
-fn read_mbox(edit reader: io.Reader, first_separator: [u8]) -> List<Mail?> {
+// Unless `may_have_more`, the file is one message that a delivery agent left its envelope line on.
+fn read_mbox(edit reader: io.Reader, first_separator: [u8], may_have_more: Bool) -> List<Mail?> {
   var messages = List<Mail?>(), header = List<u8>(), body = List<u8>()
   var checksum = crc.crc32(0, first_separator), is_in_header = true, keeps_body = false
   while reader.read_line() is some(line) {
-    if is_separator(line) {
+    if may_have_more and is_separator(line) {
       messages.push(mail.parse(header, checksum, body))
       (header, body, checksum, is_in_header) = ([], [], crc.crc32(0, line), true)
     } else if not is_in_header {
@@ -101,10 +103,12 @@ fn list_files(places: [Path]) -> List<File> {
   for place, path in places {
     stat = io.stat(path) else fail io.error(path, :missing)
     if stat.kind is :file {
-      files.push(File { place, name: "", stat })
+      files.push(File { place, name: "", stat, may_be_mbox: true })
       continue
     }
 
+    // She may list a Maildir's cur or new by itself.
+    top = io.real_path(path)
     entries = io.walk(path, enter: _ => true)
     maildirs = Set.of(
       entries
@@ -115,7 +119,9 @@ fn list_files(places: [Path]) -> List<File> {
       if holds_mail(entry.name, entry.stat.kind, maildirs) {
         // A link itself stays the same when mail is added to its target.
         target = if entry.stat.kind is :link { io.stat(entry.path) } else { none }
-        files.push(File { place, name: entry.name, stat: target else entry.stat })
+        (folder, _) = split(entry.name)
+        may_be_mbox = split(if folder.is_empty() { top } else { folder }).1 is not "cur" | "new"
+        files.push(File { place, name: entry.name, stat: target else entry.stat, may_be_mbox })
       }
     }
   }

@@ -343,7 +343,7 @@ test "a reply counts in a Maildir's subfolder that has lost its empty cur" with 
 test "a reply is seen even if a mail program moves it during the look" with scenarios {
   set_time_limit(120s)
   (from, to): (Path, Path) = each(("inbox/new/1", "inbox/cur/1:2,S"), ("archive/1", "inbox/cur/1"))
-  operation = each(1..=60)
+  operation = each(1..=80)
   with_campaign(() => {
     add_reply_places()
     _ = run_command("run")
@@ -355,7 +355,7 @@ test "a reply is seen even if a mail program moves it during the look" with scen
       _ => io.rename(from, to) catch e { panic("{e}") },
     )
 
-    if operation == 60 { expect moved is none }  // So no operation was left out.
+    if operation == 80 { expect moved is none }  // So no operation was left out.
     expect status.stdout.starts_with("ann@a.example: replied\n")
   })
 }
