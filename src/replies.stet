@@ -72,6 +72,16 @@ pub fn sort_out(book: Ledger, arrived: [Mail], user: Str) -> Findings {
   index = Index(book.campaign, book.handoffs)
   for message in arrived { found.add(index, message, user) }
 
+  // The harms above are cases of this.
+  prove every message in arrived {
+    every person: Text {
+      if message.kind is :ordinary
+          and is_replying_author(book.campaign, book.handoffs, message, person, user) {
+        found.repliers.has(person)
+      }
+    }
+  }
+
   found
 }
 
