@@ -71,3 +71,18 @@ grep -q '^p2@example.org: away, and nudge.txt is due 2999-03-01 00:00$' out
 [ "$(grep -c ': away, and' out)" = $((count / 3 + 1)) ]
 [ "$(grep -c ': bounced$' out)" = $(((count + 2) / 3)) ]
 [ "$(grep -c ': replied$' out)" = 0 ]
+
+# One colleague, who's on every row, wrote all the mail before they were first copied.
+rm -r state mail/sent
+mkdir mail/sent
+awk -v count="$count" 'BEGIN {
+  for (i = 1; i <= count; i++) print "From raj Mon\nFrom: raj@example.org\nMessage-ID: <" i "@raj>\n"
+}' > mail/inbox
+sed -i '2,$s/[^,]*$/raj@example.org/' contacts.csv
+"$PROGRAM" init > /dev/null
+"$PROGRAM" run > out
+[ "$(grep -c ', cc raj@example.org$' out)" = 10 ]
+sed -i 's/"daily_limit": 10/"daily_limit": 11/' followup.json
+"$PROGRAM" plan | grep -q '^would send hello.txt to p11@example.org, cc raj@example.org$'
+printf 'From raj Tue\nFrom: raj@example.org\nMessage-ID: <stop@raj>\n' >> mail/inbox
+"$PROGRAM" plan | grep -q '^would send hello.txt to p11@example.org$'
