@@ -1261,6 +1261,23 @@ test "whenever its state is swapped for a backup, a run sends only its own messa
   })
 }
 
+test "whenever its state is swapped for an identical copy, an away that succeeds holds"
+    with scenarios {
+  set_time_limit(120s)
+  operation = each(1..=many_operations)
+  with_campaign(() => {
+    (away, swapped) = sim.pause_at_file_operation(
+      operation,
+      1m,
+      () => run_command("away bob@b.example 2999-03-01"),
+      _ => swap_state(copy_of_state()),
+    )
+
+    if operation == many_operations { expect swapped is none }
+    expect away.exit_code == 1 or status_of("bob").ends_with("2999-03-01 00:00")
+  })
+}
+
 // A report on the message with this id, which it returns. It gives an address that's nobody's.
 fn delivery_report(action: Str, id: Str, fields: Str = "From: MAILER-DAEMON@mx.example\n") -> Text {
   """
