@@ -61,9 +61,9 @@
 - Mail with no address in From, Sender or Reply-To and no reference to a message of ours is nobody's
   reply, even if its Return-Path is a contact, and it doesn't stop a run. The same goes for a message
   that damage to an mbox has turned into body text.
-- Mail that came before a person's first note or first copy isn't a reply, since it may be their
+- Mail that came before a person had either a note or a copy isn't a reply, since it may be their
   question, unless it refers to a message of this campaign. Any mail from them that wasn't there when
-  the first note was handed over is a reply, whatever its date. To keep the first note from someone,
+  their first note was handed over is a reply, whatever its date. To keep the first note from someone,
   opt them out.
 - Earlier mail is known by its Message-ID, Date and Subject. With no Message-ID, it's known by its
   header and its file's size, or in an mbox by its text apart from a mail program's flags. So such a

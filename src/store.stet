@@ -141,7 +141,10 @@ pub fn Turn.save(self, book: Ledger) {
     }
   }
 
+  // If state/ is swapped meanwhile, the save may end up in the folder that was moved away.
+  folder = io.open("state")
   io.save(ledger_file, json.pretty(json.encode(book)))
+  if io.stat("state")?.is_same_file(folder.stat()) != true { fail folder.error(:changed) }
 }
 
 // Returns a file with the message, for the sending command to read. Each has a name of its own,
