@@ -7,8 +7,8 @@ import tasks
 import time
 import extra/mime
 import server/scenarios {
-  CommandResult, becomes_true, power_loss, day, hour, move_clock, read_file, remove_file,
-  run_command, start_command, write_file,
+  CommandResult, HostProcess, becomes_true, power_loss, day, hour, move_clock, read_file,
+  remove_file, run_command, start_command, write_file,
 }
 
 // How the sending command behaves.
@@ -63,11 +63,17 @@ fn delivered() -> Text {
     .join(" ")
 }
 
-// Kills a run while its first sending command hangs.
-fn kill_during_send(conduct: Conduct) {
+// Starts a run, and returns while its first sending command is still at work.
+fn start_slow_run(conduct: Conduct = :slow) -> HostProcess {
   Post.next_conduct = conduct
   process = start_command("run")
   expect process.wait_for_exit(10s) is none
+  process
+}
+
+// Kills a run while its first sending command hangs.
+fn kill_during_send(conduct: Conduct) {
+  process = start_slow_run(conduct)
   process.signal(:kill)
   expect process.wait_for_exit(1s) == 137
 }
@@ -417,9 +423,7 @@ test "a question is recorded once, however often its mbox changes during a run" 
   with_campaign(() => {
     question = "From bob Mon\nFrom: bob@b.example\nMessage-ID: <question@b>\n\nAnyone?\n\n"
     write_file("inbox/mbox", question)
-    Post.next_conduct = :slow
-    process = start_command("run")
-    expect process.wait_for_exit(10s) is none
+    process = start_slow_run()
 
     write_file("inbox/mbox", question + "From zed Tue\nFrom: zed@z.example\n\nHi\n\n")
     expect process.wait_for_exit(5m) == 0
@@ -494,9 +498,7 @@ test "a reply or an opt-out that comes during a run is honored by that run" with
   with_campaign(() => {
     _ = run_command("run")
     move_clock(4 * day)
-    Post.next_conduct = :slow
-    process = start_command("run")
-    expect process.wait_for_exit(10s) is none
+    process = start_slow_run()
 
     write_file(path, text)
     expect process.wait_for_exit(5m) == 0
@@ -774,9 +776,7 @@ test "she's asked even about someone who has opted out or left the contacts" wit
 test "a run whose command fails asks at once, unless the command filed a copy" with scenarios {
   has_copy = each(true, false)
   with_campaign(() => {
-    Post.next_conduct = :hangs_after
-    process = start_command("run")
-    expect process.wait_for_exit(10s) is none
+    process = start_slow_run(:hangs_after)
     if has_copy { file_copy(0) }
 
     expect process.wait_for_exit(10m) == 1
@@ -786,9 +786,7 @@ test "a run whose command fails asks at once, unless the command filed a copy" w
 
 test "a signal lets the current message finish, and stops there" with scenarios {
   with_campaign(() => {
-    Post.next_conduct = :slow
-    process = start_command("run")
-    expect process.wait_for_exit(10s) is none
+    process = start_slow_run()
     process.signal(:int)
     expect process.wait_for_exit(5m) == 130 and delivered() == "ann:hello"
     expect run_command("run").exit_code == 0
@@ -806,22 +804,23 @@ test "a reader that goes away leaves nothing uncertain" with scenarios {
 
 test "an answer can't be given while the message is still being sent" with scenarios {
   with_campaign(() => {
-    Post.next_conduct = :slow
-    process = start_command("run")
-    expect process.wait_for_exit(10s) is none
+    process = start_slow_run()
     expect_refusal("resolve 1 resend", "another followup is at work")
     expect process.wait_for_exit(5m) == 0
   })
 }
 
+fn back_up_ledger() -> Text { read_file("state/ledger.json") else panic("init made it") }
+fn restore_ledger(backup: Str) { write_file("state/ledger.json", backup) }
+
 test "a ledger restored from a backup catches up from the sent folder" with scenarios {
   with_campaign(() => {
-    backup = read_file("state/ledger.json") else panic("init made it")
+    backup = back_up_ledger()
     _ = run_command("run")
     for index in 0..2 { file_copy(index) }
     write_file("sent/again", Post.delivered[0].text)
 
-    write_file("state/ledger.json", backup)
+    restore_ledger(backup)
     expect run_command("run") == CommandResult { stdout: "Used today: 2 of 2.\n" }
     expect play_out("bob") == "hello nudge last"
     expect play_out("ann") == "hello"  // Her question can no longer be told from a reply.
@@ -831,22 +830,22 @@ test "a ledger restored from a backup catches up from the sent folder" with scen
 test "a restored ledger doesn't take a reply with our Message-ID for the copy" with scenarios {
   with_campaign(() => {
     change_file("followup.json", `"sent": "sent"`, `"sent": "inbox"`)
-    backup = read_file("state/ledger.json") else panic("init made it")
+    backup = back_up_ledger()
     _ = run_command("run")
     write_file("inbox/1", reply_with_our_id("ada@founder.example"))
     write_file("inbox/2", Post.delivered[0].text)
 
-    write_file("state/ledger.json", backup)
+    restore_ledger(backup)
     expect play_out("ann") == "hello"
   })
 }
 
 test "after a restore, a reply with our id still shows that its author had it" with scenarios {
   with_campaign(() => {
-    backup = read_file("state/ledger.json") else panic("init made it")
+    backup = back_up_ledger()
     _ = run_command("run")
     write_file("sent/reply", reply_with_our_id("ada@founder.example, ann@a.example"))
-    write_file("state/ledger.json", backup)
+    restore_ledger(backup)
     expect play_out("ann") == "hello"
   })
 }
@@ -859,11 +858,11 @@ test "a reply is never her copy, whatever its id and its fields" with scenarios 
   (is_restored, has_copy) = each((false, false), (false, true), (true, true))
   with_campaign(() => {
     change_file("followup.json", `"sent": "sent"`, `"sent": "inbox"`)
-    backup = read_file("state/ledger.json") else panic("init made it")
+    backup = back_up_ledger()
     kill_during_send(:hangs_after)
     write_file("inbox/{name}", reply_with_our_id(to).replace("From:", field))
     if has_copy { write_file("inbox/1-copy", Post.delivered[0].text) }
-    if is_restored { write_file("state/ledger.json", backup) }
+    if is_restored { restore_ledger(backup) }
 
     status = run_command("status").stdout
     expect status.starts_with("ann@a.example: replied\n") and status.contains("Used today: 1 of 2.")
@@ -879,12 +878,12 @@ test "a restored ledger takes in follow-ups too, however the steps were edited" 
   )
   with_campaign(() => {
     _ = run_command("run")
-    backup = read_file("state/ledger.json") else panic("init made it")
+    backup = back_up_ledger()
     move_clock(4 * day)
     _ = run_command("run")
     for index in 0..4 { file_copy(index) }
 
-    write_file("state/ledger.json", backup)
+    restore_ledger(backup)
     write_file("templates/renamed", "Subject: renamed\n\nHi\n")
     change_file("followup.json", from, to)
     move_clock(30 * day)
@@ -899,12 +898,12 @@ test "a restored ledger takes in follow-ups too, however the steps were edited" 
 test "a restored ledger doesn't repeat a step that she has since moved" with scenarios {
   with_campaign(() => {
     _ = run_command("run")
-    backup = read_file("state/ledger.json") else panic("init made it")
+    backup = back_up_ledger()
     move_clock(4 * day)
     _ = run_command("run")
     for index in 0..4 { file_copy(index) }
 
-    write_file("state/ledger.json", backup)
+    restore_ledger(backup)
     write_file("templates/new", "Subject: new\n\nHi\n")
     change_file("followup.json", `"nudge"`, `"new"`)
     change_file("followup.json", `"last"`, `"nudge"`)
@@ -934,17 +933,14 @@ test "however the steps are edited, a restore changes nobody's mail" with scenar
     write_file("templates/new", "Subject: new\n\nHi\n")
     var backup = ""
     for index in 0..runs {
-      if index == runs_before_backup {
-        backup = read_file("state/ledger.json") else panic("init made it")
-      }
-
+      if index == runs_before_backup { backup = back_up_ledger() }
       _ = run_command("run")
       file_copy(index)
       move_clock(6 * day)
     }
 
     set_steps(names)
-    write_file("state/ledger.json", backup)
+    restore_ledger(backup)
 
     // He goes on from the position that he had reached, and skips what he has had.
     var expected = Post.delivered.map(mail => mail.subject)
@@ -958,13 +954,13 @@ test "however the steps are edited, a restore changes nobody's mail" with scenar
 
 test "a restored ledger counts the copy of a step that she has removed" with scenarios {
   with_campaign(() => {
-    backup = read_file("state/ledger.json") else panic("init made it")
+    backup = back_up_ledger()
     expect play_out("bob") == "hello nudge last"
     file_copy(
       Post.delivered.find_last_where(mail => mail.to.starts_with("bob")) else panic("it's there")
     )
 
-    write_file("state/ledger.json", backup)
+    restore_ledger(backup)
     change_file("followup.json", ",\n    \{ \"template\": \"last\", \"wait_days\": 5 }", "")
     status = run_command("status").stdout
     expect status.contains("bob@b.example: finished\n") and status.contains("Used today: 1 of 2.")
@@ -1203,9 +1199,7 @@ test "a slow run keeps others out even if its lock or its state is replaced" wit
   is_swapped = each(false, true)
   second = each("run", "away bob@b.example 2999-03-01")
   with_campaign(() => {
-    Post.next_conduct = :slow
-    process = start_command("run")
-    expect process.wait_for_exit(10s) is none
+    process = start_slow_run()
     if is_swapped { swap_state(copy_of_state()) } else { remove_file("state/lock") }
 
     expect_refusal(second, "another followup is at work")
@@ -1610,9 +1604,7 @@ test "an away note or a bounce that comes during a run is honored by that run" w
   with_campaign(() => {
     _ = run_command("run")
     move_clock(4 * day)
-    Post.next_conduct = :slow
-    process = start_command("run")
-    expect process.wait_for_exit(10s) is none
+    process = start_slow_run()
 
     bounce = delivery_report("failed", Post.delivered[1].message_id)
     write_file("inbox/1", if is_bounce { bounce } else { away_note("bob@b.example") })
@@ -2058,14 +2050,14 @@ test "whatever the ledger has lost, someone who has answered gets nothing more" 
   has_copy = each(false, true)
   way = each("restore", "recover", "restore and repeat")
   with_campaign(() => {
-    backup = read_file("state/ledger.json") else panic("init made it")
+    backup = back_up_ledger()
     _ = run_command("run")
     move_clock(4 * day)
     _ = run_command("run")
     file_copy(0)
     if has_copy { file_copy(answered) }
 
-    write_file("state/ledger.json", backup)
+    restore_ledger(backup)
     if way == "recover" {
       remove_file("state/ledger.json")
       id = Post.delivered[0].message_id.split('.').get(1) else panic("it names its campaign")
@@ -2201,9 +2193,7 @@ test "a colleague who's stopped, away or held is left off, and the contact isn't
 test "a colleague with no row who opts out during a run isn't copied again" with scenarios {
   with_campaign(() => {
     write_colleagues("ann@a.example,raj@a.example\nbob@b.example,raj@a.example\n")
-    Post.next_conduct = :slow
-    process = start_command("run")
-    expect process.wait_for_exit(10s) is none
+    process = start_slow_run()
     write_file("opt-outs.txt", "Raj@a.example\n")
     expect process.wait_for_exit(5m) == 0 and delivered() == "ann&raj:hello bob:hello"
 
@@ -2222,10 +2212,10 @@ test "a colleague with a row still gets their own first note, even after a resto
       return
     }
 
-    backup = read_file("state/ledger.json") else panic("init made it")
+    backup = back_up_ledger()
     kill_during_send(:hangs_after)
     file_copy(0)
-    write_file("state/ledger.json", backup)
+    restore_ledger(backup)
     expect run_command("run").stdout == "sent hello to raj@a.example\nUsed today: 2 of 20.\n"
   })
 }
@@ -2291,9 +2281,7 @@ test "a colleague's fresh mail stops their copies, and their question doesn't" w
       """)
     write_file("inbox/1.eml", "From: raj@a.example\nMessage-ID: <m1@a>\n\nWhat does it cost?")
     write_file("inbox/2.eml", "From: sue@c.example\nMessage-ID: <m2@c>\n\nIs there a trial?")
-    Post.next_conduct = :slow
-    process = start_command("run")
-    expect process.wait_for_exit(10s) is none
+    process = start_slow_run()
 
     write_file("inbox/3.eml", "From: raj@a.example\nMessage-ID: <m3@a>\n\nNever write to me again.")
     expect process.wait_for_exit(5m) == 0
@@ -2413,12 +2401,12 @@ test "a copy that's taken in while the clock is behind isn't dated by that clock
   with_campaign(() => {
     change_file("contacts.csv", "bob@b.example,Bob\ncat@c.example,Cat\n", "")
     _ = run_command("run")
-    backup = read_file("state/ledger.json") else panic("init made it")
+    backup = back_up_ledger()
     change_file("contacts.csv", "Ann\n", "Ann\nbob@b.example,Bob\n")
     _ = run_command("run")
     file_copy(1)
 
-    write_file("state/ledger.json", backup)
+    restore_ledger(backup)
     move_clock(-7 * day)
     expect run_command("status").exit_code == 0
     move_clock(8 * day)
@@ -2484,9 +2472,7 @@ test "while the clock is behind, stops are recorded and questions are answered" 
 
 test "a clock that's set back during a run stops it, until it has caught up" with scenarios {
   with_campaign(() => {
-    Post.next_conduct = :slow
-    process = start_command("run")
-    expect process.wait_for_exit(10s) is none
+    process = start_slow_run()
     move_clock(-hour)
     expect process.wait_for_exit(5m) == 1 and delivered() == "ann:hello"
 
