@@ -10,6 +10,10 @@ import server/scenarios {
   CommandResult, HostProcess, becomes_true, power_loss, day, hour, move_clock, read_file,
   remove_file, run_command, start_command, write_file,
 }
+import ./stories/helpers/inputs {
+  add_reply_places, change_file, set_away_days, set_daily_limit, set_from, set_replies, set_sent,
+  set_steps, write_colleagues,
+}
 
 // How the sending command behaves.
 type Conduct = works | fails_before | fails_after | hangs_before | hangs_after | slow
@@ -118,12 +122,6 @@ fn with_campaign(story: fn()) {
   )
 }
 
-fn change_file(path: Str, from: Str, to: Str) {
-  text = read_file(path) else panic("{path} is missing")
-  expect text.contains(from)
-  write_file(path, text.replace(from, to))
-}
-
 // Expects a command to fail with a message that has these words in it.
 fn expect_refusal(command: Str, words: Str) {
   result = run_command(command)
@@ -181,6 +179,7 @@ table BadSetting | from: Str               | to: Str                   | complai
   no_template    | "last"                  | "lost"                    | "templates/lost"
 }
 
+// This edits the text itself, since `set_steps` and its like can't misspell a key.
 test "a mistake in the settings is named" with scenarios {
   bad = each(BadSetting.all)
   with_campaign(() => {
@@ -227,7 +226,7 @@ test "a follow-up waits its days to the second, from when the command ended" wit
 test "a wait too long for the calendar never ends" with scenarios {
   days = each(4_000_000, Int.max_value())
   with_campaign(() => {
-    change_file("followup.json", ": 3 ", ": {days} ")
+    set_steps([("hello", 0), ("nudge", days), ("last", 5)])
     expect play_out("ann") == "hello" and run_command("status").exit_code == 0
   })
 }
@@ -313,13 +312,6 @@ test "a reply cancels the later steps, even if it's then deleted" with scenarios
     remove_file("inbox/reply")
     expect play_out("ann") == "hello" and play_out("bob") == "hello nudge last"
   })
-}
-
-// Makes the inbox a Maildir, and lists a folder and an mbox after it.
-fn add_reply_places() {
-  change_file("followup.json", `["inbox"]`, `["inbox", "archive", "mbox"]`)
-  for folder in ["inbox/cur", "inbox/new", "archive"] { write_file("{folder}/.keep", "") }
-  write_file("mbox", "")
 }
 
 const anns_reply = "From ann Mon\nFrom: ann@a.example\nMessage-ID: <reply@a>\n\nYes\n"
@@ -467,9 +459,9 @@ test "a reply or an opt-out lasts even if the command that saw it failed" with s
   with_campaign(() => {
     _ = run_command("run")
     write_file("opt-outs.txt", "ann@a.example\n")
-    change_file("followup.json", `"inbox"`, `"unmounted"`)
+    set_replies(["unmounted"])
     expect_refusal("status", "unmounted")
-    change_file("followup.json", `"unmounted"`, `"inbox"`)
+    set_replies(["inbox"])
     write_file("opt-outs.txt", "")
 
     write_file("inbox/reply", "From: bob@b.example\n")
@@ -485,7 +477,7 @@ test "a reply or an opt-out lasts even if the command that saw it failed" with s
 
 test "one folder can hold both her sent mail and the replies" with scenarios {
   with_campaign(() => {
-    change_file("followup.json", `"sent": "sent"`, `"sent": "inbox"`)
+    set_sent("inbox")
     _ = run_command("run")
     for index, delivery in Post.delivered { write_file("inbox/{index}", delivery.text) }
     write_file("inbox/reply", anns_reply)
@@ -510,7 +502,7 @@ test "nothing is sent unless the replies and opt-outs can all be read" with scen
   with_campaign(() => {
     write_file("inbox/odd", "\u{1f}compressed")
     expect_refusal("run", "inbox/odd can't be read as mail")
-    change_file("followup.json", `"inbox"`, `"unmounted"`)
+    set_replies(["unmounted"])
     expect_refusal("run", "unmounted")
     write_file("opt-outs.txt", "bob at b.example")
     expect_refusal("run", "opt-outs.txt, line 1")
@@ -562,10 +554,6 @@ test "a reply in the sent folder is no evidence, even with our Message-ID" with 
     write_file("sent/reply", reply_with_our_id("ada@founder.example, ann@a.example"))
     expect run_command("run").exit_code == 3 and play_out("ann") == "hello"
   })
-}
-
-fn set_sent(place: Str) {
-  change_file("followup.json", `"sent": "sent"`, "\"sent\": \"{place}\"")
 }
 
 test "a message that failed is asked about even if the sent folder holds state/" with scenarios {
@@ -653,8 +641,8 @@ test "what an older version staged neither stops init nor fills a restored ledge
 
 test "a note to her own address is settled by its copy, which isn't a reply" with scenarios {
   with_campaign(() => {
-    change_file("followup.json", `"sent": "sent"`, `"sent": "inbox"`)
-    change_file("followup.json", "<ada@founder", "<Ada+news@Founder")
+    set_sent("inbox")
+    set_from("Ada <Ada+news@Founder.example>")
     change_file("contacts.csv", "ann@a.example", "ada+test@founder.example")
     kill_during_send(:hangs_after)
     write_file("inbox/ours", Post.delivered[0].text)
@@ -715,7 +703,7 @@ test "a step that takes the place of an approved resend still has its wait" with
     kill_during_send(:hangs_after)
     expect run_command("resolve 2 resend").exit_code == 0
 
-    change_file("followup.json", "\{ \"template\": \"nudge\", \"wait_days\": 3 },", "")
+    set_steps([("hello", 0), ("last", 5)])
     _ = run_command("run")
     expect delivered() == "ann:hello ann:nudge"
     expect run_command("status").stdout.starts_with("ann@a.example: last is due 20")
@@ -745,7 +733,7 @@ test "each question at a terminal gets its own answer" with scenarios {
     ("", 3, "cat:hello"),
   )
   with_campaign(() => {
-    change_file("followup.json", ": 2,", ": 9,")
+    set_daily_limit(9)
     for _ in 0..2 { kill_during_send(:hangs_before) }
     process = start_command("run", has_terminal: true)
     expect becomes_true(1m, () => process.terminal_output().contains("Type sent or resend"))
@@ -829,7 +817,7 @@ test "a ledger restored from a backup catches up from the sent folder" with scen
 
 test "a restored ledger doesn't take a reply with our Message-ID for the copy" with scenarios {
   with_campaign(() => {
-    change_file("followup.json", `"sent": "sent"`, `"sent": "inbox"`)
+    set_sent("inbox")
     backup = back_up_ledger()
     _ = run_command("run")
     write_file("inbox/1", reply_with_our_id("ada@founder.example"))
@@ -857,7 +845,7 @@ test "a reply is never her copy, whatever its id and its fields" with scenarios 
   name = each("0-before", "2-after")
   (is_restored, has_copy) = each((false, false), (false, true), (true, true))
   with_campaign(() => {
-    change_file("followup.json", `"sent": "sent"`, `"sent": "inbox"`)
+    set_sent("inbox")
     backup = back_up_ledger()
     kill_during_send(:hangs_after)
     write_file("inbox/{name}", reply_with_our_id(to).replace("From:", field))
@@ -871,10 +859,10 @@ test "a reply is never her copy, whatever its id and its fields" with scenarios 
 }
 
 test "a restored ledger takes in follow-ups too, however the steps were edited" with scenarios {
-  (from, to, expected) = each(
-    ("nudge", "nudge", "hello nudge last"),
-    ("nudge", "renamed", "hello nudge last"),
-    (`"last"`, `"renamed"`, "hello nudge renamed"),
+  (second, third, expected) = each(
+    ("nudge", "last", "hello nudge last"),
+    ("renamed", "last", "hello nudge last"),
+    ("nudge", "renamed", "hello nudge renamed"),
   )
   with_campaign(() => {
     _ = run_command("run")
@@ -885,7 +873,7 @@ test "a restored ledger takes in follow-ups too, however the steps were edited" 
 
     restore_ledger(backup)
     write_file("templates/renamed", "Subject: renamed\n\nHi\n")
-    change_file("followup.json", from, to)
+    set_steps([("hello", 0), (second, 3), (third, 5)])
     move_clock(30 * day)
     expect run_command("run") == CommandResult { stdout: "Used today: 2 of 2.\n" }
 
@@ -905,22 +893,9 @@ test "a restored ledger doesn't repeat a step that she has since moved" with sce
 
     restore_ledger(backup)
     write_file("templates/new", "Subject: new\n\nHi\n")
-    change_file("followup.json", `"nudge"`, `"new"`)
-    change_file("followup.json", `"last"`, `"nudge"`)
+    set_steps([("hello", 0), ("new", 3), ("nudge", 5)])
     expect play_out("bob") == "hello nudge"
   })
-}
-
-fn set_steps(names: [Text]) {
-  steps = names.map(name => {
-    days = if name == names[0] { 0 } else { 1 }
-    "\{ \"template\": \"{name}\", \"wait_days\": {days} }"
-  })
-
-  write_file(
-    "followup.json",
-    settings_text.cut_text(`"steps"`).0 + "\"steps\": [{steps.join(",")}] }",
-  )
 }
 
 test "however the steps are edited, a restore changes nobody's mail" with scenarios {
@@ -939,7 +914,7 @@ test "however the steps are edited, a restore changes nobody's mail" with scenar
       move_clock(6 * day)
     }
 
-    set_steps(names)
+    set_steps(names.map(name => (name, if name == names[0] { 0 } else { 1 })))
     restore_ledger(backup)
 
     // He goes on from the position that he had reached, and skips what he has had.
@@ -961,7 +936,7 @@ test "a restored ledger counts the copy of a step that she has removed" with sce
     )
 
     restore_ledger(backup)
-    change_file("followup.json", ",\n    \{ \"template\": \"last\", \"wait_days\": 5 }", "")
+    set_steps([("hello", 0), ("nudge", 3)])
     status = run_command("status").stdout
     expect status.contains("bob@b.example: finished\n") and status.contains("Used today: 1 of 2.")
   })
@@ -997,7 +972,7 @@ test "init --new starts over, but never replaces a ledger" with scenarios {
 test "init fails if it can't read the sent folder, which --new doesn't need" with scenarios {
   with_campaign(() => {
     remove_file("state/ledger.json")
-    change_file("followup.json", `"sent": "sent"`, `"sent": "unmounted"`)
+    set_sent("unmounted")
     expect_refusal("init", "unmounted")
     expect read_file("state/ledger.json") is none and run_command("init --new").exit_code == 0
   })
@@ -1052,7 +1027,7 @@ fn written_to(sent: SentMail, campaign_id: Str) -> Set<Text> {
 
 test "a recovered campaign goes on from its copies, and honors a reply" with scenarios {
   with_campaign(() => {
-    change_file("followup.json", ": 2,", ": 20,")
+    set_daily_limit(20)
     lose_ledger([(:current, :ann), (:current, :bob)])
     write_file(
       "inbox/1.eml",
@@ -1469,10 +1444,6 @@ test "away during a run is neither lost nor loses a message" with scenarios {
 
 fn away_note(from: Str, fields: Str = "") -> Text {
   "From: {from}\nAuto-Submitted: auto-replied\n{fields}\nBack on 2999-03-01.\n"
-}
-
-fn set_away_days(days: Int) {
-  write_file("followup.json", settings_text.replace(": 2,", ": 2, \"away_days\": {days},"))
 }
 
 // Sends Ann and Bob their first notes as a day begins, and leaves Cat out.
@@ -1912,8 +1883,8 @@ fn write_history(outcomes: [Text], stops: Str = "") {
     "state/ledger.json",
     "\{\"campaign\": \"0123456789abcdef\", \"handoffs\": [{handoffs.join(",")}], \"stops\": \{{stops}}}",
   )
-  change_file("followup.json", ": 2,", ": 20,")
-  change_file("followup.json", ",\n    \{ \"template\": \"last\", \"wait_days\": 5 }", "")
+  set_daily_limit(20)
+  set_steps([("hello", 0), ("nudge", 3)])
   remove_file("inbox/question")
 }
 
@@ -1961,7 +1932,7 @@ test "an mbox's automatic mail settles messages, and 0 days away costs no place"
   with_campaign(() => {
     set_away_days(0)
     write_history(["uncertain", "resend_approved", "uncertain"])
-    change_file("followup.json", `["inbox"]`, `["box"]`)
+    set_replies(["box"])
     messages = [
       away_note("ann@a.example", answering(1)).replace("auto-replied", "Auto-Replied; owner=\"a\""),
       delivery_report("delayed", old_id(2)).replace("message/rfc822", "text/rfc822-headers"),
@@ -1978,7 +1949,7 @@ test "a Maildir's message isn't cut at a From line, though an mbox is" with scen
   envelope = "From MAILER-DAEMON Mon Jan  6 10:00:00 2020\n"
   with_campaign(() => {
     write_history(List.filled(3, Text("accepted")))
-    change_file("followup.json", `["inbox"]`, `["inbox", "box"]`)
+    set_replies(["inbox", "box"])
     bounce = delivery_report("failed", old_id(1))
       .replace("This is the mail system", "From the mail system: it failed")
       .replace("From: Ada", "From ada@f.example Mon Jan  6 09:01:00 2020\nFrom: Ada")
@@ -2077,13 +2048,6 @@ test "whatever the ledger has lost, someone who has answered gets nothing more" 
   })
 }
 
-// Replaces the contacts with these rows of an address and a cc, and lifts the limit.
-fn write_colleagues(rows: Str) {
-  write_file("contacts.csv", "email,cc\n{rows}")
-  write_file("templates/hello", "Subject: hello\n\nHi\n")
-  write_file("followup.json", (read_file("followup.json") else "").replace(": 2,", ": 20,"))
-}
-
 // Expects a plan and then a run to list just these messages, as in "hello to ann@a.example".
 fn expect_sent(messages: [Str]) {
   for (command, verb) in [("plan", "would send"), ("run", "sent")] {
@@ -2094,16 +2058,15 @@ fn expect_sent(messages: [Str]) {
 
 test "a colleague is copied as she spelled them, and the message counts once" with scenarios {
   with_campaign(() => {
-    write_colleagues("")
-    change_file("followup.json", ": 20,", ": 3,")
+    set_daily_limit(3)
     write_file(
       "contacts.csv",
       """
-        email,CC
-        ann@a.example, Raj+x@A.example\u{20}
-        bob@b.example,
-        cleo@c.example,CLEO+work@c.example
-        dan@d.example,sue@d.example
+        email,name,CC
+        ann@a.example,Ann, Raj+x@A.example\u{20}
+        bob@b.example,Bob,
+        cleo@c.example,Cleo,CLEO+work@c.example
+        dan@d.example,Dan,sue@d.example
         """,
     )
     expect run_command("plan").stdout == """
@@ -2128,14 +2091,13 @@ test "a colleague is copied as she spelled them, and the message counts once" wi
 test "a follow-up and a resend copy whoever the cell has at the time" with scenarios {
   with_campaign(() => {
     write_history(["accepted", "resend_approved"])
-    write_colleagues("")
     write_file(
       "contacts.csv",
       """
-        cc,email
-        raj@a.example,ann@a.example
-        raj@a.example,bob@b.example
-        not an address,ANN@a.example
+        cc,name,email
+        raj@a.example,Ann,ann@a.example
+        raj@a.example,Bob,bob@b.example
+        not an address,Ann,ANN@a.example
         """,
     )
     expect run_command("plan").stdout == """
@@ -2160,6 +2122,7 @@ test "a follow-up and a resend copy whoever the cell has at the time" with scena
 
 test "nothing is sent while any cc is a bad address" with scenarios {
   with_campaign(() => {
+    set_daily_limit(20)
     write_colleagues("ann@a.example,\nbob@b.example,\"raj@b.example, sue@b.example\"\n")
     expect_refusal(each("plan", "run"), "contacts.csv, line 3")
     expect delivered() == ""
@@ -2192,6 +2155,7 @@ test "a colleague who's stopped, away or held is left off, and the contact isn't
 
 test "a colleague with no row who opts out during a run isn't copied again" with scenarios {
   with_campaign(() => {
+    set_daily_limit(20)
     write_colleagues("ann@a.example,raj@a.example\nbob@b.example,raj@a.example\n")
     process = start_slow_run()
     write_file("opt-outs.txt", "Raj@a.example\n")
@@ -2206,6 +2170,7 @@ test "a colleague with no row who opts out during a run isn't copied again" with
 test "a colleague with a row still gets their own first note, even after a restore" with scenarios {
   is_restored = each(false, true)
   with_campaign(() => {
+    set_daily_limit(20)
     write_colleagues("ann@a.example,raj@a.example\nraj@a.example,\n")
     if not is_restored {
       expect_sent(["hello to ann@a.example, cc raj@a.example", "hello to raj@a.example"])
@@ -2222,6 +2187,7 @@ test "a colleague with a row still gets their own first note, even after a resto
 
 test "a failed message's lines don't name the colleague, who isn't held by it" with scenarios {
   with_campaign(() => {
+    set_daily_limit(20)
     write_colleagues("ann@a.example,raj@a.example\nbob@b.example,raj@a.example\nraj@a.example,\n")
     Post.next_conduct = :fails_after
     failed = run_command("run")
@@ -2273,6 +2239,7 @@ test "a colleague who answers gets nothing more, as a copy or on their own row" 
 
 test "a colleague's fresh mail stops their copies, and their question doesn't" with scenarios {
   with_campaign(() => {
+    set_daily_limit(20)
     write_colleagues("""
       ann@a.example,raj@a.example
       bob@b.example,raj@a.example
@@ -2293,6 +2260,7 @@ test "a colleague's fresh mail stops their copies, and their question doesn't" w
 test "a colleague's first copy is the first that may have gone out" with scenarios {
   has_started = each(true, false)
   with_campaign(() => {
+    set_daily_limit(20)
     write_colleagues("ann@a.example,raj@a.example\nbob@b.example,raj@a.example\n")
     (Exec.only_scripts, Post.next_conduct) = (not has_started, :fails_before)
     expect run_command("run").exit_code == 1
@@ -2384,7 +2352,7 @@ test "setting the clock back makes no room, and is pointed out" with scenarios {
 
 test "a clock that was a week behind doesn't make a follow-up early" with scenarios {
   with_campaign(() => {
-    change_file("followup.json", ": 2,", ": 20,")
+    set_daily_limit(20)
     change_file("contacts.csv", "bob@b.example,Bob\ncat@c.example,Cat\n", "")
     _ = run_command("run")
     change_file("contacts.csv", "Ann\n", "Ann\nbob@b.example,Bob\n")
