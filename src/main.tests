@@ -14,6 +14,10 @@ import ./stories/helpers/inputs {
   add_reply_places, change_file, set_away_days, set_daily_limit, set_from, set_replies, set_sent,
   set_steps, write_colleagues,
 }
+import ./stories/helpers/ledgers {
+  FirstNote, anns_note, answering, back_up_ledger, copy_of_state, old_id, restore_ledger,
+  write_ledger,
+}
 
 // How the sending command behaves.
 type Conduct = works | fails_before | fails_after | hangs_before | hangs_after | slow
@@ -120,6 +124,28 @@ fn with_campaign(story: fn()) {
       story()
     },
   )
+}
+
+// Runs a story in a campaign of hello and nudge, with a limit of 20 and an empty inbox. It has a
+// contact for each of `outcomes`, whose first note ended that way in 2020.
+fn with_history(outcomes: [Text], stops: Str = "", story: fn()) {
+  names = ["ann", "bob", "cleo", "dan", "eve", "fay"]
+  var contacts = "email,name\n", notes = List<FirstNote>()
+  for index, outcome in outcomes {
+    person = "{names[index]}@{names[index][..1]}.example"
+    at = "2020-01-06T09:0{index}:00Z"
+    contacts.add("{person},Name\n")
+    notes.push(FirstNote { person, outcome, began: at, ended: at })
+  }
+
+  with_campaign(() => {
+    write_file("contacts.csv", contacts)
+    write_ledger(notes, stops)
+    set_daily_limit(20)
+    set_steps([("hello", 0), ("nudge", 3)])
+    remove_file("inbox/question")
+    story()
+  })
 }
 
 // Expects a command to fail with a message that has these words in it.
@@ -571,8 +597,7 @@ fn stage_as_older_versions_did() {
 }
 
 test "a message that an older version staged is no evidence" with scenarios {
-  with_campaign(() => {
-    write_history(["uncertain"])
+  with_history(["uncertain"], () => {
     set_sent(".")
     stage_as_older_versions_did()
     expect run_command("resolve 1 resend")
@@ -624,8 +649,7 @@ test "whatever the sent folder holds, just a copy that her command files counts"
 test "what an older version staged neither stops init nor fills a restored ledger" with scenarios {
   place = each(".", "state", "state/outgoing.eml")
   is_lost = each(false, true)
-  with_campaign(() => {
-    write_history([])
+  with_history([], () => {
     write_file("contacts.csv", "email,name\nann@a.example,Ann\n")
     set_sent(place)
     stage_as_older_versions_did()
@@ -797,9 +821,6 @@ test "an answer can't be given while the message is still being sent" with scena
     expect process.wait_for_exit(5m) == 0
   })
 }
-
-fn back_up_ledger() -> Text { read_file("state/ledger.json") else panic("init made it") }
-fn restore_ledger(backup: Str) { write_file("state/ledger.json", backup) }
 
 test "a ledger restored from a backup catches up from the sent folder" with scenarios {
   with_campaign(() => {
@@ -1163,11 +1184,6 @@ test "three runs at once send what one would" with scenarios {
 fn swap_state(files: [(Text, Text)]) {
   io.rename("state", "old") catch e { panic("{e}") }
   for (name, text) in files { write_file("state/{name}", text) }
-}
-
-fn copy_of_state() -> List<(Text, Text)> {
-  names = io.list_names("state") catch e { panic("{e}") }
-  names.filter_map(name => (name, try read_file("state/{name}")))
 }
 
 test "a slow run keeps others out even if its lock or its state is replaced" with scenarios {
@@ -1563,7 +1579,7 @@ test "an automatic reply from before the first note is no away note" with scenar
 
 test "a clock that's behind doesn't shorten a note's time away" with scenarios {
   with_campaign(() => {
-    write_ledger("2099", "2099", "accepted")
+    write_ledger([anns_note(2099, 2099, "accepted")])
     remove_file("inbox/question")  // This ledger doesn't list it as earlier mail.
     write_file("inbox/note", away_note("ann@a.example"))
     expect status_of("ann") == "away, and nudge is due 2099-01-13 09:00"
@@ -1860,39 +1876,8 @@ test "the program sends just what the model does" (events: Events) with scenario
   })
 }
 
-// The id of the first note to the person in this row of contacts.csv, in `write_history`'s ledger.
-fn old_id(row: Int) -> Text { "{SentId.current.prefix}{row.zero_pad(24)}@f.example" }
-
-// Writes a campaign of two steps, and a ledger from before away notes with everyone's first note.
-fn write_history(outcomes: [Text], stops: Str = "") {
-  names = ["ann", "bob", "cleo", "dan", "eve", "fay"]
-  var contacts = "email,name\n", handoffs = List<Text>()
-  for index, outcome in outcomes {
-    person = "{names[index]}@{names[index][..1]}.example"
-    at = "2020-01-06T09:0{index}:00Z"
-    contacts.add("{person},Name\n")
-    handoffs.push("""
-      \{"intent": \{"message_id": "{old_id(index + 1)}", "person": "{person}", "step": 1,
-      "template": "hello", "subject": "Hello", "earlier_mail": []},
-      "began": "{at}", "ended": "{at}", "outcome": "{outcome}"}
-      """)
-  }
-
-  write_file("contacts.csv", contacts)
-  write_file(
-    "state/ledger.json",
-    "\{\"campaign\": \"0123456789abcdef\", \"handoffs\": [{handoffs.join(",")}], \"stops\": \{{stops}}}",
-  )
-  set_daily_limit(20)
-  set_steps([("hello", 0), ("nudge", 3)])
-  remove_file("inbox/question")
-}
-
-fn answering(row: Int) -> Text { "In-Reply-To: <{old_id(row)}>\n" }
-
 test "of five people with automatic mail, only the one who also wrote has replied" with scenarios {
-  with_campaign(() => {
-    write_history(List.filled(6, Text("accepted")))
+  with_history(List.filled(6, Text("accepted")), () => {
     for index, text in [
       away_note("ann@a.example", answering(1)),
       delivery_report("failed", old_id(2)),
@@ -1929,9 +1914,8 @@ test "of five people with automatic mail, only the one who also wrote has replie
 }
 
 test "an mbox's automatic mail settles messages, and 0 days away costs no place" with scenarios {
-  with_campaign(() => {
+  with_history(["uncertain", "resend_approved", "uncertain"], () => {
     set_away_days(0)
-    write_history(["uncertain", "resend_approved", "uncertain"])
     set_replies(["box"])
     messages = [
       away_note("ann@a.example", answering(1)).replace("auto-replied", "Auto-Replied; owner=\"a\""),
@@ -1947,8 +1931,7 @@ test "an mbox's automatic mail settles messages, and 0 days away costs no place"
 
 test "a Maildir's message isn't cut at a From line, though an mbox is" with scenarios {
   envelope = "From MAILER-DAEMON Mon Jan  6 10:00:00 2020\n"
-  with_campaign(() => {
-    write_history(List.filled(3, Text("accepted")))
+  with_history(List.filled(3, Text("accepted")), () => {
     set_replies(["inbox", "box"])
     bounce = delivery_report("failed", old_id(1))
       .replace("This is the mail system", "From the mail system: it failed")
@@ -1973,8 +1956,7 @@ test "a Maildir's message isn't cut at a From line, though an mbox is" with scen
 }
 
 test "mail that only looks automatic is a reply, and an old ledger's replies stay" with scenarios {
-  with_campaign(() => {
-    write_history(List.filled(6, Text("accepted")), `"eve@e.example": "replied"`)
+  with_history(List.filled(6, Text("accepted")), stops: `"eve@e.example": "replied"`, () => {
     for index, text in [
       delivery_report("failed", old_id(1)),
       "From: ann@a.example\n\nYes, let's talk.\n",
@@ -1995,8 +1977,7 @@ test "mail that only looks automatic is a reply, and an old ledger's replies sta
 
 test "an answer to a note that the ledger has lost is a reply, but not another campaign's"
     with scenarios {
-  with_campaign(() => {
-    write_history(["accepted"])
+  with_history(["accepted"], () => {
     write_file("contacts.csv", "email,name\nann@a.example,A\nbob@b.example,B\ncleo@c.example,C\n")
     write_file("inbox/1.eml", "From: bob@b.example\n{answering(2)}\nNever write to me again.\n")
     write_file(
@@ -2089,8 +2070,7 @@ test "a colleague is copied as she spelled them, and the message counts once" wi
 }
 
 test "a follow-up and a resend copy whoever the cell has at the time" with scenarios {
-  with_campaign(() => {
-    write_history(["accepted", "resend_approved"])
+  with_history(["accepted", "resend_approved"], () => {
     write_file(
       "contacts.csv",
       """
@@ -2131,8 +2111,7 @@ test "nothing is sent while any cc is a bad address" with scenarios {
 
 test "a colleague who's stopped, away or held is left off, and the contact isn't" with scenarios {
   reason = each("opted out", "replied", "bounced", "away", "held")
-  with_campaign(() => {
-    write_history([if reason == "held" { "uncertain" } else { "accepted" }])
+  with_history([if reason == "held" { "uncertain" } else { "accepted" }], () => {
     write_colleagues("bob@b.example,ANN+x@a.example\ncat@c.example,raj@a.example\n")
     match reason {
       "opted out" => write_file("opt-outs.txt", "ann@a.example\n")
@@ -2203,8 +2182,7 @@ test "a colleague's answer or failure is the contact's reply or bounce" with sce
     (away_note("raj@a.example", answering(1)), "replied"),
     (delivery_report("failed", old_id(1)).replace("old.box@elsewhere", "raj@a"), "bounced"),
   )
-  with_campaign(() => {
-    write_history(["accepted", "accepted"])
+  with_history(["accepted", "accepted"], () => {
     write_colleagues("ann@a.example,raj@a.example\nbob@b.example,sue@b.example\n")
     write_file("inbox/1.eml", text)
     expect run_command("status").stdout
@@ -2217,8 +2195,7 @@ test "a colleague's answer or failure is the contact's reply or bounce" with sce
 }
 
 test "a colleague who answers gets nothing more, as a copy or on their own row" with scenarios {
-  with_campaign(() => {
-    write_history(["accepted", "accepted"])
+  with_history(["accepted", "accepted"], () => {
     write_colleagues("ann@a.example,raj@a.example\nbob@b.example,raj@a.example\nraj@a.example,\n")
     write_file(
       "inbox/1.eml",
@@ -2273,8 +2250,7 @@ test "a colleague's first copy is the first that may have gone out" with scenari
 }
 
 test "neither an automatic answer nor her own forward takes a colleague off" with scenarios {
-  with_campaign(() => {
-    write_history(List.filled(4, Text("accepted")))
+  with_history(List.filled(4, Text("accepted")), () => {
     write_colleagues("""
       ann@a.example,raj@a.example
       bob@b.example,raj@a.example
@@ -2316,8 +2292,7 @@ test "a colleague is stopped by just the mail that they write in answer, or once
   field = each(author_fields)
   colleague = each("raj@a.example", "ada@founder.example")
   (refers, is_copied_first) = each((false, false), (false, true), (true, false), (true, true))
-  with_campaign(() => {
-    write_history(["accepted"])
+  with_history(["accepted"], () => {
     text = form.written("{field} {colleague}\n{if refers { answering(1) } else { "" }}")
     write_colleagues("bob@b.example,{colleague}\n")
     if not is_copied_first { write_file("inbox/1", text) }
@@ -2387,28 +2362,11 @@ test "a copy that's taken in while the clock is behind isn't dated by that clock
 const in_the_future =
   "Some messages are dated in the future, and count every day until then. Check the clock.\n"
 
-// Writes a ledger whose one handoff is Ann's first note.
-fn write_ledger(began: Str, ended: Str, outcome: Str) {
-  write_file(
-    "state/ledger.json",
-    """
-      \{"campaign": "0123456789abcdef", "stops": \{}, "handoffs": [\{
-        "intent": \{
-          "message_id": "followup.0123456789abcdef.1.34127b75.000000000000000000000001@f.example",
-          "person": "ann@a.example", "step": 1, "template": "hello", "subject": "Hello",
-          "earlier_mail": []
-        },
-        "began": "{began}-01-06T09:00:00Z", "ended": "{ended}-01-06T09:00:00Z", "outcome": "{outcome}"
-      }]}
-      """,
-  )
-}
-
 test "while the clock is behind, run says until when, and plan lists nothing" with scenarios {
-  (began, ended) = each(("2099", "2099"), ("2098", "2099"), ("2099", "2098"))
+  (began, ended) = each((2099, 2099), (2098, 2099), (2099, 2098))
   opt_outs = each("", "bob@b.example\ncat@c.example\n")  // With these, nothing is due.
   with_campaign(() => {
-    write_ledger(began, ended, "accepted")
+    write_ledger([anns_note(began, ended, "accepted")])
     write_file("opt-outs.txt", opt_outs)
     closing = "Used today: 1 of 2.\n{in_the_future}"
     expect run_command("TZ=EST5 run") == CommandResult {
@@ -2423,7 +2381,7 @@ test "while the clock is behind, run says until when, and plan lists nothing" wi
 
 test "while the clock is behind, stops are recorded and questions are answered" with scenarios {
   with_campaign(() => {
-    write_ledger("2099", "2099", "in_flight")
+    write_ledger([anns_note(2099, 2099, "in_flight")])
     write_file("opt-outs.txt", "bob@b.example\n")
     write_file("inbox/reply", anns_reply)
     asked = run_command("run")
