@@ -5,11 +5,11 @@ import json
 import sim
 import tasks
 import time
-import extra/mime
 import server/scenarios {
-  CommandResult, HostProcess, becomes_true, power_loss, day, hour, move_clock, read_file,
-  remove_file, run_command, start_command, write_file,
+  CommandResult, becomes_true, day, hour, move_clock, power_loss, read_file, remove_file,
+  run_command, start_command, write_file,
 }
+import ./stories/helpers/commands { expect_refusal, expect_sent, many_operations, status_of }
 import ./stories/helpers/inputs {
   add_reply_places, change_file, set_away_days, set_daily_limit, set_from, set_replies, set_sent,
   set_steps, write_colleagues,
@@ -18,73 +18,14 @@ import ./stories/helpers/ledgers {
   FirstNote, anns_note, answering, back_up_ledger, copy_of_state, old_id, restore_ledger,
   write_ledger,
 }
-
-// How the sending command behaves.
-type Conduct = works | fails_before | fails_after | hangs_before | hangs_after | slow
-
-data Delivery { to: Text, cc: Text?, subject: Text, message_id: Text, text: Text }
-
-// The world outside the machine, which no crash undoes.
-port Post {
-  conduct() -> Conduct
-  deliver(delivery: Delivery)
+import ./stories/helpers/letters {
+  anns_reply, author_fields, away_note, delivery_report, reply_with_our_id,
 }
-
-shared type FakePost { next_conduct: Conduct = :works, delivered: List<Delivery> = [] }
-
-FakePost is Post {
-  // The command works again after one try.
-  fn conduct(edit self) -> Conduct { replace(edit @next_conduct, :works) }
-  fn deliver(edit self, delivery: Delivery) { @delivered.push(delivery) }
+import ./stories/helpers/post {
+  Conduct, FakePost, Post, delivered, file_copy, kill_during_send, mailer, play_out, start_slow_run,
 }
 
 with Post = FakePost {}
-
-fn mailer() -> u8 {
-  conduct = Post.conduct()
-  text = io.read_stdin().utf8_lossy()
-  headers = mime.Headers.parse(text)
-  message_id = mime.parse_message_ids(headers.get("message-id") else [])[0]
-  to = headers.get_text("to") else ""
-  cc = headers.get_text("cc")
-
-  // A header puts an unusual name in quotes.
-  expect Env.get("FOLLOWUP_TO") == to.replace("\"", "")
-    and Env.get("FOLLOWUP_CC") == (cc else "").replace("\"", "")
-    and Env.get("FOLLOWUP_MESSAGE_ID") == message_id
-
-  if conduct is :hangs_before { _ = tasks.sleep(24h) }
-  if conduct is :slow { _ = tasks.sleep(1m) }
-  if conduct is :fails_before | :hangs_before { return 75 }
-  Post.deliver(Delivery { to, cc, subject: headers.get_text("subject") else "", message_id, text })
-  if conduct is :hangs_after { _ = tasks.sleep(24h) }
-  if conduct is :works | :slow { 0 } else { 1 }
-}
-
-// Returns what has been delivered, as in "ann:hello bob&raj:hello" if Raj was copied on Bob's.
-fn delivered() -> Text {
-  Post.delivered
-    .map(delivery => {
-      copied = if delivery.cc is some(cc) { "&{cc.cut('@').0}" } else { "" }
-      "{delivery.to.cut('@').0}{copied}:{delivery.subject}"
-    })
-    .join(" ")
-}
-
-// Starts a run, and returns while its first sending command is still at work.
-fn start_slow_run(conduct: Conduct = :slow) -> HostProcess {
-  Post.next_conduct = conduct
-  process = start_command("run")
-  expect process.wait_for_exit(10s) is none
-  process
-}
-
-// Kills a run while its first sending command hangs.
-fn kill_during_send(conduct: Conduct) {
-  process = start_slow_run(conduct)
-  process.signal(:kill)
-  expect process.wait_for_exit(1s) == 137
-}
 
 const settings_text = """
   \{
@@ -146,12 +87,6 @@ fn with_history(outcomes: [Text], stops: Str = "", story: fn()) {
     remove_file("inbox/question")
     story()
   })
-}
-
-// Expects a command to fail with a message that has these words in it.
-fn expect_refusal(command: Str, words: Str) {
-  result = run_command(command)
-  expect result.exit_code == 1 and result.stdout == "" and result.stderr.contains(words)
 }
 
 test "plan lists as many messages as the limit allows" with scenarios {
@@ -311,16 +246,6 @@ test "a command that can't be started costs nothing" with scenarios {
   })
 }
 
-// Runs the campaign on enough days to finish it, and returns the subjects that one person got.
-fn play_out(name: Str) -> Text {
-  for _ in 0..6 {
-    _ = run_command("run")
-    move_clock(6 * day)
-  }
-
-  Post.delivered.filter(mail => mail.to.starts_with(name)).map(mail => mail.subject).join(" ")
-}
-
 test "a reply cancels the later steps, even if it's then deleted" with scenarios {
   way = each(0..5)
   with_campaign(() => {
@@ -339,8 +264,6 @@ test "a reply cancels the later steps, even if it's then deleted" with scenarios
     expect play_out("ann") == "hello" and play_out("bob") == "hello nudge last"
   })
 }
-
-const anns_reply = "From ann Mon\nFrom: ann@a.example\nMessage-ID: <reply@a>\n\nYes\n"
 
 test "a reply counts in any of the places that she lists" with scenarios {
   path = each("inbox/new/1", "archive/1", "mbox")
@@ -411,11 +334,6 @@ test "a reply counts even if it reuses the Message-ID of the person's question" 
     write_file("inbox/reply", "From: ann@a.example\nSubject: Stop\nMessage-ID: <question@a>\n\nNo")
     expect play_out("ann") == "hello"
   })
-}
-
-// A reply from Ann that reuses the Message-ID of her first note.
-fn reply_with_our_id(to: Str) -> Text {
-  "From: ann@a.example\nTo: {to}\nMessage-ID: <{Post.delivered[0].message_id}>\n\nplease stop\n"
 }
 
 test "a reply counts even if it has our Message-ID and its author in To" with scenarios {
@@ -537,9 +455,6 @@ test "nothing is sent unless the replies and opt-outs can all be read" with scen
     expect delivered() == ""
   })
 }
-
-// Puts a copy of a delivery in the sent folder, as her command or her mail server would.
-fn file_copy(index: Int) { write_file("sent/{index}", Post.delivered[index].text) }
 
 test "a copy in the sent folder settles a message after a kill" with scenarios {
   with_campaign(() => {
@@ -1198,9 +1113,6 @@ test "a slow run keeps others out even if its lock or its state is replaced" wit
   })
 }
 
-// More file operations than a run makes.
-const many_operations = 160
-
 test "whenever its lock or its state is replaced, a run and another command don't both act"
     with scenarios {
   set_time_limit(240s)
@@ -1261,46 +1173,6 @@ test "whenever its state is swapped for an identical copy, an away that succeeds
     if operation == many_operations { expect swapped is none }
     expect away.exit_code == 1 or status_of("bob").ends_with("2999-03-01 00:00")
   })
-}
-
-// A report on the message with this id, which it returns. It gives an address that's nobody's.
-fn delivery_report(action: Str, id: Str, fields: Str = "From: MAILER-DAEMON@mx.example\n") -> Text {
-  """
-    {fields}Auto-Submitted: auto-replied
-    Content-Type: multipart/report; report-type=delivery-status;
-    \tboundary="B"
-
-    --B
-    Content-Type: text/plain
-
-    This is the mail system.
-
-    --B
-    Content-Type: message/delivery-status
-
-    Reporting-MTA: dns; mx.example
-
-    Final-Recipient: rfc822; old.box@elsewhere.example
-    Action: {action}
-
-    --B
-    Content-Type: message/rfc822
-
-    From: Ada <ada@founder.example>
-    Message-ID:
-     <{id}>
-
-    Hi
-
-    --B--
-
-    """
-}
-
-fn status_of(name: Str) -> Text {
-  lines = run_command("status").stdout.lines().map(line => Text(line))
-  line = lines.first_where(each_line => each_line.starts_with("{name}@")) else panic("it's there")
-  line.cut_text(": ").1 else panic("a line has a colon")
 }
 
 test "a bounce stops the sequence for good, and a harmless report doesn't" with scenarios {
@@ -1456,10 +1328,6 @@ test "away during a run is neither lost nor loses a message" with scenarios {
     expect status_of("bob").ends_with("2999-03-01 00:00")
     expect status_of("cat").ends_with("2999-03-02 00:00")
   })
-}
-
-fn away_note(from: Str, fields: Str = "") -> Text {
-  "From: {from}\nAuto-Submitted: auto-replied\n{fields}\nBack on 2999-03-01.\n"
 }
 
 // Sends Ann and Bob their first notes as a day begins, and leaves Cat out.
@@ -1670,7 +1538,9 @@ type Event =
   | set_cc(Name, colleague: Name)
 
 type Offset = Int where -3 <= it <= 9
+
 type Nights = Int where 1 <= it <= 6
+
 type Events = List<Event> where it.size <= 16
 
 data Person {
@@ -2029,14 +1899,6 @@ test "whatever the ledger has lost, someone who has answered gets nothing more" 
   })
 }
 
-// Expects a plan and then a run to list just these messages, as in "hello to ann@a.example".
-fn expect_sent(messages: [Str]) {
-  for (command, verb) in [("plan", "would send"), ("run", "sent")] {
-    lines = run_command(command).stdout.lines().map(line => Text(line))
-    expect lines.filter(line => line.starts_with(verb)) == messages.map(what => "{verb} {what}")
-  }
-}
-
 test "a colleague is copied as she spelled them, and the message counts once" with scenarios {
   with_campaign(() => {
     set_daily_limit(3)
@@ -2278,12 +2140,6 @@ fn Form.written(self, fields: Str) -> Text {
     :unclear_report => delivery_report("lost", "by-hand@f", fields)
   }
 }
-
-const author_fields: List<Text> = [
-  "From:",
-  "From: desk@z.example\nSender:",
-  "From: desk@z.example\nReply-To:",
-]
 
 test "a colleague is stopped by just the mail that they write in answer, or once copied"
     with scenarios {
