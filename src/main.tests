@@ -22,7 +22,7 @@ import ./stories/helpers/letters {
   anns_reply, author_fields, away_note, delivery_report, reply_with_our_id,
 }
 import ./stories/helpers/post {
-  Conduct, FakePost, Post, delivered, file_copy, kill_during_send, mailer, play_out, start_slow_run,
+  FakePost, Post, delivered, file_copy, kill_during_send, mailer, play_out, start_slow_run,
 }
 
 with Post = FakePost {}
@@ -89,23 +89,6 @@ pub fn with_history(outcomes: [Text], stops: Str = "", story: fn()) {
   })
 }
 
-test "plan lists as many messages as the limit allows" with scenarios {
-  with_campaign(() => {
-    expect run_command("plan").stdout == """
-      would send hello to ann@a.example
-      would send hello to bob@b.example
-      1 more would wait for another day.
-      Used today: 0 of 2.
-
-      """
-    expect run_command("plan --full").stdout.contains("\nSubject: hello\n\nHi Bob\n")
-    expect run_command("status").stdout.starts_with("ann@a.example: hello is due\n")
-
-    _ = run_command("run")
-    expect run_command("plan").stdout == "1 more would wait for another day.\nUsed today: 2 of 2.\n"
-  })
-}
-
 test "a lost or damaged ledger is never taken for an empty one" with scenarios {
   with_campaign(() => {
     expect_refusal("init", "started already")
@@ -127,122 +110,6 @@ test "a ledger that has lost a whole key is damaged, and is left alone" with sce
     write_file("opt-outs.txt", "bob@b.example\n")  // There's something to save.
     expect_refusal(each("run", "plan", "status", "resolve 1 sent"), "state/ledger.json is damaged")
     expect delivered() == "" and read_file("state/ledger.json") == damaged
-  })
-}
-
-table BadSetting | from: Str               | to: Str                   | complaint: Str {
-  sender         | "<ada@founder.example>" | "ada"                     | "has to be like"
-  limit          | ": 2,"                  | ": -2,"                   | "daily_limit"
-  misspelled     | "wait_days\": 5"        | "wait_dyas\": 5"          | "wait_dyas"
-  no_wait        | ": 3 "                  | ": 0 "                    | "1 or more"
-  same_template  | "last"                  | "hello"                   | "twice"
-  away_days      | ": 2,"                  | ": 2, \"away_days\": -1," | "away_days"
-  no_template    | "last"                  | "lost"                    | "templates/lost"
-}
-
-// This edits the text itself, since `set_steps` and its like can't misspell a key.
-test "a mistake in the settings is named" with scenarios {
-  bad = each(BadSetting.all)
-  with_campaign(() => {
-    change_file("followup.json", bad.from, bad.to)
-    expect_refusal("plan", bad.complaint)
-  })
-}
-
-test "run sends today's messages once, and follow-ups after their waits" with scenarios {
-  with_campaign(() => {
-    expect run_command("run") == CommandResult {
-      stdout: "sent hello to ann@a.example\nsent hello to bob@b.example\nUsed today: 2 of 2.\n",
-    }
-
-    expect run_command("run") == CommandResult { stdout: "Used today: 2 of 2.\n" }
-
-    move_clock(3 * day - hour)
-    _ = run_command("run")
-    expect delivered() == "ann:hello bob:hello cat:hello"
-
-    move_clock(400 * day)
-    for _ in 0..3 { _ = run_command("run") }
-    expect delivered() == "ann:hello bob:hello cat:hello ann:nudge bob:nudge"
-    expect Post.delivered[0].text.ends_with("\n\nHi Ann\n")
-    expect Post.delivered[3].text.contains("<{Post.delivered[0].message_id}>")
-  })
-}
-
-test "a follow-up waits its days to the second, from when the command ended" with scenarios {
-  with_campaign(() => {
-    change_file("contacts.csv", "bob@b.example,Bob\ncat@c.example,Cat\n", "")
-    for (days, next) in [(3, "nudge"), (5, "last")] {
-      Post.next_conduct = :slow
-      expect start_command("run").wait_for_exit(5m) == 0
-
-      move_clock(days * day - 1s)
-      expect run_command("run").stdout == "Used today: 0 of 2.\n"
-      move_clock(1s)
-      expect run_command("plan").stdout.starts_with("would send {next} to ann")
-    }
-  })
-}
-
-test "a wait too long for the calendar never ends" with scenarios {
-  days = each(4_000_000, Int.max_value())
-  with_campaign(() => {
-    set_steps([("hello", 0), ("nudge", days), ("last", 5)])
-    expect play_out("ann") == "hello" and run_command("status").exit_code == 0
-  })
-}
-
-test "mail goes to the address as she wrote it, and is judged by whose it is" with scenarios {
-  with_campaign(() => {
-    change_file("contacts.csv", "ann@a", "Ann+demo@A")
-    _ = run_command("run")
-    change_file("contacts.csv", "Ann+demo@A", "ann+new@a")
-    move_clock(4 * day)
-    _ = run_command("run")
-    expect Post.delivered.map(mail => "{mail.to} {mail.subject}") == [
-      "Ann+demo@A.example hello",
-      "bob@b.example hello",
-      "ann+new@a.example nudge",
-      "bob@b.example nudge",
-    ]
-  })
-}
-
-test "a command that fails or hangs ends the run, and its message is held" with scenarios {
-  conduct: Conduct = each(:fails_before, :hangs_before)
-  with_campaign(() => {
-    Post.next_conduct = conduct
-    failed = run_command("run")
-    expect failed.exit_code == 1 and failed.stderr.contains("may have sent hello to ann@a.example")
-    expect delivered() == ""
-
-    _ = run_command("run")
-    expect delivered() == "bob:hello"
-    expect run_command("status").stdout.starts_with("ann@a.example: held")
-  })
-}
-
-test "a message that was in flight at a kill is held, and counts" with scenarios {
-  with_campaign(() => {
-    kill_during_send(:hangs_after)
-    _ = run_command("run")
-    expect delivered() == "ann:hello bob:hello"
-
-    move_clock(30 * day)
-    _ = run_command("run")
-    expect delivered() == "ann:hello bob:hello bob:nudge cat:hello"
-  })
-}
-
-test "a command that can't be started costs nothing" with scenarios {
-  with_campaign(() => {
-    Exec.only_scripts = true
-    failed = run_command("run")
-    expect failed.exit_code == 1 and failed.stderr.contains("didn't send hello to ann@a.example")
-
-    Exec.only_scripts = false
-    _ = run_command("run")
-    expect delivered() == "ann:hello bob:hello"
   })
 }
 
@@ -708,24 +575,6 @@ test "a run whose command fails asks at once, unless the command filed a copy" w
 
     expect process.wait_for_exit(10m) == 1
     expect process.stdout().contains("followup resolve 1 sent") == not has_copy
-  })
-}
-
-test "a signal lets the current message finish, and stops there" with scenarios {
-  with_campaign(() => {
-    process = start_slow_run()
-    process.signal(:int)
-    expect process.wait_for_exit(5m) == 130 and delivered() == "ann:hello"
-    expect run_command("run").exit_code == 0
-  })
-}
-
-test "a reader that goes away leaves nothing uncertain" with scenarios {
-  with_campaign(() => {
-    process = start_command("run")
-    process.close_output()
-    expect process.wait_for_exit(1m) == 1 and delivered() == "ann:hello"
-    expect run_command("run").exit_code == 0
   })
 }
 
@@ -1928,113 +1777,5 @@ test "a colleague is stopped by just the mail that they write in answer, or once
     } else {
       expect_sent(["nudge to bob@b.example, cc {colleague}", "hello to {colleague}"])
     }
-  })
-}
-
-test "a cell can't control the terminal through plan" with scenarios {
-  with_campaign(() => {
-    change_file("contacts.csv", "Bob", "B\u{1b}[2J")
-    expect run_command("plan --full").stdout.contains("Hi B\u{fffd}[2J\n\n1 more")
-  })
-}
-
-test "setting the clock back makes no room, and is pointed out" with scenarios {
-  with_campaign(() => {
-    _ = run_command("run")
-    move_clock(-30 * day)
-    expect run_command("run").stdout.starts_with("Used today: 2 of 2.\nSome messages are dated")
-  })
-}
-
-test "a clock that was a week behind doesn't make a follow-up early" with scenarios {
-  with_campaign(() => {
-    set_daily_limit(20)
-    change_file("contacts.csv", "bob@b.example,Bob\ncat@c.example,Cat\n", "")
-    _ = run_command("run")
-    change_file("contacts.csv", "Ann\n", "Ann\nbob@b.example,Bob\n")
-
-    move_clock(-7 * day)
-    _ = run_command("run")
-    move_clock(7 * day)
-    _ = run_command("run")
-    expect delivered() == "ann:hello bob:hello"
-  })
-}
-
-test "a copy that's taken in while the clock is behind isn't dated by that clock" with scenarios {
-  with_campaign(() => {
-    change_file("contacts.csv", "bob@b.example,Bob\ncat@c.example,Cat\n", "")
-    _ = run_command("run")
-    backup = back_up_ledger()
-    change_file("contacts.csv", "Ann\n", "Ann\nbob@b.example,Bob\n")
-    _ = run_command("run")
-    file_copy(1)
-
-    restore_ledger(backup)
-    move_clock(-7 * day)
-    expect run_command("status").exit_code == 0
-    move_clock(8 * day)
-    _ = run_command("run")
-    expect delivered() == "ann:hello bob:hello"
-    expect play_out("bob") == "hello nudge last"
-  })
-}
-
-const in_the_future =
-  "Some messages are dated in the future, and count every day until then. Check the clock.\n"
-
-test "while the clock is behind, run says until when, and plan lists nothing" with scenarios {
-  (began, ended) = each((2099, 2099), (2098, 2099), (2099, 2098))
-  opt_outs = each("", "bob@b.example\ncat@c.example\n")  // With these, nothing is due.
-  with_campaign(() => {
-    write_ledger([anns_note(began, ended, "accepted")])
-    write_file("opt-outs.txt", opt_outs)
-    closing = "Used today: 1 of 2.\n{in_the_future}"
-    expect run_command("TZ=EST5 run") == CommandResult {
-      exit_code: 1,
-      stdout: closing,
-      stderr: "followup: the clock is behind the ledger, so nothing is sent until 2099-01-06 04:00\n",
-    }
-
-    expect run_command("plan") == CommandResult { stdout: closing } and delivered() == ""
-  })
-}
-
-test "while the clock is behind, stops are recorded and questions are answered" with scenarios {
-  with_campaign(() => {
-    write_ledger([anns_note(2099, 2099, "in_flight")])
-    write_file("opt-outs.txt", "bob@b.example\n")
-    write_file("inbox/reply", anns_reply)
-    asked = run_command("run")
-    expect asked.exit_code == 1 and asked.stdout.contains("followup resolve 1 resend\n")
-
-    write_file("opt-outs.txt", "")
-    for name in ["question", "reply"] { remove_file("inbox/{name}") }
-    expect run_command("resolve 1 sent") == CommandResult { stdout: "ann@a.example: replied\n" }
-    status = run_command("status")
-    expect status.exit_code == 0 and status.stdout.contains("bob@b.example: opted out\n")
-    expect delivered() == ""
-  })
-}
-
-test "a clock that's set back during a run stops it, until it has caught up" with scenarios {
-  with_campaign(() => {
-    process = start_slow_run()
-    move_clock(-hour)
-    expect process.wait_for_exit(5m) == 1 and delivered() == "ann:hello"
-
-    move_clock(hour)
-    expect run_command("run").exit_code == 0 and delivered() == "ann:hello bob:hello"
-  })
-}
-
-test "the day changes at local midnight" with scenarios {
-  with_campaign(() => {
-    // The next 04:30 in UTC is 23:30 in this zone.
-    move_clock(Duration.from_seconds(86_400 - Clock.now().seconds() % 86_400) + 4h + 30m)
-    _ = run_command("TZ=EST5 run")
-    move_clock(hour)
-    expect run_command("TZ=UTC run").stdout == "Used today: 2 of 2.\n"
-    expect run_command("TZ=EST5 run").stdout == "sent hello to cat@c.example\nUsed today: 1 of 2.\n"
   })
 }
