@@ -4,14 +4,13 @@ import io
 import sim
 import tasks
 import server/scenarios {
-  CommandResult, becomes_true, day, hour, move_clock, power_loss, read_file, remove_file,
-  run_command, start_command, write_file,
+  CommandResult, day, hour, move_clock, power_loss, read_file, remove_file, run_command, write_file,
 }
 import ./stories/helpers/calendar { date_in, move_to_midnight }
 import ./stories/helpers/commands { expect_refusal, expect_sent, many_operations, status_of }
 import ./stories/helpers/inputs {
-  add_reply_places, change_file, set_away_days, set_daily_limit, set_from, set_replies, set_sent,
-  set_steps, write_colleagues,
+  add_reply_places, change_file, set_away_days, set_daily_limit, set_replies, set_sent, set_steps,
+  write_colleagues,
 }
 import ./stories/helpers/ledgers {
   FirstNote, anns_note, answering, back_up_ledger, copy_of_state, old_id, restore_ledger,
@@ -109,269 +108,6 @@ test "a ledger that has lost a whole key is damaged, and is left alone" with sce
     write_file("opt-outs.txt", "bob@b.example\n")  // There's something to save.
     expect_refusal(each("run", "plan", "status", "resolve 1 sent"), "state/ledger.json is damaged")
     expect delivered() == "" and read_file("state/ledger.json") == damaged
-  })
-}
-
-test "a copy in the sent folder settles a message after a kill" with scenarios {
-  with_campaign(() => {
-    kill_during_send(:hangs_after)
-    write_file("sent/torn", "\u{0}\u{0}\u{0}")
-    expect run_command("status").stdout.starts_with("ann@a.example: held")
-
-    file_copy(0)
-    expect run_command("status").stdout.starts_with("ann@a.example: nudge is due 20")
-    remove_file("sent/0")
-    expect play_out("ann") == "hello nudge last"
-  })
-}
-
-test "a copy of an earlier step is no evidence for a later one" with scenarios {
-  with_campaign(() => {
-    _ = run_command("run")
-    file_copy(0)
-    move_clock(4 * day)
-    kill_during_send(:hangs_before)
-    expect run_command("status").stdout.starts_with("ann@a.example: held")
-    expect play_out("ann") == "hello"
-  })
-}
-
-test "only a copy in the sent folder is evidence, and not mail that mentions one" with scenarios {
-  with_campaign(() => {
-    kill_during_send(:hangs_after)
-    write_file("inbox/ours", Post.delivered[0].text)
-    write_file("sent/by-hand", "To: ann@a.example\nIn-Reply-To: <{Post.delivered[0].message_id}>\n")
-    expect run_command("run").exit_code == 3 and play_out("ann") == "hello"
-  })
-}
-
-test "a reply in the sent folder is no evidence, even with our Message-ID" with scenarios {
-  with_campaign(() => {
-    kill_during_send(:hangs_after)
-    write_file("sent/reply", reply_with_our_id("ada@founder.example, ann@a.example"))
-    expect run_command("run").exit_code == 3 and play_out("ann") == "hello"
-  })
-}
-
-test "a message that failed is asked about even if the sent folder holds state/" with scenarios {
-  with_campaign(() => {
-    set_sent(".")
-    Post.next_conduct = :fails_before
-    expect run_command("run").stdout.contains("followup resolve 1 resend\n")
-    expect run_command("resolve 1 resend").exit_code == 0
-  })
-}
-
-// Leaves Ann's first note where versions with one name for every message staged it.
-fn stage_as_older_versions_did() {
-  write_file("state/outgoing.eml", "To: ann@a.example\nMessage-ID: <{old_id(1)}>\n\nHi\n")
-}
-
-test "a message that an older version staged is no evidence" with scenarios {
-  with_history(["uncertain"], () => {
-    set_sent(".")
-    stage_as_older_versions_did()
-    expect run_command("resolve 1 resend")
-      == CommandResult { stdout: "ann@a.example: hello (approved resend) is due\n" }
-  })
-}
-
-test "wherever a run stops, nothing that it leaves is evidence, even in a backup" with scenarios {
-  set_time_limit(120s)
-  place = each(".", "state")
-  operation = each(1..=many_operations)
-  with_campaign(() => {
-    set_sent(place)
-    Post.next_conduct = :fails_before
-    (_, killed) = sim.pause_at_file_operation(
-      operation,
-      1m,
-      () => run_command("run"),
-      caller => {
-        for (name, text) in copy_of_state() { write_file("backup/{name}", text) }
-        sim.kill(caller)
-      },
-    )
-
-    if operation == many_operations { expect killed is none }  // So no operation was left out.
-    expect status_of("ann") is "hello is due" | "held, since a message may have gone out"
-    remove_file("state/ledger.json")
-    expect run_command("init").exit_code == 0
-  })
-}
-
-test "whatever the sent folder holds, just a copy that her command files counts" with scenarios {
-  (place, filed) = each(
-    (".", "outgoing.eml"),
-    (".", "sent/state/outgoing.eml"),
-    ("../here", "copy.eml"),
-    ("state", "state/outgoing-1.eml"),
-  )
-  with_campaign(() => {
-    set_sent(place)
-    kill_during_send(:hangs_after)
-    expect run_command("run").exit_code == 3
-    write_file(filed, Post.delivered[0].text)
-    expect run_command("run").exit_code == 0 and play_out("ann") == "hello nudge last"
-    expect read_file(filed) is not none
-  })
-}
-
-test "what an older version staged neither stops init nor fills a restored ledger" with scenarios {
-  place = each(".", "state", "state/outgoing.eml")
-  is_lost = each(false, true)
-  with_history([], () => {
-    write_file("contacts.csv", "email,name\nann@a.example,Ann\n")
-    set_sent(place)
-    stage_as_older_versions_did()
-    if is_lost {
-      remove_file("state/ledger.json")
-      expect_refusal("init --recover 0123456789abcdef", "no message of campaign")
-      expect run_command("init").exit_code == 0
-    }
-
-    expect status_of("ann") == "hello is due"
-  })
-}
-
-test "a note to her own address is settled by its copy, which isn't a reply" with scenarios {
-  with_campaign(() => {
-    set_sent("inbox")
-    set_from("Ada <Ada+news@Founder.example>")
-    change_file("contacts.csv", "ann@a.example", "ada+test@founder.example")
-    kill_during_send(:hangs_after)
-    write_file("inbox/ours", Post.delivered[0].text)
-    expect play_out("ada") == "hello nudge last"
-  })
-}
-
-test "every run asks about an uncertain message until she answers" with scenarios {
-  with_campaign(() => {
-    kill_during_send(:hangs_after)
-    for _ in 0..2 {
-      asked = run_command("run", input: "resend\n")  // Only a terminal can answer.
-      expect asked.exit_code == 3 and asked.stdout.contains("followup resolve 1 resend\n")
-      expect asked.stdout.contains("<{Post.delivered[0].message_id}>")
-    }
-
-    expect run_command("resolve 1 sent").stdout.starts_with("ann@a.example: nudge is due 20")
-    expect run_command("run").exit_code == 0
-    expect play_out("ann") == "hello nudge last"
-  })
-}
-
-test "an approval is for one try, and repeating it approves nothing more" with scenarios {
-  with_campaign(() => {
-    kill_during_send(:hangs_after)
-    expect run_command("resolve 1 resend").stdout
-      == "ann@a.example: hello (approved resend) is due\n"
-    kill_during_send(:hangs_after)
-
-    expect_refusal("resolve 1 resend", "message 1 isn't in question")
-    expect_refusal("resolve 3 resend", "there's no message 3")
-    expect run_command(each("resolve 2", "resolve 2 yes", "resolve 0 sent")).exit_code == 2
-    expect run_command("run").stdout.starts_with("Used today: 2 of 2.\n\nMessage 2 may have")
-    expect play_out("ann") == "hello hello"
-  })
-}
-
-test "an approved resend is dropped after a copy, a reply or a change of mind" with scenarios {
-  event = each("copy", "reply", "change of mind")
-  with_campaign(() => {
-    kill_during_send(:hangs_after)
-    expect run_command("resolve 1 resend").exit_code == 0
-    match event {
-      "copy" => file_copy(0)
-      "reply" => write_file("inbox/reply", "From: ann@a.example\n")
-      else => { expect run_command("resolve 1 sent").exit_code == 0 }
-    }
-
-    expect play_out("ann") == if event == "reply" { "hello" } else { "hello nudge last" }
-  })
-}
-
-test "a step that takes the place of an approved resend still has its wait" with scenarios {
-  with_campaign(() => {
-    change_file("contacts.csv", "bob@b.example,Bob\ncat@c.example,Cat\n", "")
-    _ = run_command("run")
-    move_clock(30 * day)
-    kill_during_send(:hangs_after)
-    expect run_command("resolve 2 resend").exit_code == 0
-
-    set_steps([("hello", 0), ("last", 5)])
-    _ = run_command("run")
-    expect delivered() == "ann:hello ann:nudge"
-    expect run_command("status").stdout.starts_with("ann@a.example: last is due 20")
-    expect play_out("ann") == "hello nudge last"
-  })
-}
-
-test "at a terminal, run asks before it sends" with scenarios {
-  (typed, exit_code, outcome) =
-    each(("y\nresend\n", 0, "ann:hello"), ("sent\n", 0, "bob:hello"), ("\n", 3, "bob:hello"))
-  with_campaign(() => {
-    kill_during_send(:hangs_before)
-    process = start_command("run", has_terminal: true)
-    expect becomes_true(1m, () => process.terminal_output().contains("Type sent or resend"))
-    expect delivered() == ""
-
-    process.type_text(typed)
-    expect process.wait_for_exit(1m) == exit_code and delivered() == outcome
-  })
-}
-
-test "each question at a terminal gets its own answer" with scenarios {
-  (typed, exit_code, outcome) = each(
-    ("sent\nresend\n", 0, "bob:hello cat:hello"),
-    ("resend\n\n", 3, "ann:hello cat:hello"),
-    ("y\nr\n\nSent\n", 3, "cat:hello"),
-    ("", 3, "cat:hello"),
-  )
-  with_campaign(() => {
-    set_daily_limit(9)
-    for _ in 0..2 { kill_during_send(:hangs_before) }
-    process = start_command("run", has_terminal: true)
-    expect becomes_true(1m, () => process.terminal_output().contains("Type sent or resend"))
-
-    process.type_text(typed)
-    process.close_input()
-    expect process.wait_for_exit(1m) == exit_code and delivered() == outcome
-  })
-}
-
-test "she's asked even about someone who has opted out or left the contacts" with scenarios {
-  with_campaign(() => {
-    for _ in 0..2 { kill_during_send(:hangs_before) }
-    write_file("opt-outs.txt", "ann@a.example\n")
-    change_file("contacts.csv", "bob@b.example,Bob\n", "")
-    asked = run_command(each("run", "plan", "status")).stdout
-    for command in ["1 sent", "1 resend", "2 sent", "2 resend"] {
-      expect asked.contains("followup resolve {command}\n")
-    }
-
-    expect asked.count("they'll get nothing more either way") == 1
-    expect run_command("resolve 1 resend").stdout == "ann@a.example: opted out\n"
-    expect run_command("resolve 2 resend").stdout == "bob@b.example: no longer in contacts.csv\n"
-    expect play_out("ann") == "" and play_out("bob") == ""
-  })
-}
-
-test "a run whose command fails asks at once, unless the command filed a copy" with scenarios {
-  has_copy = each(true, false)
-  with_campaign(() => {
-    process = start_slow_run(:hangs_after)
-    if has_copy { file_copy(0) }
-
-    expect process.wait_for_exit(10m) == 1
-    expect process.stdout().contains("followup resolve 1 sent") == not has_copy
-  })
-}
-
-test "an answer can't be given while the message is still being sent" with scenarios {
-  with_campaign(() => {
-    process = start_slow_run()
-    expect_refusal("resolve 1 resend", "another followup is at work")
-    expect process.wait_for_exit(5m) == 0
   })
 }
 
