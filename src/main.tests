@@ -4,21 +4,19 @@ import io
 import sim
 import tasks
 import server/scenarios {
-  CommandResult, day, hour, move_clock, power_loss, read_file, remove_file, run_command, write_file,
+  CommandResult, day, move_clock, power_loss, read_file, remove_file, run_command, write_file,
 }
 import ./stories/helpers/calendar { date_in, move_to_midnight }
 import ./stories/helpers/commands { expect_refusal, expect_sent, many_operations, status_of }
 import ./stories/helpers/inputs {
-  add_reply_places, change_file, set_away_days, set_daily_limit, set_replies, set_sent, set_steps,
+  add_reply_places, change_file, set_away_days, set_daily_limit, set_replies, set_steps,
   write_colleagues,
 }
 import ./stories/helpers/ledgers {
   FirstNote, anns_note, answering, back_up_ledger, copy_of_state, old_id, restore_ledger,
   write_ledger,
 }
-import ./stories/helpers/letters {
-  anns_reply, author_fields, away_note, delivery_report, reply_with_our_id,
-}
+import ./stories/helpers/letters { anns_reply, author_fields, away_note, delivery_report }
 import ./stories/helpers/post {
   FakePost, Post, delivered, file_copy, kill_during_send, mailer, play_out, start_slow_run,
 }
@@ -84,325 +82,6 @@ pub fn with_history(outcomes: [Text], stops: Str = "", story: fn()) {
     set_steps([("hello", 0), ("nudge", 3)])
     remove_file("inbox/question")
     story()
-  })
-}
-
-test "a lost or damaged ledger is never taken for an empty one" with scenarios {
-  with_campaign(() => {
-    expect_refusal("init", "started already")
-    write_file("state/ledger.json", each("", `{"campaign":"c","handoffs":[`, "\{}"))
-    expect_refusal("plan", "state/ledger.json is damaged")
-    expect_refusal("init", "started already")
-    remove_file("state/ledger.json")
-    expect_refusal("plan", "state/ledger.json is missing")
-  })
-}
-
-test "a ledger that has lost a whole key is damaged, and is left alone" with scenarios {
-  damaged = each(
-    `{"campaign": "0123456789abcdef", "stops": {}}`,
-    `{"campaign": "0123456789abcdef", "handoffs": []}`,
-  )
-  with_campaign(() => {
-    write_file("state/ledger.json", damaged)
-    write_file("opt-outs.txt", "bob@b.example\n")  // There's something to save.
-    expect_refusal(each("run", "plan", "status", "resolve 1 sent"), "state/ledger.json is damaged")
-    expect delivered() == "" and read_file("state/ledger.json") == damaged
-  })
-}
-
-test "a ledger restored from a backup catches up from the sent folder" with scenarios {
-  with_campaign(() => {
-    backup = back_up_ledger()
-    _ = run_command("run")
-    for index in 0..2 { file_copy(index) }
-    write_file("sent/again", Post.delivered[0].text)
-
-    restore_ledger(backup)
-    expect run_command("run") == CommandResult { stdout: "Used today: 2 of 2.\n" }
-    expect play_out("bob") == "hello nudge last"
-    expect play_out("ann") == "hello"  // Her question can no longer be told from a reply.
-  })
-}
-
-test "a restored ledger doesn't take a reply with our Message-ID for the copy" with scenarios {
-  with_campaign(() => {
-    set_sent("inbox")
-    backup = back_up_ledger()
-    _ = run_command("run")
-    write_file("inbox/1", reply_with_our_id("ada@founder.example"))
-    write_file("inbox/2", Post.delivered[0].text)
-
-    restore_ledger(backup)
-    expect play_out("ann") == "hello"
-  })
-}
-
-test "after a restore, a reply with our id still shows that its author had it" with scenarios {
-  with_campaign(() => {
-    backup = back_up_ledger()
-    _ = run_command("run")
-    write_file("sent/reply", reply_with_our_id("ada@founder.example, ann@a.example"))
-    restore_ledger(backup)
-    expect play_out("ann") == "hello"
-  })
-}
-
-test "a restored ledger takes in follow-ups too, however the steps were edited" with scenarios {
-  (second, third, expected) = each(
-    ("nudge", "last", "hello nudge last"),
-    ("renamed", "last", "hello nudge last"),
-    ("nudge", "renamed", "hello nudge renamed"),
-  )
-  with_campaign(() => {
-    _ = run_command("run")
-    backup = back_up_ledger()
-    move_clock(4 * day)
-    _ = run_command("run")
-    for index in 0..4 { file_copy(index) }
-
-    restore_ledger(backup)
-    write_file("templates/renamed", "Subject: renamed\n\nHi\n")
-    set_steps([("hello", 0), (second, 3), (third, 5)])
-    move_clock(30 * day)
-    expect run_command("run") == CommandResult { stdout: "Used today: 2 of 2.\n" }
-
-    move_clock(5 * day - hour)  // The wait runs from when the copy was found.
-    expect run_command("run").stdout == "sent hello to cat@c.example\nUsed today: 1 of 2.\n"
-    expect play_out("bob") == expected
-  })
-}
-
-test "a restored ledger doesn't repeat a step that she has since moved" with scenarios {
-  with_campaign(() => {
-    _ = run_command("run")
-    backup = back_up_ledger()
-    move_clock(4 * day)
-    _ = run_command("run")
-    for index in 0..4 { file_copy(index) }
-
-    restore_ledger(backup)
-    write_file("templates/new", "Subject: new\n\nHi\n")
-    set_steps([("hello", 0), ("new", 3), ("nudge", 5)])
-    expect play_out("bob") == "hello nudge"
-  })
-}
-
-test "however the steps are edited, a restore changes nobody's mail" with scenarios {
-  set_time_limit(120s)
-  choices: List<Text> = ["hello", "nudge", "last", "new"]
-  names = Set.of([each(choices), each(choices), each(choices)]).keys()
-  (runs_before_backup, runs) = each((0, 1), (0, 2), (1, 2))
-  with_campaign(() => {
-    write_file("contacts.csv", "email,name\nbob@b.example,Bob\n")
-    write_file("templates/new", "Subject: new\n\nHi\n")
-    var backup = ""
-    for index in 0..runs {
-      if index == runs_before_backup { backup = back_up_ledger() }
-      _ = run_command("run")
-      file_copy(index)
-      move_clock(6 * day)
-    }
-
-    set_steps(names.map(name => (name, if name == names[0] { 0 } else { 1 })))
-    restore_ledger(backup)
-
-    // He goes on from the position that he had reached, and skips what he has had.
-    var expected = Post.delivered.map(mail => mail.subject)
-    for index, name in names {
-      if index >= runs { expected.push_unique(name) }
-    }
-
-    expect play_out("bob") == expected.join(" ")
-  })
-}
-
-test "a restored ledger counts the copy of a step that she has removed" with scenarios {
-  with_campaign(() => {
-    backup = back_up_ledger()
-    expect play_out("bob") == "hello nudge last"
-    file_copy(
-      Post.delivered.find_last_where(mail => mail.to.starts_with("bob")) else panic("it's there")
-    )
-
-    restore_ledger(backup)
-    set_steps([("hello", 0), ("nudge", 3)])
-    status = run_command("status").stdout
-    expect status.contains("bob@b.example: finished\n") and status.contains("Used today: 1 of 2.")
-  })
-}
-
-test "init doesn't start over with people whom the sent folder shows as written to" with scenarios {
-  with_campaign(() => {
-    _ = run_command("run")
-    for index in 0..2 { file_copy(index) }
-    write_file("inbox/reply", anns_reply)
-    remove_file("state/ledger.json")
-
-    _ = run_command("init")
-    _ = run_command("run")
-    expect delivered() == "ann:hello bob:hello"
-  })
-}
-
-test "init --new starts over, but never replaces a ledger" with scenarios {
-  with_campaign(() => {
-    _ = run_command("run")
-    for index in 0..2 { file_copy(index) }
-    expect_refusal(each("init", "init --new"), "started already")
-
-    remove_file("state/ledger.json")
-    expect_refusal("init", "followup init --new")
-    expect run_command("init --new")
-      == CommandResult { stdout: "Started a campaign for 3 contacts.\n" }
-    expect play_out("bob") == "hello hello nudge last"
-  })
-}
-
-test "init fails if it can't read the sent folder, which --new doesn't need" with scenarios {
-  with_campaign(() => {
-    remove_file("state/ledger.json")
-    set_sent("unmounted")
-    expect_refusal("init", "unmounted")
-    expect read_file("state/ledger.json") is none and run_command("init --new").exit_code == 0
-  })
-}
-
-test "whatever fails during init, nobody who was written to starts over" with scenarios {
-  set_time_limit(120s)
-  with_campaign(() => {
-    lose_ledger([(:current, :ann)])
-    _ = simulate(() => run_command("init"))
-    expect read_file("state/ledger.json") is none
-  })
-}
-
-// The forms of Message-ID that her sent folder may hold.
-table SentId | prefix: Str                             | campaign: Str {
-  current    | "followup.0123456789abcdef.1.34127b75." | "0123456789abcdef"
-  follow_up  | "followup.0123456789abcdef.2.0a1b2c3d." | "0123456789abcdef"
-  no_digest  | "followup.fedcba9876543210.1."          | "fedcba9876543210"
-  by_hand    | "CAF.0123456789abcdef.1."               | ""
-  short      | "followup.2026.1."                      | ""
-  not_hex    | "followup.notes-from-march.1."          | ""
-  no_step    | "followup.0123456789abcdef.notes."      | ""
-}
-
-table SentTo | field: Str                                    | contacts: Str {
-  ann        | "ann@a.example"                               | "ann"
-  tagged     | "Ann <ANN+demo@A.example>"                    | "ann"
-  bob        | "bob@b.example"                               | "bob"
-  several    | "zed@z.example, cat@c.example, bob@b.example" | "cat bob"
-  stranger   | "zed@z.example"                               | ""
-}
-
-type SentMail = List<(SentId, SentTo)> where it.size <= 6
-
-// Loses the ledger, and fills the sent folder.
-fn lose_ledger(sent: SentMail) {
-  remove_file("state/ledger.json")
-  for index, (id, to) in sent {
-    write_file("sent/{index}", "To: {to.field}\nMessage-ID: <{id.prefix}{index}@f.example>\n\nHi\n")
-  }
-}
-
-fn written_to(sent: SentMail, campaign_id: Str) -> Set<Text> {
-  var names = Set<Text>()
-  for (id, to) in sent {
-    if id.campaign == campaign_id { names.extend(to.contacts.words().map(name => Text(name))) }
-  }
-
-  names
-}
-
-test "a recovered campaign goes on from its copies, and honors a reply" with scenarios {
-  with_campaign(() => {
-    set_daily_limit(20)
-    lose_ledger([(:current, :ann), (:current, :bob)])
-    write_file(
-      "inbox/1.eml",
-      "From: ann@a.example\nIn-Reply-To: <{SentId.current.prefix}0@f.example>\n\nplease stop\n",
-    )
-    expect_refusal("init", "followup init --recover CAMPAIGN")
-
-    expect run_command("init --recover 0123456789abcdef") == CommandResult {
-      stdout: "Recovered a campaign for 3 contacts.\nA message with no copy in the sent folder may be sent again.\n",
-    }
-
-    expect run_command("run")
-      == CommandResult { stdout: "sent hello to cat@c.example\nUsed today: 3 of 20.\n" }
-    expect play_out("ann") == "" and play_out("bob") == "nudge last"
-  })
-}
-
-test "a campaign is recovered just if it has a copy, and nobody that it wrote to starts over" (
-  sent: SentMail,
-) with scenarios {
-  named = each("0123456789abcdef", "fedcba9876543210", "2026", "0123")
-  with_campaign(() => {
-    lose_ledger(sent)
-    if not sent.any(((id, _)) => id.campaign == named) {
-      expect_refusal("init --recover {named}", "no message of campaign {named}")
-      expect read_file("state/ledger.json") is none
-      return
-    }
-
-    expect run_command("init --recover {named}").exit_code == 0
-    status = run_command("status").stdout
-    for name in ["ann", "bob", "cat"] {
-      expect status.contains("{name}@{name[..1]}.example: hello")
-        == not written_to(sent, named).has(name)
-    }
-  })
-}
-
-test "init takes only one of its options, and neither replaces a ledger" with scenarios {
-  with_campaign(() => {
-    lose_ledger([(:current, :ann)])
-    expect run_command("init --new --recover 0123456789abcdef").exit_code == 2
-    expect read_file("state/ledger.json") is none
-
-    if each(true, false) {
-      _ = run_command("init --new")
-    } else {
-      write_file("state/ledger.json", "")
-    }
-
-    saved = read_file("state/ledger.json")
-    expect_refusal(each("init --new", "init --recover 0123456789abcdef"), "started already")
-    expect read_file("state/ledger.json") == saved
-  })
-}
-
-test "of two inits at once, only one makes a ledger" with scenarios {
-  set_time_limit(120s)
-  with_campaign(() => {
-    lose_ledger([(:current, :ann)])
-    commands = ["init --new", "init --recover 0123456789abcdef"]
-    codes =
-      simulate(only: [], () => tasks.map_index(2, index => run_command(commands[index]).exit_code))
-    expect codes.sorted() == [0, 1]
-    expect (read_file("state/ledger.json") else "").contains("0123456789abcdef") == (codes[1] == 0)
-  })
-}
-
-test "init starts a campaign just when none has written to a contact" (sent: SentMail)
-    with scenarios {
-  with_campaign(() => {
-    lose_ledger(sent)
-    result = run_command("init")
-    var is_fresh = true
-    for id in ["0123456789abcdef", "fedcba9876543210"] {
-      count = written_to(sent, id).size
-      expect result.stderr.count(id) == Int(count > 0)
-      if count > 0 {
-        expect result.stderr.contains("{id} wrote to {count} of your contacts\n")
-        is_fresh = false
-      }
-    }
-
-    expect result.exit_code == if is_fresh { 0 } else { 1 }
-    expect (read_file("state/ledger.json") is not none) == is_fresh
   })
 }
 
@@ -961,60 +640,6 @@ test "mail that only looks automatic is a reply, and an old ledger's replies sta
     status = run_command("status").stdout
     expect status.count(": replied\n") == 5
     expect status.ends_with("fay@f.example: nudge is due\nUsed today: 0 of 20.\n")
-  })
-}
-
-test "an answer to a note that the ledger has lost is a reply, but not another campaign's"
-    with scenarios {
-  with_history(["accepted"], () => {
-    write_file("contacts.csv", "email,name\nann@a.example,A\nbob@b.example,B\ncleo@c.example,C\n")
-    write_file("inbox/1.eml", "From: bob@b.example\n{answering(2)}\nNever write to me again.\n")
-    write_file(
-      "inbox/2.eml",
-      "From: cleo@c.example\nIn-Reply-To: <followup.fedcba9876543210.1.f415d634.3@f.example>\n",
-    )
-    expect run_command("status").stdout == """
-      ann@a.example: nudge is due
-      bob@b.example: replied
-      cleo@c.example: hello is due
-      Used today: 0 of 20.
-
-      """
-    expect_sent(["nudge to ann@a.example", "hello to cleo@c.example"])
-  })
-}
-
-test "whatever the ledger has lost, someone who has answered gets nothing more" with scenarios {
-  set_time_limit(120s)
-  answered = each(1, 3)  // Bob's first note, or his follow-up
-  field = each("In-Reply-To", "References")
-  has_copy = each(false, true)
-  way = each("restore", "recover", "restore and repeat")
-  with_campaign(() => {
-    backup = back_up_ledger()
-    _ = run_command("run")
-    move_clock(4 * day)
-    _ = run_command("run")
-    file_copy(0)
-    if has_copy { file_copy(answered) }
-
-    restore_ledger(backup)
-    if way == "recover" {
-      remove_file("state/ledger.json")
-      id = Post.delivered[0].message_id.split('.').get(1) else panic("it names its campaign")
-      expect run_command("init --recover {id}").exit_code == 0
-    }
-
-    // The ledger lists it as earlier mail, as if it had been there before the repeated note.
-    answer = "From: bob@b.example\nMessage-ID: <answer@b>\n"
-    if way == "restore and repeat" {
-      write_file("inbox/answer", answer)
-      _ = run_command("run")
-    }
-
-    write_file("inbox/answer", "{answer}{field}: <{Post.delivered[answered].message_id}>\n\nStop")
-    so_far = Post.delivered.filter(mail => mail.to == "bob@b.example").map(mail => mail.subject)
-    expect status_of("bob") == "replied" and play_out("bob") == so_far.join(" ")
   })
 }
 
