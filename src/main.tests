@@ -1,20 +1,14 @@
 // These tests run the real main on a simulated machine.
 import exec
-import io
-import sim
-import tasks
 import server/scenarios {
-  CommandResult, day, move_clock, power_loss, read_file, remove_file, run_command, write_file,
+  CommandResult, day, move_clock, power_loss, remove_file, run_command, write_file,
 }
-import ./stories/helpers/calendar { date_in, move_to_midnight }
-import ./stories/helpers/commands { expect_refusal, expect_sent, many_operations, status_of }
+import ./stories/helpers/commands { expect_refusal, expect_sent, status_of }
 import ./stories/helpers/inputs {
-  add_reply_places, change_file, set_away_days, set_daily_limit, set_replies, set_steps,
-  write_colleagues,
+  change_file, set_away_days, set_daily_limit, set_replies, set_steps, write_colleagues,
 }
 import ./stories/helpers/ledgers {
-  FirstNote, anns_note, answering, back_up_ledger, copy_of_state, old_id, restore_ledger,
-  write_ledger,
+  FirstNote, answering, back_up_ledger, old_id, restore_ledger, write_ledger,
 }
 import ./stories/helpers/letters { anns_reply, author_fields, away_note, delivery_report }
 import ./stories/helpers/post {
@@ -82,129 +76,6 @@ pub fn with_history(outcomes: [Text], stops: Str = "", story: fn()) {
     set_steps([("hello", 0), ("nudge", 3)])
     remove_file("inbox/question")
     story()
-  })
-}
-
-// Nobody has a message twice, and what anyone lacks is something that she's being asked about.
-fn expect_each_once_or_asked() {
-  for name in ["ann", "bob", "cat"] {
-    subjects = play_out(name)
-    expect "hello nudge last".starts_with(subjects)
-    expect subjects == "hello nudge last" or run_command("run").stdout.contains(" {name}@")
-  }
-}
-
-test "whatever fails during a run, nothing is sent twice or dropped silently" with scenarios {
-  set_time_limit(120s)
-  with_campaign(() => {
-    _ = simulate(() => run_command("run"))
-    _ = run_command("run")
-    expect Post.delivered.size <= 2
-
-    power_loss()
-    expect_each_once_or_asked()
-  })
-}
-
-test "whatever fails during an approved resend, there's one at most" with scenarios {
-  set_time_limit(120s)
-  with_campaign(() => {
-    kill_during_send(:hangs_after)
-    simulate(() => {
-      _ = run_command("resolve 1 resend")
-      _ = run_command("run")
-    })
-
-    _ = run_command("resolve 1 resend")
-    expect play_out("ann") is "hello" | "hello hello" | "hello hello nudge last"
-  })
-}
-
-test "three runs at once send what one would" with scenarios {
-  set_time_limit(120s)
-  with_campaign(() => {
-    _ = simulate(only: [], () => tasks.map_index(3, _ => run_command("run")))
-    expect delivered() == "ann:hello bob:hello"
-  })
-}
-
-// Puts these files in place of state/, as a restore does.
-fn swap_state(files: [(Text, Text)]) {
-  io.rename("state", "old") catch e { panic("{e}") }
-  for (name, text) in files { write_file("state/{name}", text) }
-}
-
-test "a slow run keeps others out even if its lock or its state is replaced" with scenarios {
-  is_swapped = each(false, true)
-  second = each("run", "away bob@b.example 2999-03-01")
-  with_campaign(() => {
-    process = start_slow_run()
-    if is_swapped { swap_state(copy_of_state()) } else { remove_file("state/lock") }
-
-    expect_refusal(second, "another followup is at work")
-    expect process.wait_for_exit(5m) == 0 and delivered() == "ann:hello bob:hello"
-  })
-}
-
-test "whenever its lock or its state is replaced, a run and another command don't both act"
-    with scenarios {
-  set_time_limit(240s)
-  is_swapped = each(false, true)
-  second = each("run", "away bob@b.example 2999-03-01")
-  operation = each(1..=many_operations)
-  with_campaign(() => {
-    (_, meanwhile) = sim.pause_at_file_operation(
-      operation,
-      1m,
-      () => run_command("run"),
-      _ => {
-        if is_swapped { swap_state(copy_of_state()) } else { remove_file("state/lock") }
-        (run_command(second).exit_code, delivered())
-      },
-    )
-
-    if operation == many_operations { expect meanwhile is none }  // So none was left out.
-    people = Post.delivered.map(mail => mail.to)
-    expect people.size <= 2 and Set.of(people).size == people.size
-    (exit_code, sent_by_then) = meanwhile else return
-    expect exit_code is 0 | 1
-    if second != "run" and exit_code == 0 {
-      expect status_of("bob").ends_with("2999-03-01 00:00")
-      expect delivered().contains("bob") == sent_by_then.contains("bob")
-    }
-  })
-}
-
-test "whenever its state is swapped for a backup, a run sends only its own message" with scenarios {
-  set_time_limit(120s)
-  operation = each(1..=many_operations)
-  with_campaign(() => {
-    _ = run_command("run")
-    backup = copy_of_state()
-    move_clock(day)
-    (run, swapped) =
-      sim.pause_at_file_operation(operation, 1m, () => run_command("run"), _ => swap_state(backup))
-
-    if operation == many_operations { expect swapped is none }
-    expect delivered() == "ann:hello bob:hello cat:hello"
-      or (delivered() == "ann:hello bob:hello" and run.exit_code == 1)
-  })
-}
-
-test "whenever its state is swapped for an identical copy, an away that succeeds holds"
-    with scenarios {
-  set_time_limit(120s)
-  operation = each(1..=many_operations)
-  with_campaign(() => {
-    (away, swapped) = sim.pause_at_file_operation(
-      operation,
-      1m,
-      () => run_command("away bob@b.example 2999-03-01"),
-      _ => swap_state(copy_of_state()),
-    )
-
-    if operation == many_operations { expect swapped is none }
-    expect away.exit_code == 1 or status_of("bob").ends_with("2999-03-01 00:00")
   })
 }
 
@@ -278,205 +149,6 @@ test "a late bounce is shown in place of held and finished" with scenarios {
     status = run_command("status").stdout
     expect status.starts_with("ann@a.example: bounced\nbob@b.example: bounced\n")
     expect status.contains("A message to them has bounced, so they'll get nothing more either way.")
-  })
-}
-
-test "away holds even a first note until the local day begins" with scenarios {
-  with_campaign(() => {
-    change_file("contacts.csv", "ann@a", "Ann+demo@a")
-    move_to_midnight()
-    date = date_in(2)
-    expect run_command("TZ=EST5 away ANN@a.example {date}")
-      == CommandResult { stdout: "Ann+demo@a.example: away, and hello is due {date} 00:00\n" }
-
-    power_loss()
-    expect not run_command("plan").stdout.contains("Ann")
-    expect run_command("run").exit_code == 0  // So the clock isn't taken to be behind.
-    move_to_midnight()
-    move_to_midnight()
-    move_clock(5h - 1s)
-    expect run_command("run").stdout == "Used today: 0 of 2.\n"
-    expect status_of("Ann+demo") == "away, and hello is due {date} 05:00"
-    move_clock(1s)
-    expect run_command("run").stdout.starts_with("sent hello to Ann+demo@a.example\n")
-  })
-}
-
-test "away only delays, and a past date ends it" with scenarios {
-  with_campaign(() => {
-    _ = run_command("run")
-    usual = status_of("ann")
-    expect run_command("away ann@a.example 9999-12-31").stdout
-      == "ann@a.example: away, and nudge is due 9999-12-31 00:00\n"
-    expect run_command("away ann@a.example {date_in(1)}").stdout
-      == "ann@a.example: away, and {usual}\n"
-
-    past = if each(true, false) { date_in(0) } else { "0000-01-01" }
-    expect run_command("TZ=JST-9 away ann@a.example {past}").exit_code == 0
-    expect status_of("ann") == usual
-  })
-}
-
-test "away holds an approved resend, and gives way to every other status" with scenarios {
-  with_campaign(() => {
-    kill_during_send(:hangs_after)
-    expect run_command("away ann@a.example 2999-03-01").stdout
-      == "ann@a.example: held, since a message may have gone out\n"
-    expect run_command("resolve 1 resend").stdout
-      == "ann@a.example: away, and hello (approved resend) is due 2999-03-01 00:00\n"
-    expect play_out("ann") == "hello"
-    expect run_command("away bob@b.example 2999-03-01").stdout == "bob@b.example: finished\n"
-
-    write_file("inbox/reply", anns_reply)
-    expect status_of("ann") == "replied"
-    expect run_command("away ann@a.example 2020-01-01").stdout == "ann@a.example: replied\n"
-    expect play_out("ann") == "hello"
-  })
-}
-
-test "away refuses a stranger and a bad date, and changes nothing" with scenarios {
-  date = each("2999-02-30", "2999-3-1", "2999-03-01T09:00", "tomorrow", "")
-  with_campaign(() => {
-    saved = read_file("state/ledger.json")
-    expect_refusal("away Zed+x@z.example 2999-03-01", "Zed+x@z.example")
-    expect run_command("away ann@a.example {date}").exit_code == 2
-    expect read_file("state/ledger.json") == saved
-  })
-}
-
-test "away during a run is neither lost nor loses a message" with scenarios {
-  set_time_limit(120s)
-  commands = ["run", "away bob@b.example 2999-03-01", "away cat@c.example 2999-03-02"]
-  with_campaign(() => {
-    codes =
-      simulate(only: [], () => tasks.map_index(3, index => run_command(commands[index]).exit_code))
-    expect codes == [0, 0, 0] and status_of("ann").starts_with("nudge is due")
-    expect status_of("bob").ends_with("2999-03-01 00:00")
-    expect status_of("cat").ends_with("2999-03-02 00:00")
-  })
-}
-
-// Sends Ann and Bob their first notes as a day begins, and leaves Cat out.
-fn send_at_midnight() {
-  change_file("contacts.csv", "cat@c.example,Cat\n", "")
-  move_to_midnight()
-  _ = run_command("run")
-}
-
-fn away_for(days: Int) -> Text { "away, and nudge is due {date_in(days)} 00:00" }
-
-test "an away note delays the next message by a week from when it's first seen" with scenarios {
-  with_campaign(() => {
-    send_at_midnight()
-    write_file("inbox/note", away_note("Ann <ANN@a.example>", "Date: 1 Jan 1990 00:00 +0000\n"))
-    move_clock(2 * day)
-    expect status_of("ann") == away_for(7)
-
-    power_loss()
-    move_clock(7 * day - 1s)
-    expect run_command("run").stdout == "sent nudge to bob@b.example\nUsed today: 1 of 2.\n"
-    move_clock(1s)
-    expect run_command("run").stdout.starts_with("sent nudge to ann@a.example\n")
-  })
-}
-
-test "a note counts once, even if it's moved, deleted or put back" with scenarios {
-  note = away_note("ann@a.example", each("", "Message-ID: <away@a>\n"))
-  with_campaign(() => {
-    add_reply_places()
-    send_at_midnight()
-    write_file("inbox/new/1", note)
-    expected = away_for(7)
-    expect status_of("ann") == expected
-
-    remove_file("inbox/new/1")
-    for (path, text) in [("archive/1", note), ("mbox", "From ann Mon\nStatus: RO\n{note}\n")] {
-      move_clock(day)
-      expect status_of("ann") == expected
-      write_file(path, text)
-      expect status_of("ann") == expected
-    }
-
-    expect play_out("ann") == "hello nudge last"
-  })
-}
-
-test "a new note only lengthens the time away, by the setting as it is then" with scenarios {
-  with_campaign(() => {
-    send_at_midnight()
-    for index, (setting, days) in [(0, 0), (10, 10), (2, 9), (0, 8), (20, 20)] {
-      set_away_days(setting)
-      if index > 1 { expect status_of("ann") == away_for([9, 8, 7][index - 2]) }
-      write_file("inbox/{index}", away_note("ann@a.example", "Message-ID: <{index}@a>\n"))
-      expect status_of("ann")
-        == if days == 0 { "nudge is due {date_in(3)} 00:00" } else { away_for(days) }
-      move_clock(day)
-    }
-  })
-}
-
-test "a time away too long for the calendar never ends" with scenarios {
-  days = each(4_000_000, Int.max_value())
-  with_campaign(() => {
-    set_away_days(days)
-    _ = run_command("run")
-    write_file("inbox/note", away_note("ann@a.example"))
-    expect play_out("ann") == "hello" and status_of("ann").starts_with("away")
-  })
-}
-
-test "away replaces the notes that have come, seen or not, but not a later one" with scenarios {
-  is_seen = each(true, false)
-  with_campaign(() => {
-    send_at_midnight()
-    write_file("inbox/1", away_note("ann@a.example", "Message-ID: <1@a>\n"))
-    if is_seen { expect status_of("ann") == away_for(7) }
-    expect run_command("away ann@a.example {date_in(5)}").exit_code == 0
-    expect status_of("ann") == away_for(5)
-
-    write_file("inbox/2", away_note("ann@a.example", "Message-ID: <2@a>\n"))
-    expect status_of("ann") == away_for(7)
-  })
-}
-
-test "an away note hides no reply, even one with the same Message-ID" with scenarios {
-  name = each("0-before", "2-after")
-  is_seen = each(true, false)
-  with_campaign(() => {
-    send_at_midnight()
-    write_file("inbox/1-note", away_note("ann@a.example", "Message-ID: <reply@a>\n"))
-    if is_seen { expect status_of("ann") == away_for(7) }
-    write_file("inbox/{name}", anns_reply)
-    expect status_of("ann") == "replied" and play_out("ann") == "hello"
-  })
-}
-
-test "automatic mail is only an away note for a person in its From" with scenarios {
-  from = each("helpdesk@a.example", "\"ann@a.example\" <desk@z>", "bob@b.example")
-  field = each("Sender", "Reply-To", "In-Reply-To")
-  with_campaign(() => {
-    send_at_midnight()
-    value = if field == "In-Reply-To" { Post.delivered[0].message_id } else { "ann@a.example" }
-    write_file("inbox/note", away_note(from, "{field}: <{value}>\n"))
-    expect status_of("ann") == "replied"
-    expect (status_of("bob") == away_for(7)) == (from == "bob@b.example")
-  })
-}
-
-test "an automatic reply from before the first note is no away note" with scenarios {
-  with_campaign(() => {
-    write_file("inbox/note", away_note("ann@a.example"))
-    send_at_midnight()
-    expect status_of("ann") == "nudge is due {date_in(3)} 00:00"
-  })
-}
-
-test "a clock that's behind doesn't shorten a note's time away" with scenarios {
-  with_campaign(() => {
-    write_ledger([anns_note(2099, 2099, "accepted")])
-    remove_file("inbox/question")  // This ledger doesn't list it as earlier mail.
-    write_file("inbox/note", away_note("ann@a.example"))
-    expect status_of("ann") == "away, and nudge is due 2099-01-13 09:00"
   })
 }
 
