@@ -1,7 +1,7 @@
 // The tests of the whole program are stories, which run the real main on a simulated machine. This
 // file has the two campaigns that they start in, and the stories are in stories/, by subject:
 //
-//   sending      plan, run, waits and settings, and how a run ends
+//   sending      plan, run, waits and settings, and what interrupts a run
 //   clock        the local day, and a clock that's behind the ledger
 //   replies      a contact's replies, the places that they're found in, and opt-outs
 //   away         the away command, and away notes
@@ -11,7 +11,7 @@
 //   questions    asking about an uncertain message, resolve, and resends
 //   restores     a damaged or restored ledger
 //   init         starting a campaign, and recovering one
-//   faults       kills, power cuts, disk faults and commands that overlap
+//   faults       a failed sending command, kills, power cuts, disk faults and commands that overlap
 //   model        generated events, played on both the program and a model
 //
 // A helper for one subject is in that subject's file. The shared ones are in stories/helpers/:

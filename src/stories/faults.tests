@@ -1,4 +1,5 @@
-// Kills, power cuts and disk faults, and commands that run at the same time.
+// A sending command that fails, kills, power cuts and disk faults, and commands that overlap.
+import exec
 import io
 import sim
 import tasks
@@ -6,9 +7,56 @@ import server/scenarios { day, move_clock, power_loss, remove_file, run_command,
 import ../main { with_campaign }
 import ./helpers/commands { expect_refusal, many_operations, status_of }
 import ./helpers/ledgers { copy_of_state }
-import ./helpers/post { FakePost, Post, delivered, kill_during_send, play_out, start_slow_run }
+import ./helpers/post {
+  Conduct, FakePost, Post, delivered, kill_during_send, play_out, start_slow_run,
+}
 
 with Post = FakePost {}
+
+test "a command that fails or hangs ends the run, and its message is held" with scenarios {
+  conduct: Conduct = each(:fails_before, :hangs_before)
+  with_campaign(() => {
+    Post.next_conduct = conduct
+    failed = run_command("run")
+    expect failed.exit_code == 1 and failed.stderr.contains("may have sent hello to ann@a.example")
+    expect delivered() == ""
+
+    _ = run_command("run")
+    expect delivered() == "bob:hello"
+    expect run_command("status").stdout.starts_with("ann@a.example: held")
+  })
+}
+
+test "a message whose command fails after delivery isn't sent again" with scenarios {
+  with_campaign(() => {
+    Post.next_conduct = :fails_after
+    expect run_command("run").exit_code == 1 and play_out("ann") == "hello"
+  })
+}
+
+test "a message that was in flight at a kill is held, and counts" with scenarios {
+  with_campaign(() => {
+    kill_during_send(:hangs_after)
+    _ = run_command("run")
+    expect delivered() == "ann:hello bob:hello"
+
+    move_clock(30 * day)
+    _ = run_command("run")
+    expect delivered() == "ann:hello bob:hello bob:nudge cat:hello"
+  })
+}
+
+test "a command that can't be started costs nothing" with scenarios {
+  with_campaign(() => {
+    Exec.only_scripts = true
+    failed = run_command("run")
+    expect failed.exit_code == 1 and failed.stderr.contains("didn't send hello to ann@a.example")
+
+    Exec.only_scripts = false
+    _ = run_command("run")
+    expect delivered() == "ann:hello bob:hello"
+  })
+}
 
 // Nobody has a message twice, and what anyone lacks is something that she's being asked about.
 fn expect_each_once_or_asked() {

@@ -1,12 +1,9 @@
-// What `plan` lists and `run` sends, and how a run ends.
-import exec
+// What `plan` lists and `run` sends, and what interrupts a run.
 import server/scenarios { CommandResult, day, hour, move_clock, run_command, start_command }
 import ../main { with_campaign }
 import ./helpers/commands { expect_refusal }
 import ./helpers/inputs { change_file, set_steps }
-import ./helpers/post {
-  Conduct, FakePost, Post, delivered, kill_during_send, play_out, start_slow_run,
-}
+import ./helpers/post { FakePost, Post, delivered, play_out, start_slow_run }
 
 with Post = FakePost {}
 
@@ -109,44 +106,6 @@ test "mail goes to the address as she wrote it, and is judged by whose it is" wi
       "ann+new@a.example nudge",
       "bob@b.example nudge",
     ]
-  })
-}
-
-test "a command that fails or hangs ends the run, and its message is held" with scenarios {
-  conduct: Conduct = each(:fails_before, :hangs_before)
-  with_campaign(() => {
-    Post.next_conduct = conduct
-    failed = run_command("run")
-    expect failed.exit_code == 1 and failed.stderr.contains("may have sent hello to ann@a.example")
-    expect delivered() == ""
-
-    _ = run_command("run")
-    expect delivered() == "bob:hello"
-    expect run_command("status").stdout.starts_with("ann@a.example: held")
-  })
-}
-
-test "a message that was in flight at a kill is held, and counts" with scenarios {
-  with_campaign(() => {
-    kill_during_send(:hangs_after)
-    _ = run_command("run")
-    expect delivered() == "ann:hello bob:hello"
-
-    move_clock(30 * day)
-    _ = run_command("run")
-    expect delivered() == "ann:hello bob:hello bob:nudge cat:hello"
-  })
-}
-
-test "a command that can't be started costs nothing" with scenarios {
-  with_campaign(() => {
-    Exec.only_scripts = true
-    failed = run_command("run")
-    expect failed.exit_code == 1 and failed.stderr.contains("didn't send hello to ann@a.example")
-
-    Exec.only_scripts = false
-    _ = run_command("run")
-    expect delivered() == "ann:hello bob:hello"
   })
 }
 
