@@ -239,6 +239,15 @@ test "neither an automatic answer nor her own forward takes a colleague off" wit
   })
 }
 
+test "an unclear report stops the contact, but not the colleague who wrote it" with scenarios {
+  with_history(["accepted", "accepted"], () => {
+    write_colleagues("ann@a.example,raj@a.example\nbob@b.example,raj@a.example\nraj@a.example,\n")
+    report = delivery_report("unknown", old_id(1), "From: raj@a.example\n{answering(1)}")
+    write_file("inbox/1.eml", report.replace("Auto-Submitted: auto-replied\n", ""))
+    expect_sent(["nudge to bob@b.example, cc raj@a.example", "hello to raj@a.example"])
+  })
+}
+
 type Form = by_hand | replied | generated | report | unclear_report
 
 // Mail in this form, with these fields on who wrote it and what it answers.

@@ -51,6 +51,7 @@ test "a command that can't be started costs nothing" with scenarios {
     Exec.only_scripts = true
     failed = run_command("run")
     expect failed.exit_code == 1 and failed.stderr.contains("didn't send hello to ann@a.example")
+    expect failed.stdout == "Used today: 0 of 2.\n"
 
     Exec.only_scripts = false
     _ = run_command("run")

@@ -1,6 +1,8 @@
 // How she is asked about an uncertain message, and what her answers do.
-import server/scenarios { becomes_true, day, move_clock, run_command, start_command, write_file }
-import ../main { with_campaign }
+import server/scenarios {
+  CommandResult, becomes_true, day, move_clock, run_command, start_command, write_file,
+}
+import ../main { with_campaign, with_history }
 import ./helpers/commands { expect_refusal }
 import ./helpers/inputs { change_file, set_daily_limit, set_steps }
 import ./helpers/post {
@@ -117,6 +119,19 @@ test "she's asked even about someone who has opted out or left the contacts" wit
     expect run_command("resolve 1 resend").stdout == "ann@a.example: opted out\n"
     expect run_command("resolve 2 resend").stdout == "bob@b.example: no longer in contacts.csv\n"
     expect play_out("ann") == "" and play_out("bob") == ""
+  })
+}
+
+test "resolve spells an address as the ledger does, and away as contacts.csv does" with scenarios {
+  with_history(["uncertain", "uncertain"], () => {
+    write_file("contacts.csv", "email,name\nAnn+demo@A.example,Ann\n")
+    expect run_command("resolve 1 sent")
+      == CommandResult { stdout: "ann@a.example: nudge is due\n" }
+    expect run_command("away ann@a.example 2999-03-01")
+      == CommandResult { stdout: "Ann+demo@A.example: away, and nudge is due 2999-03-01 00:00\n" }
+    expect run_command("resolve 2 resend")
+      == CommandResult { stdout: "bob@b.example: no longer in contacts.csv\n" }
+    expect_refusal("resolve 1 resend", "isn't in question")
   })
 }
 

@@ -6,10 +6,10 @@ import server/scenarios {
   day, move_clock, power_loss, read_file, remove_file, run_command, write_file,
 }
 import ../ledger
-import ../main { with_campaign }
-import ./helpers/commands { expect_refusal }
+import ../main { with_campaign, with_history }
+import ./helpers/commands { expect_refusal, status_of }
 import ./helpers/inputs { add_reply_places, change_file, set_replies, set_sent }
-import ./helpers/ledgers { back_up_ledger, restore_ledger }
+import ./helpers/ledgers { FirstNote, anns_note, back_up_ledger, restore_ledger, write_ledger }
 import ./helpers/letters { anns_reply, author_fields, reply_with_our_id }
 import ./helpers/post { FakePost, Post, delivered, kill_during_send, play_out, start_slow_run }
 
@@ -53,6 +53,40 @@ test "a reply counts in a Maildir's subfolder that has lost its empty cur" with 
       "From: ann@a.example\nMessage-ID: <r@a.example>\n\nplease stop",
     )
     expect play_out("ann") == "hello" and play_out("bob") == "hello nudge last"
+  })
+}
+
+test "a Maildir's mbox is read, and its indexes and unfinished deliveries aren't" with scenarios {
+  with_history(List.filled(4, Text("accepted")), () => {
+    note = anns_note(2020, 2020, "accepted")
+    write_ledger([
+      FirstNote { ..note, earlier_mail: ["question@a.example"] },
+      FirstNote { ..note, person: "bob@b.example" },
+      FirstNote { ..note, person: "cleo@c.example" },
+      FirstNote { ..note, person: "dan@d.example" },
+    ])
+    write_file(
+      "inbox/cur/1",
+      "From: ann@a.example\nMessage-ID: <question@a.example>\n\nHow much?\n",
+    )
+    write_file("inbox/tmp/2", "From: bob@b.example\n\nHalf a mes")
+    write_file("inbox/dovecot.index", "not mail\n")
+    write_file(
+      "inbox/Archive",
+      "From news Mon\nFrom: news@x.example\n\nHi\n\nFrom dan Mon\nFrom: dan@d.example\n\nYes\n",
+    )
+    write_file(
+      "sent/1.eml",
+      "To: cleo@c.example\nMessage-ID: <followup.0123456789abcdef.2.4de0567e.5@f.example>\n\nHi\n",
+    )
+    expect run_command("status").stdout == """
+      ann@a.example: nudge is due
+      bob@b.example: nudge is due
+      cleo@c.example: finished
+      dan@d.example: replied
+      Used today: 1 of 20.
+
+      """
   })
 }
 
@@ -137,6 +171,14 @@ test "a question is recorded once, however often its mbox changes during a run" 
     }
 
     expect book.handoffs.map(past => past.intent.earlier_mail.size) == [1, 1]
+  })
+}
+
+test "an older ledger that lists a question twice still opens" with scenarios {
+  with_campaign(() => {
+    note = anns_note(2020, 2020, "accepted")
+    write_ledger([FirstNote { ..note, earlier_mail: ["question@a", "question@a"] }])
+    expect status_of("ann") == "nudge is due"
   })
 }
 

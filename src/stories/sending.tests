@@ -1,8 +1,10 @@
 // What `plan` lists and `run` sends, and what interrupts a run.
-import server/scenarios { CommandResult, day, hour, move_clock, run_command, start_command }
+import server/scenarios {
+  CommandResult, day, hour, move_clock, run_command, start_command, write_file,
+}
 import ../main { with_campaign }
 import ./helpers/commands { expect_refusal }
-import ./helpers/inputs { change_file, set_steps }
+import ./helpers/inputs { change_file, set_daily_limit, set_steps }
 import ./helpers/post { FakePost, Post, delivered, play_out, start_slow_run }
 
 with Post = FakePost {}
@@ -21,6 +23,38 @@ test "plan lists as many messages as the limit allows" with scenarios {
 
     _ = run_command("run")
     expect run_command("plan").stdout == "1 more would wait for another day.\nUsed today: 2 of 2.\n"
+  })
+}
+
+test "plan --full has a person's first row, and nobody who has opted out" with scenarios {
+  with_campaign(() => {
+    set_daily_limit(1)
+    write_file(
+      "contacts.csv",
+      """
+        email,Name,topic
+        ann@a.example,Ann,pricing
+        bob@b.example,Bob,the API
+        BOB+again@b.example,Robert,
+        cleo@c.example,Cleo,exports
+        """,
+    )
+    write_file("opt-outs.txt", "# asked by phone\nANN+x@a.example # in May\n")
+    write_file(
+      "templates/hello",
+      "Subject: Hello \{\{name}}\n\nHi \{\{ Name }}, about \{\{topic}}\n",
+    )
+    expect run_command("plan --full").stdout == """
+      would send hello to bob@b.example
+
+      Subject: Hello Bob
+
+      Hi Bob, about the API
+
+      1 more would wait for another day.
+      Used today: 0 of 1.
+
+      """
   })
 }
 

@@ -1,5 +1,6 @@
 // Writes, backs up and restores the ledger behind the program's back.
 import io
+import json
 import server/scenarios { read_file, write_file }
 
 pub fn back_up_ledger() -> Text { read_file("state/ledger.json") else panic("init made it") }
@@ -11,7 +12,13 @@ pub fn copy_of_state() -> List<(Text, Text)> {
   names.filter_map(name => (name, try read_file("state/{name}")))
 }
 
-pub data FirstNote { person: Text, outcome: Text, began: Text, ended: Text }
+pub data FirstNote {
+  person: Text,
+  outcome: Text,
+  began: Text,
+  ended: Text,
+  earlier_mail: List<Text> = [],
+}
 
 // Writes a ledger as a version from before away notes did. The JSON is spelled out, so that these
 // tests fail if such a ledger no longer opens.
@@ -20,7 +27,7 @@ pub fn write_ledger(notes: [FirstNote], stops: Str = "") {
   for index, note in notes {
     handoffs.push("""
       \{"intent": \{"message_id": "{old_id(index + 1)}", "person": "{note.person}", "step": 1,
-      "template": "hello", "subject": "Hello", "earlier_mail": []},
+      "template": "hello", "subject": "Hello", "earlier_mail": {json.encode(note.earlier_mail)}},
       "began": "{note.began}", "ended": "{note.ended}", "outcome": "{note.outcome}"}
       """)
   }
