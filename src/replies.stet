@@ -1,5 +1,13 @@
 // Decides which mail is a reply, and which is only automatic. No date is trusted, since a sender's
 // clock may be wrong and a file's time changes when it's copied.
+//
+// A mail can stop someone by either of two paths, which ask different questions.
+// - `concerned_contacts` asks whose sequence the mail bears on, whoever wrote it, since an answer
+//   may come from a second address, a colleague or a mail server. It only finds people who have had
+//   a first note. The mail's kind then decides whether it's their reply or their away note.
+// - `replying_authors` asks who wrote it. That finds the people who have no first note in the
+//   ledger for the other path to go by: a colleague, or a contact whose note a restore has lost.
+//   Only ordinary mail counts, since an automatic answer or a report isn't its author's own word.
 import ./ledger { AwayNote, Handoff, Ledger }
 import ./mail { Mail }
 import ./message_id
@@ -108,10 +116,11 @@ fn Findings.add(edit self, index: Index, message: Mail, user: Str) {
 
   match message.kind {
     :ordinary => {
-      @repliers.append(index.answerers(message, user))
+      @repliers.append(index.concerned_contacts(message, user))
       @repliers.append(index.replying_authors(message, user))
     }
-    :unclear_report => @repliers.append(index.answerers(message, user))
+    // It may be a bounce that we can't read, so it's safer to stop the contact than to go on.
+    :unclear_report => @repliers.append(index.concerned_contacts(message, user))
     :report(report) => {
       ids = message.references + report.returned_ids
       people = index.recipients(ids)
@@ -121,14 +130,17 @@ fn Findings.add(edit self, index: Index, message: Mail, user: Str) {
 
       @sent_ids.extend(ids)
       if report.has_failed { @bounced.extend(people) }
-      if people.is_empty() { @repliers.append(index.answerers(message, user)) }
+
+      // A report on none of the ledger's messages is neither a bounce nor known to be harmless. So
+      // if a contact is among its authors, it counts as any other new mail from them would.
+      if people.is_empty() { @repliers.append(index.concerned_contacts(message, user)) }
     }
     :auto_reply(note) => {
-      answerers = index.answerers(message, user)
-      away = answerers.filter(person => note.from.has(person))
+      concerned = index.concerned_contacts(message, user)
+      away = concerned.filter(person => note.from.has(person))
       if not away.is_empty() { @sent_ids.extend(message.references) }
       @away_notes.append(away.map(person => AwayNote { person, mark: note.mark }))
-      @repliers.append(answerers.filter(person => not note.from.has(person)))
+      @repliers.append(concerned.filter(person => not note.from.has(person)))
     }
   }
 }
@@ -177,11 +189,11 @@ fn Index.new(campaign: Str, handoffs: [Handoff]) -> Index {
   }
 }
 
-// Returns everyone that a message is an answer from, or for. An answer to one of our messages
-// counts whoever wrote it, since it may come from a second address, a colleague or a mail server.
-fn Index.answerers(self, message: Mail, user: Str) -> List<Text> {
+// Returns the contacts whose message this refers to, though they may have written nothing, and
+// those who wrote it since their first note, though it may answer nothing.
+fn Index.concerned_contacts(self, message: Mail, user: Str) -> List<Text> {
   claim every person: Text {
-    result.has(person) == is_answer(@handoffs, message, person, user)
+    result.has(person) == concerns_contact(@handoffs, message, person, user)
   }
 
   // The id alone doesn't make it a copy of ours, since an automatic answer may reuse that.
@@ -209,7 +221,7 @@ fn Index.answerers(self, message: Mail, user: Str) -> List<Text> {
   @recipients(message.references) + authors
 }
 
-// Returns those who have replied by writing this, whether or not they've had a first note.
+// Returns the authors who wrote this in answer to any of our messages, or since their first copy.
 fn Index.replying_authors(self, message: Mail, user: Str) -> List<Text> {
   claim every person: Text {
     result.has(person) == is_replying_author(@campaign, @handoffs, message, person, user)
@@ -360,13 +372,13 @@ pub spec fn is_reply(
   user: Str,
 ) -> Bool {
   (message.kind is :ordinary and is_replying_author(campaign, handoffs, message, person, user))
-    or (is_answer(handoffs, message, person, user)
+    or (concerns_contact(handoffs, message, person, user)
       and not (message.kind is :auto_reply(automatic) and automatic.from.has(person))
       and not any past in handoffs { is_report_on(past, message) })
 }
 
 pub spec fn is_note(handoffs: [Handoff], message: Mail, note: AwayNote, user: Str) -> Bool {
-  is_answer(handoffs, message, note.person, user)
+  concerns_contact(handoffs, message, note.person, user)
     and message.kind is :auto_reply(automatic)
     and automatic.from.has(note.person)
     and automatic.mark == note.mark
@@ -383,7 +395,7 @@ pub spec fn shows_sent(handoffs: [Handoff], message: Mail, id: Str, user: Str) -
     :ordinary | :unclear_report => false
     :report(report) => message.references.has(id) or report.returned_ids.has(id)
     :auto_reply(automatic) => message.references.has(id)
-      and any person in automatic.from { is_answer(handoffs, message, person, user) }
+      and any person in automatic.from { concerns_contact(handoffs, message, person, user) }
   }
 }
 
@@ -420,8 +432,9 @@ spec fn is_new_since_copy(handoffs: [Handoff], message: Mail, person: Str) -> Bo
     and not colleague.earlier_mail.has(message.fingerprint)
 }
 
-// It would be a reply to the person's own messages, if no mail were automatic.
-spec fn is_answer(handoffs: [Handoff], message: Mail, person: Str, user: Str) -> Bool {
+// It refers to a message to this person, or is new mail from them. That would make it their reply,
+// if no mail were automatic.
+spec fn concerns_contact(handoffs: [Handoff], message: Mail, person: Str, user: Str) -> Bool {
   if is_our_own(handoffs, message, user) {
     person != user and is_new_from(handoffs, message, person)
   } else {
