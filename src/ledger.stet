@@ -27,11 +27,13 @@ pub data Intent {
   template: Text,
   subject: Text,
   // The fingerprints of the mail that this person had sent by then, which can't be replies to it.
+  // It has to stay a List, since an older ledger may repeat an entry, which a Set refuses to read.
   earlier_mail: List<Text> = [],
   first_copy: Colleague? = none,  // whom it copies, unless an earlier message did
 }
 
-// `earlier_mail` is as for a contact.
+// `earlier_mail` means the same as a contact's. No ledger has repeats here, so it can be a Set,
+// which stays quick for a colleague who has written thousands of messages.
 pub data Colleague { person: Text, earlier_mail: Set<Text> }
 
 // If the message left, it was between `began` and `ended`. They're equal while it's in flight.

@@ -172,20 +172,20 @@ type Index {
   campaign: Str,
   handoffs: [Handoff],
   recipients_of: Map<Str, List<Text>>,
-  earlier_mail: Map<Str, [Text]>,
-  colleagues_mail: Map<Str, Set<Text>>,
+  first_notes: Map<Str, Size>,
+  first_copies: Map<Str, Size>,
 }
   claim lists_recipients(@recipients_of, @handoffs)
-  claim lists_earlier_mail(@earlier_mail, @handoffs)
-  claim lists_colleagues_mail(@colleagues_mail, @handoffs)
+  claim lists_firsts(@first_notes, @handoffs, :contact)
+  claim lists_firsts(@first_copies, @handoffs, :colleague)
 
 fn Index.new(campaign: Str, handoffs: [Handoff]) -> Index {
   Index {
     campaign,
     handoffs,
     recipients_of: recipients_by_id(handoffs),
-    earlier_mail: mail_before_first_note(handoffs),
-    colleagues_mail: mail_before_first_copy(handoffs),
+    first_notes: first_handoffs(handoffs, :contact),
+    first_copies: first_handoffs(handoffs, :colleague),
   }
 }
 
@@ -209,9 +209,7 @@ fn Index.concerned_contacts(self, message: Mail, user: Str) -> List<Text> {
 
   prove is_copy == is_our_own(@handoffs, message, user)
 
-  authors = message.authors.filter(
-    author => @earlier_mail.get(author) is some(earlier) and not is_listed(message, earlier)
-  )
+  authors = message.authors.filter(author => @came_after_first_note(message, author))
   prove every person: Text {
     authors.has(person) == is_new_from(@handoffs, message, person)
   }
@@ -237,16 +235,27 @@ fn Index.replying_authors(self, message: Mail, user: Str) -> List<Text> {
   }
 
   others = message.authors.filter(author => author != user)
-  if refers { return others }
-
-  prove every person: Text {
-    is_new_since_copy(@handoffs, message, person)
-      == (@colleagues_mail.get(person) is some(earlier) and not earlier.has(message.fingerprint))
+  if refers {
+    others
+  } else {
+    others.filter(author => @came_after_first_copy(message, author))
   }
+}
 
-  others.filter(
-    author => @colleagues_mail.get(author) is some(earlier) and not earlier.has(message.fingerprint)
-  )
+fn Index.came_after_first_note(self, message: Mail, person: Str) -> Bool {
+  first = @first_notes.get(person) else return false
+  earlier = @handoffs[first].intent.earlier_mail
+
+  // Older ledgers list a contact's mail by its id alone.
+  not (earlier.has(message.fingerprint) or (message.message_id is some(id) and earlier.has(id)))
+}
+
+fn Index.came_after_first_copy(self, message: Mail, person: Str) -> Bool {
+  claim result == is_new_since_copy(@handoffs, message, person)
+
+  first = @first_copies.get(person) else return false
+  @handoffs[first].intent.first_copy is some(colleague)
+    and not colleague.earlier_mail.has(message.fingerprint)
 }
 
 // Returns the people whom these messages went to.
@@ -290,11 +299,6 @@ pub fn ids_of_copies(book: Ledger, sent: [Mail], user: Str) -> Set<Text> {
   ids
 }
 
-// Older ledgers list a message by its id alone.
-fn is_listed(message: Mail, earlier: [Text]) -> Bool {
-  earlier.has(message.fingerprint) or (message.message_id is some(id) and earlier.has(id))
-}
-
 // An id has several recipients only if it was taken in from the sent folder.
 fn recipients_by_id(handoffs: [Handoff]) -> Map<Str, List<Text>> {
   claim lists_recipients(result, handoffs)
@@ -320,46 +324,32 @@ spec fn lists_recipients(recipients: Map<Str, List<Text>>, handoffs: [Handoff]) 
   }
 }
 
-fn mail_before_first_note(handoffs: [Handoff]) -> Map<Str, [Text]> {
-  claim lists_earlier_mail(result, handoffs)
+type Role = contact | colleague
 
-  var earlier = Map<Str, [Text]>()
-  for handoff in handoffs {
-    if handoff.outcome.may_have_gone() {
-      _ = earlier.get_or_insert(handoff.intent.person, handoff.intent.earlier_mail)
+// Returns the position of the first handoff that may have reached each person in this role. Its
+// intent has the mail that they had sent by then.
+fn first_handoffs(handoffs: [Handoff], role: Role) -> Map<Str, Size> {
+  claim lists_firsts(result, handoffs, role)
+
+  var firsts = Map<Str, Size>()
+  for at, handoff in handoffs {
+    if not handoff.outcome.may_have_gone() { continue }
+    match role {
+      :contact => _ = firsts.get_or_insert(handoff.intent.person, at)
+      :colleague => if handoff.intent.first_copy is some(colleague) {
+        _ = firsts.get_or_insert(colleague.person, at)
+      }
     }
   }
 
-  earlier
+  firsts
 }
 
-spec fn lists_earlier_mail(earlier: Map<Str, [Text]>, handoffs: [Handoff]) -> Bool {
+spec fn lists_firsts(firsts: Map<Str, Size>, handoffs: [Handoff], role: Role) -> Bool {
   every person: Text {
-    match handoffs.find_where(past => went_to(past, person)) {
-      some(first) => earlier.get(person) == handoffs[first].intent.earlier_mail[..]
-      none => not earlier.has(person)
-    }
-  }
-}
-
-fn mail_before_first_copy(handoffs: [Handoff]) -> Map<Str, Set<Text>> {
-  claim lists_colleagues_mail(result, handoffs)
-
-  var earlier = Map<Str, Set<Text>>()
-  for handoff in handoffs {
-    if handoff.outcome.may_have_gone() and handoff.intent.first_copy is some(colleague) {
-      _ = earlier.get_or_insert(colleague.person, colleague.earlier_mail)
-    }
-  }
-
-  earlier
-}
-
-spec fn lists_colleagues_mail(earlier: Map<Str, Set<Text>>, handoffs: [Handoff]) -> Bool {
-  every person: Text {
-    match handoffs.find_where(past => ledger.is_first_copy(past, person)) {
-      some(first) => earlier.get(person) == handoffs[first].intent.first_copy?.earlier_mail
-      none => not earlier.has(person)
+    firsts.get(person) == match role {
+      :contact => handoffs.find_where(past => went_to(past, person))
+      :colleague => handoffs.find_where(past => ledger.is_first_copy(past, person))
     }
   }
 }
