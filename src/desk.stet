@@ -8,13 +8,12 @@ import ./compose
 import ./config { Config }
 import ./contacts
 import ./ledger { Ledger }
-import ./mail { Mail }
 import ./mailbox { Mailbox }
-import ./message_id
 import ./mistake { Mistake }
 import ./replies
 import ./schedule
 import ./sender
+import ./sent_mail
 import ./store
 
 const opt_outs_file: Path = "opt-outs.txt"
@@ -101,13 +100,13 @@ fn Desk.note_evidence(edit self) {
     last Mailbox.read_new returned news and every id: Text {
       ids.has(id) == any sent in news.mail {
         sent.message_id == id
-          and not replies.is_from_its_recipient(book.handoffs, sent, (old @work).config.user())
+          and not sent_mail.is_from_its_recipient(book.handoffs, sent, (old @work).config.user())
       }
     }
   }
 
   claim before Ledger.adopt(_, intent, time) {
-    (last Mailbox.read_new returned news and has_id(news.mail, intent.message_id))
+    (last Mailbox.read_new returned news and sent_mail.has_id(news.mail, intent.message_id))
       and last Clock.now returned now
       and time >= now
       and (time == now
@@ -118,60 +117,12 @@ fn Desk.note_evidence(edit self) {
   claim before Ledger.adopt(_, _, time) { ledger.has_nothing_after(old @book, time) }
 
   copies = @sent_folder.read_new([@work.config.sent]).mail
-  has_confirmed = @book.confirm(replies.ids_of_copies(@book, copies, @work.config.user()))
-  forgotten = @forgotten_intents(copies)
+  has_confirmed = @book.confirm(sent_mail.ids_of_copies(@book, copies, @work.config.user()))
+  forgotten = sent_mail.forgotten_intents(@book, copies, @work)
   now = Clock.now()
   found_at = @book.ahead_until(now) else now
   for intent in forgotten { @book.adopt(intent, found_at) }
   if has_confirmed or not forgotten.is_empty() { @turn.save(@book) }
-}
-
-spec fn has_id(copies: [Mail], id: Str) -> Bool {
-  any sent in copies { sent.message_id is some(found) and found == id }
-}
-
-// Finds this campaign's messages that the ledger lacks, as it would after a restore from a backup.
-fn Desk.forgotten_intents(self, copies: [Mail]) -> List<ledger.Intent> {
-  claim every intent in result {
-    has_id(copies, intent.message_id)
-      and message_id.step_of(intent.message_id, @book.campaign) == intent.step
-  }
-
-  known = Set.of(@book.handoffs.map(handoff => handoff.intent.message_id))
-  var recipients_of = Map<Str, List<Text>>()
-  for sent in copies {
-    id = sent.message_id else continue
-    if not known.has(id) { recipients_of.get_or_insert(id, []).extend(sent.recipients) }
-  }
-
-  user = @work.config.user()
-  var forgotten = List<ledger.Intent>(), taken = Set<(Text, Text)>()
-  for sent in copies {
-    id = sent.message_id else continue
-    step = message_id.step_of(id, @book.campaign) else continue
-    recipients = recipients_of.get(id) else continue
-
-    // She may have moved the step. If she has renamed or removed it, only its position is known.
-    named = @work.templates.first_where(
-      candidate => message_id.is_for(id, @book.campaign, step, candidate.name)
-    )
-    template = named?.name else @work.templates.get(step - 1)?.name else ""
-
-    // An answer that reuses the id only shows that its author got the message.
-    authors = replies.authors_among(sent, recipients, user)
-    for person in if authors.is_empty() { sent.recipients } else { authors } {
-      if not taken.add((id, person)) { continue }
-      forgotten.push(ledger.Intent {
-        message_id: id,
-        person,
-        step,
-        template,
-        subject: sent.subject,
-      })
-    }
-  }
-
-  forgotten
 }
 
 fn Desk.note_opt_outs(edit self) {

@@ -270,6 +270,10 @@ pub fn Ledger.has_copied(self, person: Str) -> Bool {
   @handoffs.any(past => past.outcome.may_have_gone() and past.intent.first_copy?.person == person)
 }
 
+pub spec fn went_to(past: Handoff, person: Str) -> Bool {
+  past.outcome is not :not_started and past.intent.person == person
+}
+
 pub spec fn is_first_copy(past: Handoff, person: Str) -> Bool {
   past.outcome is not :not_started
     and past.intent.first_copy is some(colleague)

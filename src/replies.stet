@@ -5,12 +5,13 @@
 // - `concerned_contacts` asks whose sequence the mail bears on, whoever wrote it, since an answer
 //   may come from a second address, a colleague or a mail server. It only finds people who have had
 //   a first note. The mail's kind then decides whether it's their reply or their away note.
-// - `replying_authors` asks who wrote it. That finds the people who have no first note in the
+// - `replying_authors` asks who wrote it. That also finds the people who have no first note in the
 //   ledger for the other path to go by: a colleague, or a contact whose note a restore has lost.
 //   Only ordinary mail counts, since an automatic answer or a report isn't its author's own word.
 import ./ledger { AwayNote, Handoff, Ledger }
 import ./mail { Mail }
 import ./message_id
+import ./sent_mail
 
 pub data Findings {
   repliers: List<Text> = [],
@@ -175,7 +176,7 @@ type Index {
   first_notes: Map<Str, Size>,
   first_copies: Map<Str, Size>,
 }
-  claim lists_recipients(@recipients_of, @handoffs)
+  claim sent_mail.lists_recipients(@recipients_of, @handoffs)
   claim lists_firsts(@first_notes, @handoffs, :contact)
   claim lists_firsts(@first_copies, @handoffs, :colleague)
 
@@ -183,7 +184,7 @@ fn Index.new(campaign: Str, handoffs: [Handoff]) -> Index {
   Index {
     campaign,
     handoffs,
-    recipients_of: recipients_by_id(handoffs),
+    recipients_of: sent_mail.recipients_by_id(handoffs),
     first_notes: first_handoffs(handoffs, :contact),
     first_copies: first_handoffs(handoffs, :colleague),
   }
@@ -200,7 +201,7 @@ fn Index.concerned_contacts(self, message: Mail, user: Str) -> List<Text> {
   is_copy = message.message_id is some(id)
     and @recipients_of.get(id) is some(recipients)
     and recipients.any(person => message.recipients.has(person))
-    and authors_among(message, recipients, user).is_empty()
+    and sent_mail.authors_among(message, recipients, user).is_empty()
   prove every past in @handoffs {
     past.outcome is :not_started
       or (@recipients_of.get(past.intent.message_id) is some(people)
@@ -265,65 +266,6 @@ fn Index.recipients(self, ids: [Text]) -> List<Text> {
   ids.flat_map(id => copy @recipients_of.get(id) else [])
 }
 
-// Returns those of `recipients` who wrote the mail, so that it's their answer and not her copy. She
-// is left out, since she may send a note to herself.
-pub fn authors_among(message: Mail, recipients: [Text], user: Str) -> List<Text> {
-  message.authors.filter(author => author != user and recipients.has(author))
-}
-
-// Returns the Message-IDs in her sent mail, leaving out an answer that only reuses one.
-pub fn ids_of_copies(book: Ledger, sent: [Mail], user: Str) -> Set<Text> {
-  claim every id: Text {
-    result.has(id) == any message in sent {
-      message.message_id == id and not is_from_its_recipient(book.handoffs, message, user)
-    }
-  }
-
-  var ids = Set<Text>()
-  if sent.is_empty() { return ids }
-
-  recipients_of = recipients_by_id(book.handoffs)
-  for at, message in sent {
-    invariant every id: Text {
-      ids.has(id) == any done in sent[..at] {
-        done.message_id == id and not is_from_its_recipient(book.handoffs, done, user)
-      }
-    }
-
-    id = message.message_id else continue
-    is_theirs = recipients_of.get(id) is some(recipients)
-      and not authors_among(message, recipients, user).is_empty()
-    if not is_theirs { ids.add(id) }
-  }
-
-  ids
-}
-
-// An id has several recipients only if it was taken in from the sent folder.
-fn recipients_by_id(handoffs: [Handoff]) -> Map<Str, List<Text>> {
-  claim lists_recipients(result, handoffs)
-
-  var recipients = Map<Str, List<Text>>()
-  for at, handoff in handoffs {
-    invariant lists_recipients(recipients, handoffs[..at])
-
-    if handoff.outcome.may_have_gone() {
-      recipients.get_or_insert(handoff.intent.message_id, []).push(handoff.intent.person)
-    }
-  }
-
-  recipients
-}
-
-spec fn lists_recipients(recipients: Map<Str, List<Text>>, handoffs: [Handoff]) -> Bool {
-  every id: Text {
-    every person: Text {
-      (recipients.get(id) is some(people) and people.has(person))
-        == any past in handoffs { went_to(past, person) and past.intent.message_id == id }
-    }
-  }
-}
-
 type Role = contact | colleague
 
 // Returns the position of the first handoff that may have reached each person in this role. Its
@@ -348,7 +290,7 @@ fn first_handoffs(handoffs: [Handoff], role: Role) -> Map<Str, Size> {
 spec fn lists_firsts(firsts: Map<Str, Size>, handoffs: [Handoff], role: Role) -> Bool {
   every person: Text {
     firsts.get(person) == match role {
-      :contact => handoffs.find_where(past => went_to(past, person))
+      :contact => handoffs.find_where(past => ledger.went_to(past, person))
       :colleague => handoffs.find_where(past => ledger.is_first_copy(past, person))
     }
   }
@@ -432,36 +374,24 @@ spec fn concerns_contact(handoffs: [Handoff], message: Mail, person: Str, user: 
   }
 }
 
-spec fn went_to(past: Handoff, person: Str) -> Bool {
-  past.outcome is not :not_started and past.intent.person == person
-}
-
 spec fn is_our_own(handoffs: [Handoff], message: Mail, user: Str) -> Bool {
-  not is_from_its_recipient(handoffs, message, user) and any past in handoffs {
+  not sent_mail.is_from_its_recipient(handoffs, message, user) and any past in handoffs {
     past.outcome is not :not_started
       and message.message_id == past.intent.message_id
       and message.recipients.has(past.intent.person)
   }
 }
 
-// It has the id of a message to someone else, and that person wrote it.
-pub spec fn is_from_its_recipient(handoffs: [Handoff], message: Mail, user: Str) -> Bool {
-  any past in handoffs {
-    past.outcome is not :not_started
-      and message.message_id == past.intent.message_id
-      and message.authors.has(past.intent.person)
-      and past.intent.person != user
-  }
-}
-
 spec fn has_theirs(handoffs: [Handoff], ids: [Text], person: Str) -> Bool {
-  any past in handoffs { went_to(past, person) and ids.has(past.intent.message_id) }
+  any past in handoffs {
+    ledger.went_to(past, person) and ids.has(past.intent.message_id)
+  }
 }
 
 // The person wrote it, and it wasn't there when their first note was handed over.
 spec fn is_new_from(handoffs: [Handoff], message: Mail, person: Str) -> Bool {
   message.authors.has(person)
-    and handoffs.find_where(past => went_to(past, person)) is some(first)
+    and handoffs.find_where(past => ledger.went_to(past, person)) is some(first)
     and not was_there(handoffs[first], message)
 }
 
