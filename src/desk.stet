@@ -108,19 +108,13 @@ fn Desk.note_evidence(edit self) {
   claim before Ledger.adopt(_, intent, time) {
     (last Mailbox.read_new returned news and sent_mail.has_id(news.mail, intent.message_id))
       and last Clock.now returned now
-      and time >= now
-      and (time == now
-        or any past in (old @book).handoffs { past.began == time or past.ended == time })
+      and ledger.is_now_or_latest(old @book, now, time)
   }
-
-  // A clock that's behind mustn't shorten the wait after it.
-  claim before Ledger.adopt(_, _, time) { ledger.has_nothing_after(old @book, time) }
 
   copies = @sent_folder.read_new([@work.config.sent]).mail
   has_confirmed = @book.confirm(sent_mail.ids_of_copies(@book, copies, @work.config.user()))
   forgotten = sent_mail.forgotten_intents(@book, copies, @work)
-  now = Clock.now()
-  found_at = @book.ahead_until(now) else now
+  found_at = @book.now_or_latest(Clock.now())
   for intent in forgotten { @book.adopt(intent, found_at) }
   if has_confirmed or not forgotten.is_empty() { @turn.save(@book) }
 }
@@ -221,15 +215,11 @@ fn Desk.count_notes(edit self, notes: [ledger.AwayNote]) {
   // It's for her number of days, and a clock that's behind mustn't shorten that.
   claim before Ledger.count_note(_, _, time, length) {
     config.is_days(length, (old @work).config.away_days)
-      and ledger.has_nothing_after(old @book, time)
       and last Clock.now returned now
-      and time >= now
-      and (time == now
-        or any past in (old @book).handoffs { past.began == time or past.ended == time })
+      and ledger.is_now_or_latest(old @book, now, time)
   }
 
-  now = Clock.now()
-  seen_at = @book.ahead_until(now) else now
+  seen_at = @book.now_or_latest(Clock.now())
   var has_changed = false
   for note in notes {
     if @book.count_note(note, seen_at, @work.config.time_away()) { has_changed = true }

@@ -124,6 +124,21 @@ pub fn Ledger.ahead_until(self, now: Moment) -> Moment? {
   if latest > now { latest } else { none }
 }
 
+// Returns the time to give something that's found at `now`. A clock that's behind mustn't shorten
+// the wait or the time away that begins then.
+pub fn Ledger.now_or_latest(self, now: Moment) -> Moment {
+  claim is_now_or_latest(self, now, result)
+
+  @ahead_until(now) else now
+}
+
+// It's `now`, or the ledger's latest time if the clock is behind that.
+pub spec fn is_now_or_latest(book: Ledger, now: Moment, time: Moment) -> Bool {
+  time >= now
+    and has_nothing_after(book, time)
+    and (time == now or any past in book.handoffs { past.began == time or past.ended == time })
+}
+
 // Counts the messages that may have left since `day_start`. That includes any that are dated in the
 // future, so setting the clock back doesn't make room for more.
 pub fn Ledger.used_since(self, day_start: Moment) -> Int {
