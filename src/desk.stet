@@ -8,6 +8,7 @@ import ./compose
 import ./config { Config }
 import ./contacts
 import ./ledger { Ledger }
+import ./mail { Mail }
 import ./mailbox { Mailbox }
 import ./mistake { Mistake }
 import ./replies
@@ -135,6 +136,7 @@ spec fn has_opt_outs(book: Ledger) -> Bool {
     and every person in people { book.stops.has(person) })
 }
 
+// Takes in the new mail under `replies`. It records what that means, and also who wrote it.
 fn Desk.note_replies(edit self) {
   claim is_idle(@book) or not is_idle(old @book)
 
@@ -167,14 +169,20 @@ fn Desk.note_replies(edit self) {
     @book.handoffs,
     @work.config.user(),
   )
-  for message in news.mail {
+
+  @remember_authors(news.mail)
+  if news.not_mail.first() is some(name) {
+    fail Mistake { message: "{name} can't be read as mail, and might be a reply" }
+  }
+}
+
+// A first note or a first copy saves the person's mail so far, so that it's never taken for a
+// reply. That has to be gathered as it's read, since mail is only news once.
+fn Desk.remember_authors(edit self, arrived: [Mail]) {
+  for message in arrived {
     for author in message.authors {
       @mail_from.get_or_insert(author, Set()).add(message.fingerprint)
     }
-  }
-
-  if news.not_mail.first() is some(name) {
-    fail Mistake { message: "{name} can't be read as mail, and might be a reply" }
   }
 }
 
