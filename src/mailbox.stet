@@ -107,41 +107,60 @@ fn list_files(places: [Path]) -> List<File> {
       continue
     }
 
-    // She may list a Maildir's cur or new by itself.
     top = io.real_path(path)
     entries = io.walk(path, enter: _ => true)
-    maildirs = Set.of(
-      entries
-        .filter(entry => entry.stat.kind is :folder and split(entry.name).1 is "cur" | "new")
-        .map(entry => Text(split(entry.name).0))
-    )
+    layout = Layout {
+      top,
+      maildirs: Set.of(
+        entries
+          .filter(entry => entry.stat.kind is :folder and is_cur_or_new(entry.name))
+          .map(entry => Text(split(entry.name).0))
+      ),
+    }
+
     for entry in entries {
-      if holds_mail(entry.name, entry.stat.kind, maildirs) {
-        // A link itself stays the same when mail is added to its target.
-        target = if entry.stat.kind is :link { io.stat(entry.path) } else { none }
-        (folder, _) = split(entry.name)
-        may_be_mbox = split(if folder.is_empty() { top } else { folder }).1 is not "cur" | "new"
-        files.push(File { place, name: entry.name, stat: target else entry.stat, may_be_mbox })
-      }
+      role = layout.role_of(entry.name, entry.stat.kind)
+      if role is :passed_over { continue }
+
+      // A link itself stays the same when mail is added to its target.
+      target = if entry.stat.kind is :link { io.stat(entry.path) } else { none }
+      may_be_mbox = role is :message_or_mbox
+      files.push(File { place, name: entry.name, stat: target else entry.stat, may_be_mbox })
     }
   }
 
   files
 }
 
-// Leaves out the indexes that mail programs keep, and deliveries that aren't finished.
-fn holds_mail(path: Str, kind: system.FileKind, maildirs: Set<Text>) -> Bool {
-  if kind is not :file | :link { return false }
+// A folder that she has listed. `top` is its real path, and `maildirs` has the paths below it of
+// the folders that have a cur or a new.
+data Layout { top: Text, maildirs: Set<Text> }
+
+type Role = passed_over | one_message | message_or_mbox
+
+// Decides how to read what's at a path below the top. It passes over hidden files, the indexes that
+// mail programs keep, and deliveries that aren't finished.
+fn Layout.role_of(self, path: Str, kind: system.FileKind) -> Role {
+  if kind is not :file | :link { return :passed_over }
   (folder, name) = split(path)
-  if maildirs.has(folder) {
-    return kind is :link or name.ends_with(".eml") or not is_index(name)
+  (above, folder_name) = split(folder)
+
+  // She may list a Maildir's cur or new by itself.
+  is_message = is_cur_or_new(if folder.is_empty() { @top } else { folder })
+  is_passed_over = if @maildirs.has(folder) {
+    kind is :file and is_index(name) and not name.ends_with(".eml")
+  } else if is_message {
+    name.starts_with(".")
+  } else {
+    (@maildirs.has(above) and folder_name == "tmp")
+      or path.split('/').any(part => part.starts_with("."))
   }
 
-  (above, folder_name) = split(folder)
-  if maildirs.has(above) and folder_name is "cur" | "new" { return not name.starts_with(".") }
-  if maildirs.has(above) and folder_name == "tmp" { return false }
-  not path.split('/').any(part => part.starts_with("."))
+  if is_passed_over { :passed_over } else if is_message { :one_message } else { :message_or_mbox }
 }
+
+// A Maildir keeps its messages in these two folders, one in each file.
+fn is_cur_or_new(folder: Str) -> Bool { split(folder).1 is "cur" | "new" }
 
 // How the names begin of the files that mail programs keep at the top of a Maildir.
 const index_prefixes: List<Text> = [
