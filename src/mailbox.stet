@@ -59,7 +59,10 @@ fn Mailbox.read_if_changed(edit self, path: Path, file: File, edit news: News) {
 fn read_messages(path: Path, file: File) -> List<Mail?> {
   var reader = io.reader(path)
   first = reader.read_line() else return []
-  if is_separator(first) { return read_mbox(edit reader, first, file.may_be_mbox) }
+  if is_separator(first) {
+    if file.may_be_mbox { return read_mbox(edit reader, first) }
+    return [read_enveloped(edit reader, first)]
+  }
 
   var header = concat([first, "\n"])
   while reader.read_line() is some(line) and not line.is_empty() {
@@ -70,29 +73,53 @@ fn read_messages(path: Path, file: File) -> List<Mail?> {
   [mail.parse(header, file.stat.size, body)]
 }
 
-// A message's mark is a checksum of its separator and its body, so its neighbors don't change it.
-// Unless `may_have_more`, the file is one message that a delivery agent left its envelope line on.
-fn read_mbox(edit reader: io.Reader, first_separator: [u8], may_have_more: Bool) -> List<Mail?> {
-  var messages = List<Mail?>(), header = List<u8>(), body = List<u8>()
-  var checksum = crc.crc32(0, first_separator), is_in_header = true, keeps_body = false
+fn read_mbox(edit reader: io.Reader, first_separator: [u8]) -> List<Mail?> {
+  var messages = List<Mail?>(), message = Enveloped(first_separator)
   while reader.read_line() is some(line) {
-    if may_have_more and is_separator(line) {
-      messages.push(mail.parse(header, checksum, body))
-      (header, body, checksum, is_in_header) = ([], [], crc.crc32(0, line), true)
-    } else if not is_in_header {
-      checksum = crc.crc32(checksum, line)
-      if keeps_body { body.append(concat([line, "\n"])) }
-    } else if line.is_empty() {
-      (is_in_header, keeps_body) = (false, mail.needs_body(header))
-    } else if not mail.is_bookkeeping(line) and (not header.is_empty() or mail.starts_field(line)) {
-      // Other lines may come before the first field, such as an earlier separator.
-      header.append(concat([line, "\n"]))
+    if is_separator(line) {
+      messages.push(message.parse())
+      message = Enveloped(line)
+    } else {
+      message.add(line)
     }
   }
 
-  messages.push(mail.parse(header, checksum, body))
+  messages.push(message.parse())
   messages
 }
+
+// Reads a file that's one message, which a delivery agent left its envelope line on.
+fn read_enveloped(edit reader: io.Reader, envelope: [u8]) -> Mail? {
+  var message = Enveloped(envelope)
+  while reader.read_line() is some(line) { message.add(line) }
+  message.parse()
+}
+
+// What has been read of a message that begins with a `From ` line. Its mark is a checksum of that
+// line and its body, so its neighbors in an mbox don't change it.
+type Enveloped {
+  checksum: u32,
+  header: List<u8> = [],
+  body: List<u8> = [],
+  is_in_header: Bool = true,
+  keeps_body: Bool = false,
+}
+
+fn Enveloped.new(envelope: [u8]) -> Enveloped { Enveloped { checksum: crc.crc32(0, envelope) } }
+
+fn Enveloped.add(edit self, line: [u8]) {
+  if not @is_in_header {
+    @checksum = crc.crc32(@checksum, line)
+    if @keeps_body { @body.append(concat([line, "\n"])) }
+  } else if line.is_empty() {
+    (@is_in_header, @keeps_body) = (false, mail.needs_body(@header))
+  } else if not mail.is_bookkeeping(line) and (not @header.is_empty() or mail.starts_field(line)) {
+    // Other lines may come before the first field, such as an earlier separator.
+    @header.append(concat([line, "\n"]))
+  }
+}
+
+fn Enveloped.parse(self) -> Mail? { mail.parse(@header, @checksum, @body) }
 
 // A field may have a space before its colon, as in "From : ann".
 fn is_separator(line: [u8]) -> Bool { line.starts_with("From ") and not mail.starts_field(line) }
