@@ -152,7 +152,8 @@ fn away(email: Str, date: time.Date) -> u8 {
   index = open.work.contacts.find_where(contact => contact.person == person)
     else fail Mistake { message: "{email} isn't in contacts.csv" }
   open.set_return(person, date)
-  io.write_stdout(report.status_of(open.work, open.book, open.work.contacts[index], Clock.now()))
+  contact = open.work.contacts[index]
+  io.write_stdout(report.line_for_contact(open.work, open.book, contact, Clock.now()))
   0
 }
 

@@ -83,5 +83,6 @@ pub fn resolve(edit open: Desk, number: Number, answer: Answer) -> Text {
   claim before Desk.answer(_, index, given) { index == number - 1 and given == answer }
 
   open.answer(number - 1, answer)
-  report.standing_of(open.work, open.book, open.book.handoffs[number - 1].intent.person)
+  person = open.book.handoffs[number - 1].intent.person
+  report.line_for_person(open.work, open.book, person, Clock.now())
 }

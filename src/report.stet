@@ -1,4 +1,4 @@
-// The text that `status` and `plan` print.
+// The text that the commands print about the campaign. Each caller gives it the time.
 import printf
 import smtp
 import ./campaign { Campaign }
@@ -10,28 +10,30 @@ import ./schedule { Next, Standing }
 pub fn status(work: Campaign, book: Ledger, now: Moment) -> Text {
   var text = ""
   for index, standing in work.standings(book) {
-    text.add(status_line(work, work.contacts[index], standing, now))
+    text.add(format_line(work.contacts[index].address.as_str(), describe(work, standing, now)))
   }
 
   text + usage(work, book, now)
 }
 
-pub fn status_of(work: Campaign, book: Ledger, contact: Contact, now: Moment) -> Text {
-  standing = schedule.standings(book, [contact.person], work.config.sequence())[0]
-  status_line(work, contact, standing, now)
+// Returns one line of `status`, which has the address as contacts.csv spells it.
+pub fn line_for_contact(work: Campaign, book: Ledger, contact: Contact, now: Moment) -> Text {
+  format_line(contact.address.as_str(), describe_person(work, book, contact.person, now))
 }
 
-fn status_line(work: Campaign, contact: Contact, standing: Standing, now: Moment) -> Text {
-  "{contact.address.as_str()}: {describe(work, standing, now)}\n"
-}
-
-pub fn standing_of(work: Campaign, book: Ledger, person: Str) -> Text {
+// Returns such a line with the address as the ledger spells it, since they may have no row now.
+pub fn line_for_person(work: Campaign, book: Ledger, person: Str, now: Moment) -> Text {
   if not work.contacts.any(contact => contact.person == person) {
-    return "{person}: no longer in contacts.csv\n"
+    return format_line(person, "no longer in contacts.csv")
   }
 
-  standing = schedule.standings(book, [person], work.config.sequence())[0]
-  "{person}: {describe(work, standing, Clock.now())}\n"
+  format_line(person, describe_person(work, book, person, now))
+}
+
+fn format_line(address: Str, description: Str) -> Text { "{address}: {description}\n" }
+
+fn describe_person(work: Campaign, book: Ledger, person: Str, now: Moment) -> Text {
+  describe(work, schedule.standings(book, [person], work.config.sequence())[0], now)
 }
 
 fn describe(work: Campaign, standing: Standing, now: Moment) -> Text {
