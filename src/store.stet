@@ -35,7 +35,9 @@ pub fn take_turn() -> Turn {
     }
   }
 
-  wait_for_turn()
+  turn = wait_for_turn()
+  turn.empty_old_staged_message()
+  turn
 }
 
 fn wait_for_turn() -> Turn {
@@ -52,11 +54,13 @@ fn wait_for_turn() -> Turn {
   deadline = Clock.monotonic() + lock_wait
   lock = io.open_to_write("state/lock")
   lock.lock(lock_wait) catch io.Error { reason: :busy, .. } { fail busy() }
-  folder = lock_folder(deadline)
+  Turn { lock, folder: lock_folder(deadline) }
+}
 
-  // It's emptied and not removed, since her settings or a link may name it.
+// Every command does this before it reads the sent folder. The file is emptied and not removed,
+// since her settings or a link may name it.
+fn Turn.empty_old_staged_message(self) {
   if (io.stat(old_staged_message)?.size else 0) > 0 { io.save(old_staged_message, "") }
-  Turn { lock, folder }
 }
 
 fn busy() -> Mistake {
@@ -97,6 +101,7 @@ pub fn create<E>(choose_campaign: fn() -> Text fails E) {
 
   io.make_private_folders("state")
   turn = wait_for_turn()
+  turn.empty_old_staged_message()
   if io.exists(ledger_file) {
     fail Mistake { message: "this campaign has been started already" }
   }
