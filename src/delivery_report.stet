@@ -1,5 +1,6 @@
 // Reads a mail server's report on a delivery (RFC 3464).
 import extra/mime
+import ./field
 
 // `returned_ids` has the Message-ID of what it sends back.
 pub data Report { has_failed: Bool, returned_ids: List<Text> }
@@ -41,7 +42,7 @@ fn actions_in(status: [u8]) -> List<Text> {
   var actions = List<Text>()
   for line in status.replace("\n ", " ").replace("\n\t", " ").split('\n') {
     (name, some(value)) = line.cut(':') else continue
-    if name.trim().equals_no_case_ascii("action") { actions.push(keyword(value)) }
+    if name.trim().equals_no_case_ascii("action") { actions.push(field.keyword(value)) }
   }
 
   actions
@@ -56,21 +57,3 @@ fn ids_of(returned: mime.Part) -> List<Text> {
   headers = mime.Headers.parse(if has_separator { rest else [] } else { text })
   mime.parse_message_ids(headers.get("message-id") else [])
 }
-
-// Returns a field's value in lower case, without its comments and its parameters.
-pub fn keyword(value: [u8]) -> Text {
-  var kept = List<u8>(), depth = 0
-  for byte in value {
-    match byte {
-      '(' => depth += 1
-      ')' if depth > 0 => depth -= 1
-      ';' if depth == 0 => break
-      else => if depth == 0 { kept.push(byte) }
-    }
-  }
-
-  kept.trim().lower_ascii().utf8_lossy()
-}
-
-expect keyword(" (a; (b)) Failed (c); d=e\r") == "failed"
-expect keyword("failed-over") == "failed-over"

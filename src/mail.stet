@@ -4,6 +4,7 @@ import sha256
 import extra/mime
 import ./address
 import ./delivery_report { Report }
+import ./field
 
 pub data Mail {
   message_id: Text?,
@@ -88,7 +89,7 @@ pub fn parse(header: [u8], body_mark: Int, body: [u8] = []) -> Mail? {
 fn own_id(headers: mime.Headers) -> Text? { copy ids_in(headers.get_all("message-id")).first() }
 
 fn is_auto_reply(headers: mime.Headers) -> Bool {
-  headers.get_all("auto-submitted").any(value => match delivery_report.keyword(value) {
+  headers.get_all("auto-submitted").any(value => match field.keyword(value) {
     "auto-replied" => true
     "auto-generated" =>
       (headers.get_text("subject") else "").lower_ascii().starts_with("automatic reply:")
