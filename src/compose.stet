@@ -55,7 +55,10 @@ pub fn draft(
   }
 
   contact = work.contacts[pick.contact]
+
+  // `Contact.cc` tests this too, but by then `off_limits` has gone through the whole ledger.
   cc = if contact.colleague is none { none } else { contact.cc(book.off_limits(now)) }
+
   template = work.templates[pick.next.step - 1]
   letter = template.fill(contact)
   sender = work.config.sender()

@@ -1,13 +1,17 @@
 #!/bin/sh
-# Runs $PROGRAM on years of history: COUNT people who have each had a first note, and as many
-# messages in the inbox and in the sent folder. It starts in an empty folder.
+# Runs $PROGRAM on COUNT contacts, and as many messages in the inbox. It starts in an empty folder,
+# and tells four stories, each of which uses files from the one before.
+#   1. Years of history: everyone has had a first note, and nearly everyone has replied.
+#   2. The ledger is lost, and the campaign is recovered from the sent folder.
+#   3. The inbox is an mbox of away notes, bounces and harmless reports.
+#   4. A new campaign copies one colleague on every row, who wrote all the mail in the inbox.
 set -eu
 count=${COUNT:-10000}
 cp -R "$(dirname "$0")/../example/." .
 sed -i 's/"daily_limit": 2/"daily_limit": 10/' followup.json
 "$PROGRAM" init > /dev/null
 
-# Everyone has replied but the last ten. Each person's colleague is the one before them.
+# 1. Everyone has replied but the last ten. Each person's colleague is the one before them.
 campaign=0123456789abcdef
 awk -v count="$count" -v campaign="$campaign" 'BEGIN {
   ledger = "state/ledger.json"
@@ -38,7 +42,7 @@ awk -v count="$count" -v campaign="$campaign" 'BEGIN {
 "$PROGRAM" status > out
 [ "$(grep -c ': replied$' out)" = $((count - 10)) ]
 
-# The ledger is lost, and the whole campaign is recovered from the sent folder.
+# 2. The ledger is lost, and the whole campaign is recovered from the sent folder.
 rm -r state
 code=0
 "$PROGRAM" init 2> out || code=$?
@@ -49,7 +53,7 @@ grep -q "$campaign wrote to $count of your contacts" out
 [ "$(grep -c ': replied$' out)" = $((count - 10)) ]
 [ "$(grep -c ': last.txt is due' out)" = 10 ]
 
-# The replies were really automatic: a third each are away notes, bounces and harmless reports.
+# 3. The replies were really automatic: a third each are away notes, bounces and harmless reports.
 rm -r state mail/inbox
 awk -v count="$count" -v campaign="$campaign" 'BEGIN {
   for (i = 1; i <= count; i++) {
@@ -72,7 +76,7 @@ grep -q '^p2@example.org: away, and nudge.txt is due 2999-03-01 00:00$' out
 [ "$(grep -c ': bounced$' out)" = $(((count + 2) / 3)) ]
 [ "$(grep -c ': replied$' out)" = 0 ]
 
-# One colleague, who's on every row, wrote all the mail before they were first copied.
+# 4. One colleague, who's on every row, wrote all the mail before they were first copied.
 rm -r state mail/sent
 mkdir mail/sent
 awk -v count="$count" 'BEGIN {
